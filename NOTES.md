@@ -1,0 +1,35 @@
+# Notes
+
+## Open questions
+- **Should a total be blurred when everyone in a batch agrees?** The brief asks for totals, so they are exact. But "5 of 5 chose My manager" says what each of them chose, to an officer who can guess who replied. The app never says who replied, the form warns leavers of this, and a larger minimum makes it rarer.
+- **Should a company write its own list of reasons?** The list is fixed. A reason that was only on offer while one person was leaving would give their answer away, and batches couldn't be compared.
+- **Who invites leavers and sets the minimum?** The brief doesn't say, so an admin does, and the officer can't. An officer who could invite four made-up leavers could subtract their answers from a batch of five. Admins have to be trusted not to do that with a second account.
+
+## Rules that always hold
+| Who | May | May not |
+|-|-|-|
+| A leaver | Send one reply, and read, change or withdraw it until it's in a batch | See anyone else's reply, any count or any totals |
+| A personnel officer | See how many replies are ready, release them, and see each batch's totals | See a reply or who sent one, manage accounts, or change the minimum |
+| An admin | Invite and disable people, and set the minimum and the time zone | See a reply, who sent one, any count or any totals |
+
+1. Nobody sees my answers but me. The officer sees only a batch's totals.
+2. Nobody but me can send, change or withdraw my reply.
+3. I can withdraw my reply at any time until it's in a batch.
+4. My reply is never in a batch before the date that I chose.
+5. No batch is smaller than the minimum, or than the minimum that I was shown when I replied.
+6. My reply is in at most one batch.
+7. A batch's totals count just the replies that went into it, each once.
+8. A batch never changes, and is never removed.
+9. Only a personnel officer can release a batch.
+
+## Other rules
+- Nobody can join without an invitation.
+- A reply has at least one reason, and no free text, since people can be recognized by their words.
+- The chosen date is today or later. It begins at midnight in the company's time zone, as that was set when the reply was last saved. The zone is UTC until an admin changes it.
+- The officer isn't told of a reply until its date has come.
+- The minimum starts at 5, and can be from 3 to 50.
+- A batch takes every reply that's ready, so the officer can't choose who is in it.
+- Releasing a batch deletes its replies' answers. Their authors then see only which batch they're in, and can't reply again.
+- Someone who has withdrawn may reply again.
+- While a leaver's account is disabled they can't withdraw, so their reply is left out of batches until it's enabled again.
+- A leaver's account can't be given another role, or the other way round. An officer who leaves is invited at another address.
