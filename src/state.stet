@@ -37,7 +37,7 @@ pub const store_options: saved_state.Options = saved_state.Options {
 pub State is saved_state.Stored {
   keeps_members = true
   keeps_jobs = true
-  staff_role = Role.staff.rank()  // The lowest rank for an export that takes `Staff`.
+  staff_role = Role.admin.rank()  // The lowest rank for an export that takes `Staff`.
 
   // This runs after every change, whichever mutation, job or sign-up made it. If a rule is broken,
   // nothing is saved. To add a rule, copy one of these, and test it in state.tests.
@@ -46,10 +46,8 @@ pub State is saved_state.Stored {
     State { names, answers } = after
 
     only_own_name = names.all_changes(before.names, (member_id, _, _) => member_id == tx.user_id)
-    tx.guard_rule(
-      "only staff can set someone else's name",
-      only_own_name or tx.role >= Role.staff.rank(),
-    )
+    is_admin = tx.role >= Role.admin.rank()
+    tx.guard_rule("only an admin can set someone else's name", only_own_name or is_admin)
 
     only_own = answers.all_changes(before.answers, (author, _, _) => author == tx.user_id)
     tx.guard_rule("only its author can send, change or withdraw a reply", only_own)
