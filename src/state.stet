@@ -1,22 +1,57 @@
-// What the server saves, and the rules that it follows. Rows are held in memory, and each change is
-// synced to a log on disk before the reply is sent.
+// What the server saves. rules.stet says how it may change.
+//
+// A reply is kept in two parts, like a postal vote. Its envelope says when it may be used, and is
+// all that counting needs. Its answers are private, and are deleted when they go into a batch.
+part rules
+
+import time { Date }
 import server/members
 import server/private_rows { Private }
-import server/saved_state
+import server/saved_state { Tx }
 import server/store
 import ../share/questions { Reasons, WouldReturn }
+import ../share/totals { Totals }
 import ./roles { Role }
+import ./tally
 
 // A form shows the message that follows each `where`.
 pub type UserName = Text
   where not it.is_blank() and it.char_count() <= 100, "Enter a name of up to 100 characters."
 
+pub type Minimum = Int where 3 <= it <= 50, "Choose a number from 3 to 50."
+
 pub data Answers { reasons: Reasons, would_return: WouldReturn }
 
+pub data Envelope {
+  earliest_date: Date,
+  opens_at: Moment,  // when that date begins
+  promised_minimum: Minimum,
+  batch: Int? = none,
+}
+
+pub data EnvelopeIndexes { waiting: store.Index<Moment>, batch: store.Index<Int> }
+
+pub EnvelopeIndexes is store.Indexes<Text, Envelope> {
+  fn add_keys(edit self, _author: Text, envelope: Envelope) {
+    match envelope.batch {
+      some(number) => @batch.add(number)
+      none => @waiting.add(envelope.opens_at)
+    }
+  }
+}
+
+pub data Batch { released_on: Date, totals: Totals }
+
 pub type State {
-  // By user id. Show these to others, and not email addresses.
+  pub minimum: Minimum = 5,
+  pub time_zone: Text = "UTC",
+
+  // These are by account id, so nobody has two replies.
   pub names: store.Table<Text, UserName> = store.Table(),
-  pub answers: store.Table<Text, Private<Answers>> = store.Table(),  // by their author's id
+  pub envelopes: store.Table<Text, Envelope, store.InMemory, EnvelopeIndexes> = store.Table(),
+  pub answers: store.Table<Text, Private<Answers>> = store.Table(),
+
+  pub batches: store.Table<Int, Batch> = store.Table(),  // by number, from 1
 }
 
 pub State is store.Tables
@@ -28,28 +63,6 @@ pub const store_options: saved_state.Options = saved_state.Options {
   members: members.Options {
     token_transport: :cookie,
     names: :confirmed_emails,
-    // So that an admin who leaves can be removed by another. Any admin can then demote or disable
-    // the rest, so say that in your README.
-    top_role: Role.admin.rank(),
+    top_role: Role.admin.rank(),  // so that an admin who leaves can be removed by another
   },
-}
-
-pub State is saved_state.Stored {
-  keeps_members = true
-  keeps_jobs = true
-  staff_role = Role.admin.rank()  // The lowest rank for an export that takes `Staff`.
-
-  // This runs after every change, whichever mutation, job or sign-up made it. If a rule is broken,
-  // nothing is saved. To add a rule, copy one of these, and test it in state.tests.
-  fn rules(before: State, after: State, edit tx: saved_state.Tx) {
-    // A new table won't compile until it's listed here. Give it a rule, or write `name: _`.
-    State { names, answers } = after
-
-    only_own_name = names.all_changes(before.names, (member_id, _, _) => member_id == tx.user_id)
-    is_admin = tx.role >= Role.admin.rank()
-    tx.guard_rule("only an admin can set someone else's name", only_own_name or is_admin)
-
-    only_own = answers.all_changes(before.answers, (author, _, _) => author == tx.user_id)
-    tx.guard_rule("only its author can send, change or withdraw a reply", only_own)
-  }
 }

@@ -1,23 +1,119 @@
-// These tests break each rule in `State.rules` on purpose. The mutations never do, so nothing else
+// These tests break each rule in rules.stet on purpose. The mutations never do, so nothing else
 // would notice if a rule were weakened or removed.
 
-// Returns whether the rules let `user_id` make this edit.
-fn is_allowed(user_id: Str, role: Int = 0, make_edit: fn(edit State)) -> Bool {
-  before = State {}
-  var after = copy before, tx = saved_state.fake_tx(user_id, Moment.epoch(), role)
+const today = Date { year: 2027, month: 3, day: 1 }
+const for_pay = Answers { reasons: [:pay], would_return: :no }
+const for_growth = Answers { reasons: [:growth], would_return: :yes }
+
+// Al, Ab and Aj are in batch 1. Ann, Bo and Cy are ready, and just make the minimum. Di's date is a
+// moment away, and Ed was promised a batch of four.
+fn sample_state() -> State {
+  var sample = State { minimum: 3 }
+  for author in ["al", "ab", "aj", "ann", "bo", "cy"] { force_reply(edit sample, author) }
+  force_reply(edit sample, "di", wait: 1ms)
+  force_reply(edit sample, "ed", promised_minimum: 4)
+  force_batch(edit sample, ["al", "ab", "aj"], number: 1)
+  sample
+}
+
+fn force_reply(edit db: State, author: Str, wait: Duration = 0s, promised_minimum: Minimum = 3) {
+  opens_at = today.start_of_day() + wait
+  db.envelopes.put(author, Envelope { earliest_date: today, opens_at, promised_minimum })
+  db.answers.put(author, Private(author, for_pay))
+}
+
+fn force_batch(edit db: State, authors: [Str], number: Int = 2) {
+  db.batches.put(number, batch_of(authors.size, for_pay))
+  for author in authors {
+    _ = db.envelopes.update(author, envelope => { envelope.batch = number })
+    db.answers.remove(author)
+  }
+}
+
+fn batch_of(size: Size, answers: Answers) -> Batch {
+  Batch { released_on: today, totals: tally.add_up(List.filled(size, answers)) }
+}
+
+// Returns the name of the first rule that the edit breaks, or "" if it's allowed.
+fn broken_by(user_id: Str, before: State = sample_state(), make_edit: fn(edit State)) -> Text {
+  role = Role.from_name(user_id) else :leaver
+  var after = copy before, tx = saved_state.fake_tx(user_id, today.start_of_day(), role.rank())
   make_edit(edit after)
   saved_state.run_rules(before, after, edit tx)
-  tx.broken_rule is none  // It's an Error, whose text() is the rule's message, or else its name.
+  if tx.broken_rule is some(rule) { "{rule.text()}" } else { "" }
 }
 
-test "only an admin can set someone else's name" {
-  expect is_allowed("ann", current => current.names.put("ann", "Ann"))
-  expect not is_allowed("bo", current => current.names.put("ann", "Ann"))
-  expect is_allowed("bo", Role.admin.rank(), current => current.names.put("ann", "Ann"))
+test "only an admin can set someone else's name, or change the settings" {
+  other = each("officer", "bo")
+  expect broken_by(each("ann", "admin"), db => db.names.put("ann", "Ann")) == ""
+  expect broken_by(other, db => db.names.put("ann", "Ann")).contains("someone else's name")
+  expect broken_by("admin", db => { db.minimum = 4 }) == ""
+  expect broken_by(other, db => { db.minimum = 4 }).contains("settings")
+  expect broken_by(other, db => { db.time_zone = "Asia/Tokyo" }).contains("settings")
 }
 
-test "only its author can send a reply" {
-  anns = Private("ann", Answers { reasons: [:pay], would_return: :no })
-  expect is_allowed("ann", current => current.answers.put("ann", anns))
-  expect not is_allowed("bo", current => current.answers.put("ann", anns))
+test "only its author can send, change or withdraw a reply" {
+  other = each("bo", "officer", "admin")
+  expect broken_by("flo", db => force_reply(edit db, "flo")) == ""
+  expect broken_by(other, db => force_reply(edit db, "flo")).contains("its author")
+  expect broken_by(other, db => force_reply(edit db, "di")).contains("its author")
+  expect broken_by(other, db => db.envelopes.remove("ann")).contains("its author")
+  expect broken_by(other, db => db.answers.remove("ann")).contains("its author")
+  expect broken_by(other, db => db.answers.put("ann", Private("ann", for_growth)))
+    .contains("its author")
+}
+
+test "only an officer can release a batch" {
+  expect broken_by("officer", db => force_batch(edit db, ["ann", "bo", "cy"])) == ""
+  expect broken_by(each("ann", "admin"), db => force_batch(edit db, ["ann", "bo", "cy"]))
+    .contains("only an officer")
+}
+
+test "a batch meets today's minimum, and the one that each leaver was promised" {
+  raised = State { ..sample_state(), minimum: 4 }
+  expect broken_by("officer", raised, db => force_batch(edit db, ["ann", "bo", "cy"]))
+    .contains("minimum size")
+  expect broken_by("officer", db => force_batch(edit db, ["ann", "bo", "ed"])).contains("promised")
+  expect broken_by("officer", db => force_batch(edit db, ["ann", "bo", "cy", "ed"])) == ""
+}
+
+test "a batch can't claim more replies than it has" {
+  expect broken_by("officer", db => {
+    force_batch(edit db, ["ann"])
+    db.batches.put(2, batch_of(3, for_pay))
+  }).contains("replies")
+}
+
+test "no reply is included before its date" {
+  expect broken_by("officer", db => force_batch(edit db, ["ann", "bo", "di"])).contains("its date")
+}
+
+test "a reply that's in a batch can't be used again, sent again or withdrawn" {
+  expect broken_by("officer", db => force_batch(edit db, ["ann", "bo", "al"])).contains("stays")
+  expect broken_by("al", db => force_reply(edit db, "al")).contains("stays")
+  expect broken_by("al", db => db.envelopes.remove("al")).contains("stays")
+}
+
+test "including a reply deletes its answers" {
+  expect broken_by("officer", db => {
+    force_batch(edit db, ["ann", "bo", "cy"])
+    db.answers.put("ann", Private("ann", for_pay))
+  }).contains("deletes its answers")
+}
+
+test "a batch's totals are those of its replies" {
+  expect broken_by("officer", db => {
+    force_batch(edit db, ["ann", "bo", "cy"])
+    db.batches.put(2, batch_of(3, for_growth))
+  }).contains("totals")
+}
+
+test "a batch never changes, and takes in no latecomer" {
+  who = each("officer", "admin")
+  expect broken_by(who, db => db.batches.remove(1)).contains("never changes")
+  expect broken_by(who, db => db.batches.put(1, batch_of(3, for_growth))).contains("never changes")
+  expect broken_by(who, db => {
+    _ = db.envelopes.update("ann", envelope => { envelope.batch = 1 })
+    db.answers.remove("ann")
+  }).contains("number of replies")
 }
