@@ -4,6 +4,7 @@ import server/two_worlds
 import ./account { signed_in }
 import ./main { play }
 import ./people { invited, leaver, officer }
+import ./replies { reply_of, send_reply }
 
 // This fails if a user can see or change what's another's, or use what's only for another role. It
 // finds each export by itself.
@@ -29,13 +30,14 @@ test "only an admin can tell what a leaver's email address is" with scenarios {
 
 // Each role's list says what it may use, so that a route that's added later is refused too.
 const for_everyone = "/_calls/account/* /_calls/reset/* /_calls/session /_calls/sign_out"
-const not_for_officers = "/_calls/* except {for_everyone} /_calls/replies/mine"
+const not_for_officers = "/_calls/* except {for_everyone}"
 
 // This is called for each of two leavers, on one server.
 fn set_up_users(name: Str) -> Customer {
   (user, signed_out, admin) = (leaver(name), leaver("old-{name}"), signed_in("admin"))
   expect signed_out.post("/_calls/sign_out", "").status() == 204
   (clerk, (former, former_id)) = (officer("clerk-{name}"), invited("left-{name}", :admin))
+  send_reply(user, reply_of())
   Customer {
     people: [user],
     staff: [copy admin, copy clerk],

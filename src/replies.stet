@@ -1,12 +1,124 @@
-// A leaver's own reply.
-import server/backend { User }
+// A leaver's own reply. Nothing here takes an id, so nobody can ask for someone else's.
+import calls { Edit, Seen }
+import time { Date }
+import server/backend { Now, Tx, User }
+import server/private_rows { Private }
 import ../share/questions { Reasons, WouldReturn }
 import ./access
-import ./state { State }
+import ./company_time
+import ./roles { Role }
+import ./state { Answers, Envelope, Minimum, State }
 
-pub data Reply { reasons: Reasons, would_return: WouldReturn }
+pub data Reply { reasons: Reasons, would_return: WouldReturn, earliest_date: Date }
 
-export query mine(user: User, db: State) -> Reply? {
-  answers = try access.own_answers(db, user)
-  Reply { reasons: answers.reasons, would_return: answers.would_return }
+// What a leaver is told before they reply. Their reply keeps these, whatever is set later.
+pub data Terms { minimum: Minimum, time_zone: Text }
+
+pub type Progress =
+  | unsent
+  | held(reply: Reply, is_ready: Bool)
+  | included(batch: Int, released_on: Date)
+
+pub data Standing { progress: Progress, terms: Terms, today: Date }
+
+export query mine(user: User, db: State, now: Now) -> Standing {
+  envelope = access.own_envelope(db, user)
+  Standing {
+    progress: if envelope is some(sent) { progress_of(db, user, sent, now) } else { :unsent },
+    terms: terms_for(db, envelope),
+    today: company_time.today(db, now),
+  }
+}
+
+export mutation send(user: User, edit db: State, edit tx: Tx, terms: Seen<Terms>, reply: Reply) {
+  if waiting_envelope(db, user) is not none {
+    fail calls.invalid("You've already sent a reply. You can change or withdraw that one.")
+  }
+
+  check_date(db, tx.now, reply.earliest_date)
+  seal(edit db, user, terms, reply)
+}
+
+export mutation change(
+  user: User,
+  edit db: State,
+  edit tx: Tx,
+  terms: Seen<Terms>,
+  edited: Edit<Reply>,
+) -> Reply {
+  envelope = waiting_envelope(db, user)
+    else fail calls.invalid("Your reply has been withdrawn. You can send a new one.")
+  saved = open(db, user, envelope)
+  reply = edited.over(saved)
+  if reply.earliest_date != saved.earliest_date { check_date(db, tx.now, reply.earliest_date) }
+  seal(edit db, user, terms, reply)
+  reply
+}
+
+// This takes no `Seen`, since someone who wants out wants out whatever their reply now says.
+export mutation withdraw(user: User, edit db: State) {
+  spec is_included = (old db).envelopes.row(user.id)?.batch is not none
+  claim if user.role == Role.leaver.rank() { fails == is_included }
+  claim if succeeds {
+    db.envelopes.row(user.id) is none and db.answers.row(user.id) is none
+  }
+
+  _ = waiting_envelope(db, user)
+  db.envelopes.remove(user.id)
+  db.answers.remove(user.id)
+}
+
+fn progress_of(db: State, user: User, envelope: Envelope, now: Moment) -> Progress {
+  number = envelope.batch else return :held(open(db, user, envelope), envelope.opens_at <= now)
+  batch = db.batches.get(number) else panic("a batch is never removed")
+  :included(number, batch.released_on)
+}
+
+fn terms_for(db: State, envelope: Envelope?) -> Terms {
+  promised = envelope?.promised_minimum else db.minimum
+  Terms { minimum: max(promised, db.minimum), time_zone: db.time_zone }
+}
+
+// Returns none if they have no reply, and fails if it's in a batch.
+fn waiting_envelope(db: State, user: User) -> Envelope? {
+  envelope = access.own_envelope(db, user)
+  if envelope?.batch is some(number) {
+    fail calls.invalid(
+      "Your reply is already in batch {number}, so it can't be changed or withdrawn."
+    )
+  }
+
+  envelope
+}
+
+fn check_date(db: State, now: Moment, date: Date) {
+  if date < company_time.today(db, now) {
+    fail calls.invalid("That date has passed. Choose today or later.", field: "earliest_date")
+  }
+}
+
+fn open(db: State, user: User, envelope: Envelope) -> Reply {
+  Answers { reasons, would_return } =
+    access.own_answers(db, user) else panic("a waiting reply has answers")
+  Reply { reasons, would_return, earliest_date: envelope.earliest_date }
+}
+
+fn seal(edit db: State, user: User, seen: Seen<Terms>, reply: Reply) {
+  // The rules go by what's on the envelope, so it has to have what the leaver chose and was shown.
+  claim if succeeds {
+    db.envelopes.row(user.id) is some(sealed)
+      and sealed.earliest_date == reply.earliest_date
+      and sealed.promised_minimum == seen.value.minimum
+  }
+
+  terms = terms_for(db, db.envelopes.get(user.id))
+  seen.check_unchanged(
+    terms,
+    message: "The minimum batch size or the time zone has just changed. Check them, and try again.",
+  )
+
+  Reply { reasons, would_return, earliest_date } = reply
+  opens_at = company_time.start_of(db, earliest_date)
+  db.envelopes.put(user.id, Envelope { earliest_date, opens_at, promised_minimum: terms.minimum })
+  db.answers.put(user.id, Private(user.id, Answers { reasons, would_return }))
 }

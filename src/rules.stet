@@ -10,11 +10,56 @@ pub State is saved_state.Stored {
   fn rules(before: State, after: State, edit tx: Tx) {
     // A new table won't compile until it's listed here, so give it a rule.
     State { minimum: _, time_zone: _, names: _, envelopes: _, answers: _, batches: _ } = after
+    is_admin = tx.role == Role.admin.rank()
 
-    admin_rules(before, after, edit tx)
-    authorship_rules(before, after, edit tx)
-    inclusion_rules(before, after, edit tx)
-    batch_rules(before, after, edit tx)
+    kept_settings = tx.keeps_rule(
+      "only an admin can change the settings",
+      is_admin or settings_are_unchanged(before, after),
+    )
+    proved require kept_settings
+
+    kept_author = tx.keeps_rule(
+      "only its author can send, change or withdraw a reply",
+      is_by_author(before, after, tx.user_id),
+    )
+    proved require kept_author
+
+    kept_one_batch = tx.keeps_rule(
+      "a reply that's in a batch stays in that batch",
+      included_replies_stay(before, after),
+    )
+    proved require kept_one_batch
+
+    kept_date =
+      tx.keeps_rule("no reply is included before its date", none_is_early(before, after, tx.now))
+    proved require kept_date
+
+    kept_promise = tx.keeps_rule(
+      "a reply's batch is as large as its author was promised",
+      promises_are_kept(before, after),
+    )
+    proved require kept_promise
+
+    kept_deletion = tx.keeps_rule(
+      "including a reply deletes its answers",
+      included_answers_are_gone(before, after),
+    )
+    proved require kept_deletion
+
+    kept_batches = tx.keeps_rule("a batch never changes", batches_stay(before, after))
+    proved require kept_batches
+
+    kept_minimum = tx.keeps_rule("a batch meets the minimum size", meets_minimum(before, after))
+    proved require kept_minimum
+
+    tx.guard_rule("a batch's totals are those of its replies", totals_add_up(before, after))
+
+    is_officer = tx.role == Role.officer.rank()
+    by_officer = after.batches.all_changes(before.batches, (_, _, _) => is_officer)
+    tx.guard_rule("only an officer can release a batch", by_officer)
+
+    only_own_name = after.names.all_changes(before.names, (id, _, _) => id == tx.user_id)
+    tx.guard_rule("only an admin can set someone else's name", only_own_name or is_admin)
   }
 
   fn invariants(before: State, after: State, edit checks: saved_state.Checks) {
@@ -31,90 +76,66 @@ pub State is saved_state.Stored {
   }
 }
 
-fn admin_rules(before: State, after: State, edit tx: Tx) {
-  is_admin = tx.role >= Role.admin.rank()
-  only_own_name = after.names.all_changes(before.names, (id, _, _) => id == tx.user_id)
-  tx.guard_rule("only an admin can set someone else's name", only_own_name or is_admin)
-
-  same_settings = after.minimum == before.minimum and after.time_zone == before.time_zone
-  kept_settings = tx.keeps_rule("only an admin can change the settings", same_settings or is_admin)
-  proved require kept_settings
+fn settings_are_unchanged(before: State, after: State) -> Bool {
+  after.minimum == before.minimum and after.time_zone == before.time_zone
 }
 
 // All that anyone else can do to a reply is put it in a batch, which deletes its answers.
-fn authorship_rules(before: State, after: State, edit tx: Tx) {
-  own_envelopes = after.envelopes.all_changes(before.envelopes, (author, was, now) => {
-    author == tx.user_id
-      or (was is some(waiting)
-        and now is some(included)
-        and included == Envelope { ..waiting, batch: included.batch })
+fn is_by_author(before: State, after: State, user_id: Str) -> Bool {
+  own_envelopes = after.envelopes.all_changes(before.envelopes, (author, old_row, new_row) => {
+    if author == user_id { return true }
+    (some(waiting), some(included)) = (old_row, new_row) else return false
+    included == Envelope { ..waiting, batch: included.batch }
   })
 
-  own_answers = after.answers.all_changes(before.answers, (author, _, now) => {
-    author == tx.user_id or (now is none and after.envelopes.get(author)?.batch is not none)
+  own_answers = after.answers.all_changes(before.answers, (author, _, new_row) => {
+    author == user_id or (new_row is none and after.envelopes.get(author)?.batch is not none)
   })
 
-  kept_own = tx.keeps_rule(
-    "only its author can send, change or withdraw a reply",
-    own_envelopes and own_answers,
-  )
-  proved require kept_own
+  own_envelopes and own_answers
 }
 
-fn inclusion_rules(before: State, after: State, edit tx: Tx) {
-  stays_put = after.envelopes.all_old_rows(before.envelopes, envelope => envelope.batch is none)
-  kept_put = tx.keeps_rule("a reply that's in a batch stays in that batch", stays_put)
-  proved require kept_put
-
-  never_early = after.envelopes.all_changes(before.envelopes, (_, was, now) => {
-    now?.batch is none or (was is some(waiting) and waiting.opens_at <= tx.now)
-  })
-
-  kept_date = tx.keeps_rule("no reply is included before its date", never_early)
-  proved require kept_date
-
-  as_promised = after.envelopes.all_changes(before.envelopes, (_, was, now) => {
-    number = now?.batch else return true
-    was is some(waiting)
-      and after.batches.get(number) is some(batch)
-      and batch.totals.replies >= waiting.promised_minimum
-  })
-
-  kept_promise =
-    tx.keeps_rule("a reply's batch is as large as its author was promised", as_promised)
-  proved require kept_promise
-
-  is_erased = after.envelopes.all_changes(before.envelopes, (author, _, now) => {
-    now?.batch is none or not after.answers.has(author)
-  })
-
-  kept_erased = tx.keeps_rule("including a reply deletes its answers", is_erased)
-  proved require kept_erased
+fn included_replies_stay(before: State, after: State) -> Bool {
+  after.envelopes.all_old_rows(before.envelopes, envelope => envelope.batch is none)
 }
 
-fn batch_rules(before: State, after: State, edit tx: Tx) {
-  is_fixed = after.batches.all_old_rows(before.batches, _ => false)
-  kept_fixed = tx.keeps_rule("a batch never changes", is_fixed)
-  proved require kept_fixed
+fn none_is_early(before: State, after: State, now: Moment) -> Bool {
+  after.envelopes.all_changes(before.envelopes, (_, old_row, new_row) => {
+    new_row?.batch is none or (old_row is some(waiting) and waiting.opens_at <= now)
+  })
+}
 
-  is_large_enough = after.batches.all_new_values(
+fn promises_are_kept(before: State, after: State) -> Bool {
+  after.envelopes.all_changes(before.envelopes, (_, old_row, new_row) => {
+    number = new_row?.batch else return true
+    batch = after.batches.get(number) else return false
+    old_row is some(waiting) and batch.totals.replies >= waiting.promised_minimum
+  })
+}
+
+fn included_answers_are_gone(before: State, after: State) -> Bool {
+  after.envelopes.all_changes(before.envelopes, (author, _, new_row) => {
+    new_row?.batch is none or not after.answers.has(author)
+  })
+}
+
+fn batches_stay(before: State, after: State) -> Bool {
+  after.batches.all_old_rows(before.batches, _ => false)
+}
+
+fn meets_minimum(before: State, after: State) -> Bool {
+  after.batches.all_new_values(
     before.batches,
     batch => batch.totals.replies,
     size => size >= before.minimum,
   )
-  kept_minimum = tx.keeps_rule("a batch meets the minimum size", is_large_enough)
-  proved require kept_minimum
+}
 
-  by_officer =
-    after.batches.all_changes(before.batches, (_, _, _) => tx.role == Role.officer.rank())
-  tx.guard_rule("only an officer can release a batch", by_officer)
-
-  adds_up = after.batches.all_changes(before.batches, (number, _, batch) => {
+fn totals_add_up(before: State, after: State) -> Bool {
+  after.batches.all_changes(before.batches, (number, _, batch) => {
     authors = after.envelopes.all_with_key(it => it.batch, number).keys()
     batch?.totals == tally.add_up(authors.filter_map(author => saved_answers(before, author)))
   })
-
-  tx.guard_rule("a batch's totals are those of its replies", adds_up)
 }
 
 fn saved_answers(saved: State, author: Str) -> Answers? {

@@ -1,0 +1,109 @@
+// What leavers can do by calling the server directly. A scene starts on March 1, 2027.
+import server/scenarios { TestClient, anonymous, kill, start, stored_rows, wait }
+import ./account { signed_in }
+import ./main { play }
+import ./people { leaver, officer }
+
+with scenarios
+
+pub fn march(day: Int) -> Date { Date.of(2027, 3, day) else panic("March has no such day") }
+
+pub fn reply_of(
+  reasons: Reasons = [:pay],
+  would_return: WouldReturn = :yes,
+  day: Int = 1,
+) -> Reply {
+  Reply { reasons, would_return, earliest_date: march(day) }
+}
+
+pub fn send_reply(author: TestClient, reply: Reply) {
+  author.send(Server.replies.send(terms_shown(author), reply))
+}
+
+pub fn change_reply(author: TestClient, from: Reply, to: Reply) {
+  _ = author.send(Server.replies.change(terms_shown(author), Edit.of(from, to)))
+}
+
+pub fn terms_shown(author: TestClient) -> Seen<Terms> {
+  Seen.of(author.send(Server.replies.mine()).terms)
+}
+
+pub fn progress(author: TestClient) -> Progress { author.send(Server.replies.mine()).progress }
+
+test "a leaver sends a reply, changes it, withdraws it and sends another" {
+  play(() => {
+    (ann, bo) = (leaver("ann"), leaver("bo"))
+    (first, second) = (reply_of(), reply_of([:manager, :work], :no, day: 9))
+    send_reply(ann, first)
+    expect progress(ann) == :held(first, true) and progress(bo) is :unsent
+    change_reply(ann, first, second)
+    bo.send(Server.replies.withdraw())
+    expect progress(ann) == :held(second, false)
+    expect stored_rows("answers").size == 1
+
+    ann.send(Server.replies.withdraw())
+    expect progress(ann) is :unsent and stored_rows("answers").is_empty()
+    send_reply(ann, first)
+    expect progress(ann) == :held(first, true)
+  })
+}
+
+test "a screen that's out of date can't add a reply, overwrite one or bring one back" {
+  play(() => {
+    ann = leaver("ann")
+    send_reply(ann, reply_of())
+    expect send_reply(ann, reply_of([:work])) fails e and e.message.contains("already sent")
+    change_reply(ann, reply_of(), reply_of([:growth]))
+    expect change_reply(ann, reply_of(), reply_of([:work])) fails e
+      and e.code == "changed_elsewhere"
+    ann.send(Server.replies.withdraw())
+    expect change_reply(ann, reply_of([:growth]), reply_of()) fails e
+      and e.message.contains("has been withdrawn")
+    expect progress(ann) is :unsent
+  })
+}
+
+test "a date that has passed can be kept, but not chosen" {
+  play(() => {
+    ann = leaver("ann")
+    send_reply(ann, reply_of())
+    wait(48h)
+    change_reply(ann, reply_of(), reply_of([:work]))
+    expect change_reply(ann, reply_of([:work]), reply_of(day: 2)) fails e
+      and e.message.contains("has passed")
+    expect send_reply(leaver("bo"), reply_of(day: 2)) fails e and e.message.contains("has passed")
+  })
+}
+
+test "a date may be as far off as the calendar goes" {
+  play(() => {
+    ann = leaver("ann")
+    distant = Reply { ..reply_of(), earliest_date: Date { year: 9999, month: 12, day: 31 } }
+    send_reply(ann, distant)
+    expect progress(ann) == :held(distant, false)
+  })
+}
+
+test "only a leaver can reply" {
+  play(() => {
+    sending = Server.replies.send(terms_shown(leaver("ann")), reply_of())
+    expect anonymous().send(sending) fails e and e.kind is :signed_out
+    for other in [officer("olga"), signed_in("admin")] {
+      expect other.send(sending) fails e and e.message.contains("only for people who are leaving")
+    }
+  })
+}
+
+test "a reply that arrives again after a withdrawal and a restart stays withdrawn" {
+  play(() => {
+    ann = leaver("ann")
+    (same_call, sending) =
+      (ann.with_header("idempotency-key", "k1"), Server.replies.send(terms_shown(ann), reply_of()))
+    same_call.send(sending)
+    ann.send(Server.replies.withdraw())
+    kill()
+    start([])
+    same_call.send(sending)
+    expect progress(ann) is :unsent
+  })
+}
