@@ -13,12 +13,17 @@ import server/http
 import server/private_rows
 import server/saved_state
 import ./access
+import ./batches
 import ./people
 import ./routes
 import ./state { database }
 
 // Only these can look at a leaver's saved answers.
-claim never uses private_rows.read_as except [access.own_answers, state.State.rules]
+claim never uses private_rows.read_as except [
+  access.own_answers,
+  batches.include,
+  state.State.rules,
+]
 
 fn main() {
   system.private_file_modes()  // so that this machine's other users can't read what it saves

@@ -1,0 +1,82 @@
+// What the personnel officer sees and does.
+import calls { Seen }
+import time { Date }
+import server/backend { Now, Tx, User }
+import server/private_rows
+import ../share/totals { Totals }
+import ./access
+import ./company_time
+import ./state { Answers, State }
+import ./tally
+
+pub data Batch { key number: Int, released_on: Date, totals: Totals }
+
+// `needed` is above `minimum` if one of the replies was promised a larger batch.
+pub data NextBatch { number: Int, ready: Size, needed: Int, minimum: Int }
+
+// Gives the oldest first.
+export query released(user: User, db: State) -> List<Batch> {
+  access.permit(user, :see_totals)
+  db.batches.all().to_list().map(((number, saved)) => Batch {
+    number,
+    released_on: saved.released_on,
+    totals: saved.totals,
+  })
+}
+
+export query next(user: User, db: State, now: Now) -> NextBatch {
+  access.permit(user, :see_totals)
+  next_batch(db, ready_authors(db, now))
+}
+
+// Puts every reply that's ready in a new batch, and returns its number. If the officer could pick
+// among them, they could put a stranger with four friends whose answers they know.
+export mutation release(user: User, edit db: State, edit tx: Tx, seen: Seen<NextBatch>) -> Int {
+  access.permit(user, :release)
+  if db.batches.has(seen.value.number) {
+    fail calls.invalid("Batch {seen.value.number} has already been released.")
+  }
+
+  authors = ready_authors(db, tx.now)
+  batch = next_batch(db, authors)
+  if batch.ready < batch.needed {
+    fail calls.invalid("This batch needs {batch.needed} replies, and has only {batch.ready}.")
+  }
+
+  seen.check_unchanged(
+    batch,
+    message: "The batch has changed since you saw it. Check it, and try again.",
+  )
+  include(edit db, authors, batch.number, company_time.today(db, tx.now))
+  batch.number
+}
+
+fn ready_authors(db: State, now: Moment) -> List<Text> {
+  db.envelopes.all_by(it => it.waiting).through(now).keys()
+}
+
+fn next_batch(db: State, authors: [Text]) -> NextBatch {
+  promised = authors.filter_map(author => db.envelopes.get(author)?.promised_minimum)
+  NextBatch {
+    number: db.batches.size() + 1,
+    ready: authors.size,
+    needed: max(db.minimum, promised.max() else db.minimum),
+    minimum: db.minimum,
+  }
+}
+
+// Saves the totals of these replies, and deletes their answers. It returns nothing, so no answer
+// can reach its caller.
+pub fn include(edit db: State, authors: [Text], number: Int, today: Date) {
+  totals = tally.add_up(authors.map(author => unseal(db, author)))
+  db.batches.insert(number, state.Batch { released_on: today, totals })
+  for author in authors {
+    _ = db.envelopes.update(author, envelope => { envelope.batch = number })
+    db.answers.remove(author)
+  }
+}
+
+fn unseal(db: State, author: Str) -> Answers {
+  stored = db.answers.get(author) else panic("a waiting reply has answers")
+  stored.read(private_rows.read_as(author)) else panic("answers belong to their author")
+}

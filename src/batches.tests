@@ -1,0 +1,155 @@
+// Releasing batches by calling the server directly. The minimum is five.
+import tasks
+import server/scenarios { TestClient, anonymous, kill, start, stored_rows, wait }
+import ./account { signed_in }
+import ./main { play }
+import ./people { leaver, officer }
+import ./replies { Reply, change_reply, march, progress, reply_of, send_reply }
+
+with scenarios
+
+// Invites each of these people, and has them send the same reply.
+pub fn replied(names: [Str], reply: Reply = reply_of()) -> List<TestClient> {
+  authors = names.map(name => leaver(name))
+  for author in authors { send_reply(author, reply) }
+  authors
+}
+
+pub fn shown(client: TestClient) -> NextBatch { client.send(Server.batches.next()) }
+
+pub fn release_next(client: TestClient) -> Int {
+  client.send(Server.batches.release(Seen.of(shown(client))))
+}
+
+pub fn sizes(client: TestClient) -> List<Size> {
+  client.send(Server.batches.released()).map(batch => batch.totals.replies)
+}
+
+test "four replies can't be released, and five can" {
+  play(() => {
+    olga = officer("olga")
+    expect release_next(olga) fails e and e.message.contains("has only 0")
+    _ = replied(["a", "b", "c", "d"])
+    forged = Seen.of(NextBatch { ..shown(olga), needed: 4, minimum: 4 })
+    expect olga.send(Server.batches.release(forged)) fails e
+      and e.message == "This batch needs 5 replies, and has only 4."
+    _ = replied(["e"])
+    expect release_next(olga) == 1 and sizes(olga) == [5]
+    expect shown(olga) == NextBatch { number: 2, ready: 0, needed: 5, minimum: 5 }
+  })
+}
+
+test "a reply waits for its date, and goes in one batch, which stays as it was" {
+  play(() => {
+    olga = officer("olga")
+    _ = replied(["a", "b", "c", "d", "e"], reply_of([:pay], :yes))
+    late = replied(["f"], reply_of([:manager], :no, day: 2))
+    _ = release_next(olga)
+    first = copy olga.send(Server.batches.released())[0]
+    expect first.totals.chose(:pay) == 5 and first.totals.chose(:manager) == 0
+
+    _ = replied(["g", "h", "i", "j"], reply_of([:work, :manager], :maybe))
+    wait(14h + 50m)
+    expect shown(olga).ready == 4
+    wait(10m)
+    expect release_next(olga) == 2 and progress(late[0]) == :included(2, march(2))
+
+    kill()
+    start([])
+    [again, second] = olga.send(Server.batches.released()) else panic("there are two batches")
+    expect again == first and second.totals.replies == 5
+    expect second.totals.chose(:pay) == 0 and second.totals.chose(:manager) == 5
+    expect second.totals.said(:maybe) == 4 and second.totals.said(:no) == 1
+  })
+}
+
+test "a batch has a reply as it was last changed, and nothing of one that was withdrawn" {
+  play(() => {
+    (olga, authors) = (officer("olga"), replied(["a", "b", "c", "d", "e", "f", "g"]))
+    change_reply(authors[0], reply_of(), reply_of([:work]))
+    change_reply(authors[1], reply_of(), reply_of(day: 20))
+    authors[2].send(Server.replies.withdraw())
+    _ = release_next(olga)
+    totals = copy olga.send(Server.batches.released())[0].totals
+    expect totals.replies == 5 and totals.chose(:pay) == 4 and totals.chose(:work) == 1
+  })
+}
+
+test "a reply that's in a batch is deleted, and can't be withdrawn, changed or sent again" {
+  play(() => {
+    ann = copy replied(["ann", "b", "c", "d", "e"])[0]
+    _ = release_next(officer("olga"))
+    expect stored_rows("answers").is_empty()
+    too_late = "Your reply is already in batch 1, so it can't be changed or withdrawn."
+    expect ann.send(Server.replies.withdraw()) fails e and e.message == too_late
+    expect change_reply(ann, reply_of(), reply_of([:work])) fails e and e.message == too_late
+    expect send_reply(ann, reply_of()) fails e and e.message == too_late
+  })
+}
+
+test "only an officer can see counts and totals, or release a batch" {
+  play(() => {
+    ann = copy replied(["ann", "b", "c", "d", "e"])[0]
+    releasing = Server.batches.release(Seen.of(shown(officer("olga"))))
+    expect anonymous().send(releasing) fails e and e.kind is :signed_out
+    for other in [ann, signed_in("admin")] {
+      expect other.send(releasing) fails e and e.message.contains("Only a personnel officer")
+      expect shown(other) fails e and e.message.contains("Only a personnel officer")
+      expect sizes(other) fails e and e.message.contains("Only a personnel officer")
+    }
+  })
+}
+
+test "a batch isn't released if it has changed since the officer saw it" {
+  play(() => {
+    (olga, authors) = (officer("olga"), replied(["a", "b", "c", "d", "e", "f"]))
+    releasing = Server.batches.release(Seen.of(shown(olga)))
+    authors[0].send(Server.replies.withdraw())
+    expect olga.send(releasing) fails e and e.message.contains("changed since you saw it")
+    authors[1].send(Server.replies.withdraw())
+    expect olga.send(releasing) fails e and e.message.contains("has only 4")
+  })
+}
+
+test "two officers who release at once make one batch" {
+  play(() => {
+    _ = replied(["a", "b", "c", "d", "e"])
+    officers = [officer("olga"), officer("omar")]
+    releasing = Server.batches.release(Seen.of(shown(officers[0])))
+    simulate(only: [], () => {
+      outcomes = tasks.map_index(2, i => officers[i].post_call(releasing))
+      expect outcomes.count(it => it.status() == 200) == 1
+      expect outcomes.count(it => it.contains("Batch 1 has already been released.")) == 1
+      expect sizes(officers[0]) == [5]
+    })
+  })
+}
+
+test "if the fifth leaver withdraws as the officer releases, exactly one of them succeeds" {
+  play(() => {
+    (olga, authors) = (officer("olga"), replied(["a", "b", "c", "d", "e"]))
+    racing = [
+      olga.new_call(Server.batches.release(Seen.of(shown(olga)))),
+      authors[0].new_call(Server.replies.withdraw()),
+    ]
+
+    simulate(only: [], () => {
+      worked = tasks.map_index(2, i => racing[i].send().status() < 300)
+      expect worked[0] != worked[1]
+      expect if worked[0] { sizes(olga) == [5] } else { sizes(olga).is_empty() }
+      expect worked[1] == (progress(authors[0]) is :unsent)
+    })
+  })
+}
+
+test "a batch is released whole and once, even if the server crashes or its disk fails" {
+  play(() => {
+    (olga, authors) = (officer("olga"), replied(["a", "b", "c", "d", "e"]))
+    releasing = Server.batches.release(Seen.of(shown(olga)))
+    same_call = olga.with_header("idempotency-key", "first-release")
+    _ = simulate(() => same_call.post_call(releasing))
+    expect same_call.send(releasing) == 1
+    expect sizes(olga) == [5] and shown(olga).ready == 0
+    expect authors.all(author => progress(author) is :included(1, _))
+  })
+}
