@@ -1,0 +1,73 @@
+import server/scenarios { wait }
+import ./account { signed_in }
+import ./batches { NextBatch, release_next, replied, shown }
+import ./main { play }
+import ./people { leaver, officer }
+import ./replies { change_reply, reply_of, send_reply, terms_shown }
+
+with scenarios
+
+pub fn configure(minimum: Minimum = 5, time_zone: Str = "UTC") {
+  admin = signed_in("admin")
+  edited = Edit.of(admin.send(Server.company.settings()), Settings { minimum, time_zone })
+  _ = admin.send(Server.company.change_settings(edited))
+}
+
+test "lowering the minimum doesn't lower it for a reply that was sent, even if that's changed" {
+  play(() => {
+    (olga, ann) = (officer("olga"), copy replied(["ann"])[0])
+    configure(minimum: 3)
+    change_reply(ann, reply_of(), reply_of([:work]))
+    _ = replied(["b", "c", "d"])
+    expect shown(olga) == NextBatch { number: 1, ready: 4, needed: 5, minimum: 3 }
+    expect release_next(olga) fails e and e.message.contains("needs 5 replies")
+    ann.send(Server.replies.withdraw())
+    expect release_next(olga) == 1
+  })
+}
+
+test "raising the minimum raises it for replies that were sent" {
+  play(() => {
+    _ = replied(["a", "b", "c", "d", "e"])
+    configure(minimum: 6)
+    expect release_next(officer("olga")) fails e and e.message.contains("needs 6 replies")
+  })
+}
+
+test "a reply isn't saved under terms that its author wasn't shown" {
+  play(() => {
+    ann = leaver("ann")
+    sending = Server.replies.send(terms_shown(ann), reply_of())
+    configure(minimum: 3)
+    expect ann.send(sending) fails e and e.message.contains("has just changed")
+  })
+}
+
+test "a date begins at the company's midnight, and a later change of zone can't bring it forward" {
+  play(() => {
+    configure(time_zone: "America/Los_Angeles")  // It's 01:00 there.
+    (olga, _) = (officer("olga"), replied(["ann"], reply_of(day: 2)))
+    configure(time_zone: "Asia/Tokyo")
+    wait(10h)
+    expect send_reply(leaver("bo"), reply_of(day: 1)) fails e and e.message.contains("has passed")
+    wait(12h + 50m)
+    expect shown(olga).ready == 0
+    wait(10m)
+    expect shown(olga).ready == 1
+  })
+}
+
+test "an officer can't change the settings, and an admin can't save bad ones" {
+  play(() => {
+    usual = Settings { minimum: 5, time_zone: "UTC" }
+    lowering = Server.company.change_settings(Edit.of(usual, Settings { ..usual, minimum: 3 }))
+    expect officer("olga").send(lowering) fails e and e.kind is :forbidden
+    expect configure(time_zone: "Mars/Olympus") fails e and e.message.contains("from the list")
+
+    to_two =
+      `{"edited":{"was":{"minimum":5,"time_zone":"UTC"},"now":{"minimum":2,"time_zone":"UTC"}}}`
+    expect signed_in("admin")
+      .post("/_calls/company/change_settings", to_two)
+      .contains("from 3 to 50")
+  })
+}
