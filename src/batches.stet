@@ -52,7 +52,11 @@ export mutation release(user: User, edit db: State, edit tx: Tx, seen: Seen<Next
 }
 
 fn ready_authors(db: State, now: Moment) -> List<Text> {
-  db.envelopes.all_by(it => it.waiting).through(now).keys()
+  db.envelopes
+    .all_by(it => it.waiting)
+    .through(now)
+    .keys()
+    .filter(author => not db.disabled_since.has(author))
 }
 
 fn next_batch(db: State, authors: [Text]) -> NextBatch {

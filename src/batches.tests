@@ -3,7 +3,7 @@ import tasks
 import server/scenarios { TestClient, anonymous, kill, start, stored_rows, wait }
 import ./account { signed_in }
 import ./main { play }
-import ./people { leaver, officer }
+import ./people { invited, leaver, officer }
 import ./replies { Reply, change_reply, march, progress, reply_of, send_reply }
 
 with scenarios
@@ -84,6 +84,18 @@ test "a reply that's in a batch is deleted, and can't be withdrawn, changed or s
     expect ann.send(Server.replies.withdraw()) fails e and e.message == too_late
     expect change_reply(ann, reply_of(), reply_of([:work])) fails e and e.message == too_late
     expect send_reply(ann, reply_of()) fails e and e.message == too_late
+  })
+}
+
+test "a reply is left out for as long as its author can't sign in to withdraw it" {
+  play(() => {
+    (admin, olga, (ann, ann_id)) = (signed_in("admin"), officer("olga"), invited("ann"))
+    send_reply(ann, reply_of())
+    _ = replied(["a", "b", "c", "d", "e"])
+    admin.send(Server.people.set_disabled(ann_id, true))
+    expect release_next(olga) == 1 and sizes(olga) == [5] and shown(olga).ready == 0
+    admin.send(Server.people.set_disabled(ann_id, false))
+    expect shown(olga).ready == 1 and progress(signed_in("ann")) == :held(reply_of(), true)
   })
 }
 

@@ -70,6 +70,7 @@ Invitation is backend.Change {
 export mutation withdraw(staff: Staff, edit db: State, edit tx: Tx, id: Text) {
   members.withdraw_invitation(edit tx, id, members.as_staff(staff), database)
   db.names.remove(id)
+  db.disabled_since.remove(id)
 }
 
 // Moves someone between officer and admin. A leaver who became an officer would know one of the
@@ -83,17 +84,20 @@ export mutation set_role(staff: Staff, edit _db: State, edit tx: Tx, id: Text, r
   members.set_role(edit tx, id, role.rank(), members.as_staff(staff), database)
 }
 
-// Someone who is disabled is signed out and can't sign in, and their rows stay.
+// Someone who is disabled is signed out and can't sign in. Since they can't withdraw their reply,
+// it's left out of batches meanwhile.
 export mutation set_disabled(
   staff: Staff,
-  edit _db: State,
+  edit db: State,
   edit tx: Tx,
   id: Text,
   is_disabled: Bool,
 ) {
   if is_disabled {
     members.disable(edit tx, id, members.as_staff(staff), database)
+    db.disabled_since.put(id, tx.now)
   } else {
     members.enable(edit tx, id, members.as_staff(staff), database)
+    db.disabled_since.remove(id)
   }
 }

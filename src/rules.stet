@@ -9,7 +9,16 @@ pub State is saved_state.Stored {
 
   fn rules(before: State, after: State, edit tx: Tx) {
     // A new table won't compile until it's listed here, so give it a rule.
-    State { minimum: _, time_zone: _, names: _, envelopes: _, answers: _, batches: _ } = after
+    State {
+      minimum: _,
+      time_zone: _,
+      names: _,
+      envelopes: _,
+      answers: _,
+      disabled_since: _,
+      batches: _,
+    } = after
+
     is_admin = tx.role == Role.admin.rank()
 
     kept_settings = tx.keeps_rule(
@@ -33,6 +42,12 @@ pub State is saved_state.Stored {
     kept_date =
       tx.keeps_rule("no reply is included before its date", none_is_early(before, after, tx.now))
     proved require kept_date
+
+    kept_consent = tx.keeps_rule(
+      "no reply is included while its author is disabled",
+      authors_could_withdraw(before, after),
+    )
+    proved require kept_consent
 
     kept_promise = tx.keeps_rule(
       "a reply's batch is as large as its author was promised",
@@ -60,6 +75,9 @@ pub State is saved_state.Stored {
 
     only_own_name = after.names.all_changes(before.names, (id, _, _) => id == tx.user_id)
     tx.guard_rule("only an admin can set someone else's name", only_own_name or is_admin)
+
+    by_admin = after.disabled_since.all_changes(before.disabled_since, (_, _, _) => is_admin)
+    tx.guard_rule("only an admin can disable or enable someone", by_admin)
   }
 
   fn invariants(before: State, after: State, edit checks: saved_state.Checks) {
@@ -102,6 +120,12 @@ fn included_replies_stay(before: State, after: State) -> Bool {
 fn none_is_early(before: State, after: State, now: Moment) -> Bool {
   after.envelopes.all_changes(before.envelopes, (_, old_row, new_row) => {
     new_row?.batch is none or (old_row is some(waiting) and waiting.opens_at <= now)
+  })
+}
+
+fn authors_could_withdraw(before: State, after: State) -> Bool {
+  after.envelopes.all_changes(before.envelopes, (author, _, new_row) => {
+    new_row?.batch is none or not before.disabled_since.has(author)
   })
 }
 

@@ -50,6 +50,7 @@ pub type State {
   pub names: store.Table<Text, UserName> = store.Table(),
   pub envelopes: store.Table<Text, Envelope, store.InMemory, EnvelopeIndexes> = store.Table(),
   pub answers: store.Table<Text, Private<Answers>> = store.Table(),
+  pub disabled_since: store.Table<Text, Moment> = store.Table(),
 
   pub batches: store.Table<Int, Batch> = store.Table(),  // by number, from 1
 }

@@ -117,3 +117,14 @@ test "a batch never changes, and takes in no latecomer" {
     db.answers.remove("ann")
   }).contains("number of replies")
 }
+
+test "only an admin can disable someone, whose reply then isn't included" {
+  since = today.start_of_day()
+  expect broken_by("admin", db => db.disabled_since.put("cy", since)) == ""
+  expect broken_by("officer", db => db.disabled_since.put("cy", since)).contains("only an admin")
+
+  var without_cy = sample_state()
+  without_cy.disabled_since.put("cy", since)
+  expect broken_by("officer", without_cy, db => force_batch(edit db, ["ann", "bo", "cy"]))
+    .contains("is disabled")
+}
