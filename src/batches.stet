@@ -6,7 +6,7 @@ import server/private_rows
 import ../share/totals { Totals }
 import ./access
 import ./company_time
-import ./state { Answers, State }
+import ./state { Answers, Envelope, State }
 import ./tally
 
 pub data Batch { key number: Int, released_on: Date, totals: Totals }
@@ -52,11 +52,16 @@ export mutation release(user: User, edit db: State, edit tx: Tx, seen: Seen<Next
 }
 
 fn ready_authors(db: State, now: Moment) -> List<Text> {
-  db.envelopes
-    .all_by(it => it.waiting)
-    .through(now)
-    .keys()
-    .filter(author => not db.disabled_since.has(author))
+  claim every author: Text {
+    result.has(author)
+      == (db.envelopes.row(author) is some(envelope)
+        and envelope.batch is none
+        and envelope.opens_at <= now
+        and db.disabled_since.row(author) is none)
+  }
+
+  due = db.envelopes.all_by(it => it.waiting).through(now).keys()
+  due.filter(author => not db.disabled_since.has(author))
 }
 
 fn next_batch(db: State, authors: [Text]) -> NextBatch {
@@ -74,8 +79,12 @@ fn next_batch(db: State, authors: [Text]) -> NextBatch {
 pub fn include(edit db: State, authors: [Text], number: Int, today: Date) {
   totals = tally.add_up(authors.map(author => unseal(db, author)))
   db.batches.insert(number, state.Batch { released_on: today, totals })
-  for author in authors {
-    _ = db.envelopes.update(author, envelope => { envelope.batch = number })
+  for done, author in authors {
+    invariant db.envelopes.sum_change(old db.envelopes, state.times_included) == some(done)
+
+    envelope = db.envelopes.get(author) else panic("a reply that's ready has an envelope")
+    if envelope.batch is not none { panic("a reply that's ready is in no batch") }
+    db.envelopes.put(author, Envelope { ..envelope, batch: number })
     db.answers.remove(author)
   }
 }

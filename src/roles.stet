@@ -16,6 +16,6 @@ pub fn with_rank(rank: Int) -> Role {
     if rank == role.rank() { result == role }
   }
 
-  if rank == Role.admin.rank() { return :admin }
+  if rank >= Role.admin.rank() { return :admin }
   if rank == Role.officer.rank() { :officer } else { :leaver }
 }

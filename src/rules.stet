@@ -19,7 +19,7 @@ pub State is saved_state.Stored {
       batches: _,
     } = after
 
-    is_admin = tx.role == Role.admin.rank()
+    is_admin = tx.role >= Role.admin.rank()
 
     kept_settings = tx.keeps_rule(
       "only an admin can change the settings",
@@ -67,6 +67,12 @@ pub State is saved_state.Stored {
     kept_minimum = tx.keeps_rule("a batch meets the minimum size", meets_minimum(before, after))
     proved require kept_minimum
 
+    kept_size = tx.keeps_rule(
+      "a new batch's size is the number of replies put in it",
+      size_is_true(before, after),
+    )
+    proved require kept_size
+
     tx.guard_rule("a batch's totals are those of its replies", totals_add_up(before, after))
 
     is_officer = tx.role == Role.officer.rank()
@@ -84,13 +90,12 @@ pub State is saved_state.Stored {
     sizes_match = after.envelopes.totals_match(
       before.envelopes,
       key: envelope => envelope.batch else 0,
-      amount: envelope => if envelope.batch is none { 0 } else { 1 },
+      amount: times_included,
       totals: after.batches,
       totals_before: before.batches,
       total: batch => batch.totals.replies,
     )
-    kept_sizes = checks.keeps_rule("a batch's size is the number of replies in it", sizes_match)
-    proved require kept_sizes
+    checks.guard_rule("a batch's size is the number of replies in it", sizes_match)
   }
 }
 
@@ -153,6 +158,18 @@ fn meets_minimum(before: State, after: State) -> Bool {
     batch => batch.totals.replies,
     size => size >= before.minimum,
   )
+}
+
+fn size_is_true(before: State, after: State) -> Bool {
+  next = before.batches.size() + 1
+  added = after.envelopes.total_change(before.envelopes, times_included)
+  after.envelopes.all_new_values(
+    before.envelopes,
+    it => it.batch,
+    batch => (batch else next) == next,
+  )
+    and after.batches.all_changes(before.batches, (number, _, _) => number == next)
+    and after.batches.total_change(before.batches, batch => batch.totals.replies) == added
 }
 
 fn totals_add_up(before: State, after: State) -> Bool {

@@ -29,6 +29,10 @@ pub data Envelope {
   batch: Int? = none,
 }
 
+pub fn times_included(envelope: Envelope) -> Int {
+  if envelope.batch is none { 0 } else { 1 }
+}
+
 pub data EnvelopeIndexes { waiting: store.Index<Moment>, batch: store.Index<Int> }
 
 pub EnvelopeIndexes is store.Indexes<Text, Envelope> {

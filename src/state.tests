@@ -81,7 +81,7 @@ test "a batch can't claim more replies than it has" {
   expect broken_by("officer", db => {
     force_batch(edit db, ["ann"])
     db.batches.put(2, batch_of(3, for_pay))
-  }).contains("replies")
+  }).contains("replies put in it")
 }
 
 test "no reply is included before its date" {
