@@ -16,6 +16,7 @@ import ./access
 import ./batches
 import ./people
 import ./routes
+import ./secrecy  // so that a release proves it
 import ./state { database }
 
 // Only these can look at a leaver's saved answers.

@@ -1,0 +1,63 @@
+// Each of these plays a scene twice, changing only a secret. It fails if any route, including one
+// that's added later, then sends an outsider something different.
+import server/scenarios { anonymous }
+import server/two_worlds
+import ./account { signed_in }
+import ./batches { release_next, replied }
+import ./company { configure }
+import ./main { play }
+import ./people { leaver, officer }
+import ./replies { change_reply, reply_of, terms_shown }
+
+with scenarios
+
+test "nobody else can tell what a waiting reply says" {
+  set_time_limit(5m)
+  two_worlds.run(play, worlds => {
+    (olga, ann) = (officer("olga"), leaver("ann"))
+    terms = terms_shown(ann)
+    _ = worlds.secretly_either(
+      owner: ann,
+      outsiders: [olga, signed_in("admin"), leaver("bo"), anonymous()],
+      () => ann.post_call(Server.replies.send(terms, reply_of([:pay], :yes))),
+      () => ann.post_call(Server.replies.send(terms, reply_of([:manager, :culture], :no))),
+    )
+
+    expect release_next(olga) fails e and e.message.contains("needs 5 replies")
+  })
+}
+
+test "nobody else can tell that there's a reply before its date" {
+  set_time_limit(5m)
+  two_worlds.run(play, worlds => {
+    (olga, ann) = (officer("olga"), leaver("ann"))
+    terms = terms_shown(ann)
+    _ = worlds.secretly(
+      owner: ann,
+      outsiders: [olga, signed_in("admin"), leaver("bo")],
+      () => ann.post_call(Server.replies.send(terms, reply_of(day: 20))),
+    )
+
+    expect release_next(olga) fails e and e.message.contains("needs 5 replies")
+  })
+}
+
+test "nobody else can tell which of two leavers is in a batch" {
+  set_time_limit(5m)
+  two_worlds.run(play, worlds => {
+    configure(minimum: 3)
+    (olga, ann, bo, others) = (officer("olga"), leaver("ann"), leaver("bo"), replied(["c", "d"]))
+    sending = Server.replies.send(terms_shown(ann), reply_of([:manager], :no))
+    _ = worlds.secretly_either(
+      owner: ann,
+      outsiders: [olga, signed_in("admin"), others[0]],
+      () => ann.post_call(sending),
+      () => bo.post_call(sending),
+    )
+
+    expect release_next(olga) == 1
+    expect others[0].send(Server.replies.withdraw()) fails e and e.message.contains("in batch 1")
+    expect change_reply(others[0], reply_of(), reply_of()) fails e
+      and e.message.contains("in batch 1")
+  })
+}
