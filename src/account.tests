@@ -37,3 +37,14 @@ test "signing in takes the right password, which its owner can change" with scen
     expect tab.is_visible("Your password has been changed.")
   })
 }
+
+test "signing out clears every tab" with scenarios, test_tabs {
+  play(() => {
+    (_, tab) = (leaver("ann"), open_tab("/account"))
+    sign_in_by_form(tab, "ann", "a-password")
+    other = open_tab("/")
+    other.click("Account menu")
+    other.click("Sign out")
+    expect tab.is_visible("Sign in") and not tab.is_visible("Your account")
+  })
+}

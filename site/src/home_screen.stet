@@ -1,10 +1,14 @@
-// The first screen.
-import ../../src/replies
-import ./layout { Layout }
+// Sends each person to the screen for their role.
+import router
+import ../../src/account
+import ./layout { Shell }
 
-view HomeScreen() at "/" in Layout {
-  live standing = await Server.replies.mine()
+view HomeScreen() at "/" in Shell {
+  live profile = await Server.account.profile()
 
-  if @standing.progress is :unsent { <p>"You haven't replied yet."</p> }
-  <button on.click={Server.sign_out("/")}>"Sign out"</button>
+  task move_on {
+    if @profile.role is :admin { router.replace("/people") }
+  }
+
+  <main aria-busy="true"></main>
 }

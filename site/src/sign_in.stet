@@ -4,7 +4,7 @@ import ./layout { Field }
 
 pub view SignInForm() {
   <div class="card stack sign-in">
-    <h1>"Welcome"</h1>
+    <h2>"Welcome"</h2>
     <form on.submit={await Server.account.sign_in(form)}>
       <Field label="Email" name="email" type="email" required autocomplete="username"/>
       <Field
@@ -18,6 +18,7 @@ pub view SignInForm() {
       // This loads a new page, so that SignInAgain doesn't stay over it.
       <a href="/forgot-password" rel="external">"Forgot your password?"</a>
     </form>
+    <small class="muted">"New here? Open the link in your invitation to choose a password."</small>
   </div>
 }
 
