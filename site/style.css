@@ -6,7 +6,7 @@
   --font-size: 15px;
   --font-heading: "Iowan Old Style", Charter, "Palatino Linotype", Georgia, serif;
   --radius: 0.625rem;
-  --tint: color-mix(in oklab, var(--primary) 10%, var(--background));
+  --tint: color-mix(in oklab, var(--primary) 10%, var(--card));
 }
 
 h1 { font-size: 1.9rem }

@@ -1,6 +1,9 @@
-// What leavers can do by calling the server directly. A scene starts on March 1, 2027.
+// What leavers can do, by calling the server and on the page. A scene starts on March 1, 2027.
+import test_tabs { BrowserTab, css }
 import server/scenarios { TestClient, anonymous, kill, start, stored_rows, wait }
 import ./account { signed_in }
+import ./batches { release_next, replied }
+import ./company { configure }
 import ./main { play }
 import ./people { leaver, officer }
 
@@ -105,5 +108,88 @@ test "a reply that arrives again after a withdrawal and a restart stays withdraw
     start([])
     same_call.send(sending)
     expect progress(ann) is :unsent
+  })
+}
+
+// ## Through the page
+
+fn fill_in(tab: BrowserTab) {
+  for choice in ["Workload", "My manager", "Maybe", "In a month"] { tab.click(choice) }
+}
+
+test "a leaver seals a reply, changes it and withdraws it" with test_tabs {
+  play(() => {
+    configure(minimum: 7)
+    tab = leaver("ann").open_tab("/")
+    expect tab.has_text(css("aside"), "at least 6 others")
+    fill_in(tab)
+    tab.click("Seal my reply")
+    expect tab.texts(css(".answer")) == ["My manager", "Workload", "Maybe"]
+    expect tab.texts(css("[aria-current=step] small")) == ["Until April 1, 2027"]
+
+    for choice in ["Change my reply", "Workload", "No", "Today", "Save changes"] {
+      tab.click(choice)
+    }
+
+    expect tab.texts(css(".answer")) == ["My manager", "No"]
+    expect tab.texts(css("[aria-current=step] small")) == ["Waits for a batch of 7 or more"]
+
+    tab.click("Withdraw my reply")
+    tab.click("Cancel")
+    expect tab.is_visible("Your reply is sealed")
+    tab.click("Withdraw my reply")
+    tab.click("Withdraw")
+    expect tab.is_visible("Your reply has been withdrawn.") and not tab.is_checked("My manager")
+  })
+}
+
+test "each mistake is explained, and what was chosen stays" with test_tabs {
+  play(() => {
+    tab = leaver("ann").open_tab("/")
+    tab.type("Earliest date", "2027-02-28")
+    tab.click("Seal my reply")
+    expect tab.is_visible("Choose at least one reason.")
+    expect tab.count(css("fieldset[name=would_return] .field-error")) == 1
+    tab.click("Workload")
+    tab.click("Yes")
+    tab.click("Seal my reply")
+    expect tab.is_visible("That date has passed. Choose today or later.")
+    expect tab.is_checked("Workload") and tab.is_checked("Yes")
+  })
+}
+
+test "a reply is saved once, whatever the network does" with test_tabs {
+  play(() => {
+    tab = leaver("ann").open_tab("/")
+    fill_in(tab)
+    tab.set_network(each(:lost_request(1), :lost_reply(1), :repeat(5s)))
+    tab.click("Seal my reply")
+    wait(45s)
+    expect tab.is_visible("Your reply is sealed") and not tab.has_text(css("body"), "already sent")
+  })
+}
+
+test "a half-finished reply isn't kept on the device" with test_tabs {
+  play(() => {
+    tab = leaver("ann").open_tab("/")
+    fill_in(tab)
+    tab.type("Earliest date", "2027-05-05")
+    wait(5s)
+    tab.reload()
+    expect not tab.is_checked("Workload") and tab.value("Earliest date") == ""
+  })
+}
+
+test "a leaver whose withdrawal is overtaken by a release is told so" with test_tabs {
+  play(() => {
+    (olga, tab) = (officer("olga"), replied(["ann", "b", "c", "d", "e"])[0].open_tab("/"))
+    tab.click("Withdraw my reply")
+    tab.set_network(:late_request(5s))
+    tab.click("Withdraw")
+    _ = release_next(olga)
+    wait(20s)
+    expect tab.has_text(css("body"), "Your reply is already in batch 1")
+    expect tab.is_visible("It went into batch 1 on March 1, 2027.")
+    expect not tab.is_visible("Your reply has been withdrawn.")
   })
 }

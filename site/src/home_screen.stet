@@ -7,7 +7,11 @@ view HomeScreen() at "/" in Shell {
   live profile = await Server.account.profile()
 
   task move_on {
-    if @profile.role is :admin { router.replace("/people") }
+    match @profile.role {
+      :leaver => router.replace("/reply")
+      :officer => {}
+      :admin => router.replace("/people")
+    }
   }
 
   <main aria-busy="true"></main>
