@@ -1,7 +1,9 @@
-// Releasing batches by calling the server directly. The minimum is five.
+// Releasing batches by calling the server and on the page. The minimum is five.
 import tasks
+import test_tabs { becomes_true, css }
 import server/scenarios { TestClient, anonymous, kill, start, stored_rows, wait }
 import ./account { signed_in }
+import ./company { configure }
 import ./main { play }
 import ./people { invited, leaver, officer }
 import ./replies { Reply, change_reply, march, progress, reply_of, send_reply }
@@ -163,5 +165,56 @@ test "a batch is released whole and once, even if the server crashes or its disk
     expect same_call.send(releasing) == 1
     expect sizes(olga) == [5] and shown(olga).ready == 0
     expect authors.all(author => progress(author) is :included(1, _))
+  })
+}
+
+// ## Through the page
+
+test "the officer watches a batch fill, and releases it" with test_tabs {
+  play(() => {
+    _ = (replied(["a", "b", "c"]), replied(["later"], reply_of(day: 9)))
+    tab = officer("olga").open_tab("/")
+    expect tab.is_visible("3 replies are ready") and tab.is_disabled("Release batch 1")
+    expect tab.has_text(css(".next-batch"), "needs 5, so it's 2 short")
+    expect tab.count(css(".envelopes span")) == 5 and tab.count(css(".envelopes .filled")) == 3
+
+    _ = replied(["d", "e"])
+    expect becomes_true(5s, () => tab.is_enabled("Release batch 1"))
+    wait(1s)
+    tab.click("Release batch 1")
+    expect tab.is_visible("Release 5 replies as batch 1?")
+    tab.set_network(each(:ok, :lost_reply(1)))
+    tab.click("Release")
+    expect becomes_true(45s, () => tab.is_visible("Batch 1 has been released."))
+    expect tab.is_visible("0 replies are ready") and tab.is_disabled("Release batch 2")
+  })
+}
+
+test "nothing is released if someone withdraws while the officer is being asked" with test_tabs {
+  play(() => {
+    (olga, authors) = (officer("olga"), replied(["a", "b", "c", "d", "e", "f"]))
+    tab = olga.open_tab("/")
+    tab.click("Release batch 1")
+    authors[0].send(Server.replies.withdraw())
+    wait(5s)
+    tab.click("Release")
+    expect tab.has_text(css("body"), "has changed since") and sizes(olga).is_empty()
+  })
+}
+
+test "the officer is told why a batch needs more than the minimum" with test_tabs {
+  play(() => {
+    _ = replied(["a"])
+    configure(minimum: 3)
+    tab = officer("olga").open_tab("/")
+    expect tab.is_visible("1 reply is ready") and tab.has_text(css(".next-batch"), "4 short")
+    expect tab.has_text(css(".next-batch"), "The minimum is now 3, but it was 5")
+  })
+}
+
+test "a leaver who opens the officer's screen is told whose it is" with test_tabs {
+  play(() => {
+    tab = leaver("ann").open_tab("/overview")
+    expect tab.is_visible("Only a personnel officer can see counts and totals.")
   })
 }

@@ -9,7 +9,7 @@ view HomeScreen() at "/" in Shell {
   task move_on {
     match @profile.role {
       :leaver => router.replace("/reply")
-      :officer => {}
+      :officer => router.replace("/overview")
       :admin => router.replace("/people")
     }
   }

@@ -20,7 +20,9 @@ view ReplyScreen() at "/reply" in Shell {
           :unsent => {
             <hgroup>
               <h1>"Before you go"</h1>
-              <p>"Three questions. Personnel will only see your answers added up with those of at least {@standing.terms.minimum - 1} other people."</p>
+              <p>
+                "Three questions. Personnel will only see your answers added up with those of at least {@standing.terms.minimum - 1} other people."
+              </p>
             </hgroup>
             <NewReplyForm terms={@standing.terms} today={@standing.today}/>
           }
