@@ -3,6 +3,7 @@
   flex-wrap: wrap;
   align-items: center;
   gap: 1rem 2rem;
+  margin-bottom: 1.25rem;
   padding: 1.5rem;
   border-radius: calc(var(--radius) * 1.5);
   background: var(--tint);

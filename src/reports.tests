@@ -1,0 +1,78 @@
+// Reads the officer's figures and charts back from the page. The answers were worked out by hand.
+import test_tabs { BrowserTab, css }
+import server/scenarios { TestClient, wait }
+import ./batches { release_next, replied }
+import ./company { configure }
+import ./main { play }
+import ./people { officer }
+import ./replies { reply_of }
+
+with scenarios, test_tabs
+
+// Releases these on March 1, 2 and 3, and returns the officer.
+//
+//   batch  replies  pay  manager  workload  yes  maybe  no
+//   1      3        3    1        0         2    0      1
+//   2      5        1    4        0         1    4      0
+//   3      4        1    1        3         3    0      1
+pub fn three_batches() -> TestClient {
+  configure(minimum: 3)
+  olga = officer("olga")
+  _ = (replied(["a", "b"], reply_of([:pay], :yes)), replied(["c"], reply_of([:pay, :manager], :no)))
+  _ = replied(["d"], reply_of([:pay], :yes, day: 2))
+  _ = replied(["e", "f", "g", "h"], reply_of([:manager], :maybe, day: 2))
+  _ = replied(["i"], reply_of([:pay, :manager], :no, day: 3))
+  _ = replied(["j", "k", "l"], reply_of([:workload], :yes, day: 3))
+  for _ in 0..3 {
+    _ = release_next(olga)
+    wait(24h)
+  }
+
+  olga
+}
+
+fn has_size(tab: BrowserTab, selector: Str, percent: Int) -> Bool {
+  style = tab.attribute(css(selector), "style") else ""
+  style.replace(" ", "").contains(":{percent}%")
+}
+
+test "the overview has the latest batch's figures, and how they've changed" {
+  play(() => {
+    tab = three_batches().open_tab("/")
+    expect tab.is_visible("Latest: batch 3") and tab.is_visible("Released on March 3, 2027")
+    expect tab.texts(css(".stats dd")) == ["4", "Workload", "75%", "Up 37 points from 38%"]
+    expect tab.texts(css(".reason h3"))[..4]
+      == ["Workload", "Pay and benefits", "My manager", "Room to grow"]
+    expect tab.texts(css(".reason p"))[..4]
+      == ["75% 3 of 4", "25% 1 of 4", "25% 1 of 4", "0% 0 of 4"]
+    expect tab.texts(css(".reason small"))[..4] == [
+      "Up 75 points from 0%",
+      "Down 25 points from 50%",
+      "Down 38 points from 63%",
+      "No change from 0%",
+    ]
+  })
+}
+
+test "each bar is drawn to the share of its own batch" {
+  play(() => {
+    tab = three_batches().open_tab("/")
+    pay = "[data-reason=pay] .column"
+    expect tab.texts(css(pay)) == ["1", "2", "3"] and tab.texts(css("{pay}.current")) == ["3"]
+    for i, height in [100, 20, 25] {
+      expect has_size(tab, "{pay}:nth-child({i + 1}) .bar", height)
+    }
+
+    expect tab.name_of(css("{pay}:nth-child(2)")) == "Batch 2: 1 of 5 (20%)"
+
+    expect tab.texts(css(".return-row p"))
+      == ["Batch 3 Mar 3, 2027", "Batch 2 Mar 2, 2027", "Batch 1 Mar 1, 2027"]
+    expect tab.texts(css(".split-bar .yes")) == ["3", "1", "2"]
+    expect tab.texts(css(".split-bar .no")) == ["1", "1"]
+    for i, width in [75, 20, 67] {
+      expect has_size(tab, ".return-row:nth-child({i + 1}) .yes", width)
+    }
+
+    expect tab.name_of(css(".split-bar .maybe")) == "Maybe: 4 of 5 (80%)"
+  })
+}
