@@ -76,3 +76,66 @@ test "each bar is drawn to the share of its own batch" {
     expect tab.name_of(css(".split-bar .maybe")) == "Maybe: 4 of 5 (80%)"
   })
 }
+
+test "the list has every batch, newest first, and the spreadsheet has every total" {
+  play(() => {
+    tab = three_batches().open_tab("/batches")
+    expect tab.is_visible("12 replies in 3 batches")
+    expect tab.texts(css("tbody tr")) == [
+      "Batch 3 Mar 3, 2027 Workload 4 75%",
+      "Batch 2 Mar 2, 2027 My manager 5 20%",
+      "Batch 1 Mar 1, 2027 Pay and benefits 3 67%",
+    ]
+
+    tab.click("Download totals")
+    sheet = tab.downloads()[0].text()
+    expect sheet.lines()[0].starts_with("Batch,Released,Replies,Pay and benefits,Room to grow,")
+    expect sheet.lines()[0].ends_with("Would return: Yes,Would return: Maybe,Would return: No")
+    expect sheet.lines()[1..] == [
+      "1,2027-03-01,3,3,0,1,0,0,0,0,0,0,0,0,0,2,0,1",
+      "2,2027-03-02,5,1,0,4,0,0,0,0,0,0,0,0,0,1,4,0",
+      "3,2027-03-03,4,1,0,1,3,0,0,0,0,0,0,0,0,3,0,1",
+    ]
+  })
+}
+
+test "an older batch is compared only with those before it" {
+  play(() => {
+    tab = three_batches().open_tab("/batches")
+    tab.click("Batch 2")
+    expect tab.texts(css(".stats dd")) == ["5", "My manager", "20%", "Down 47 points from 67%"]
+    expect tab.texts(css("[data-reason=pay] .column")) == ["1", "2"]
+    tab.click("Earlier")
+    expect tab.texts(css("[data-reason=pay] p")) == ["100% 3 of 3"]
+    expect tab.count(css(".reason small")) == 0 and not tab.is_visible("Earlier")
+    tab.click("Later")
+    tab.click("Later")
+    expect tab.address() == "/batches/3" and not tab.is_visible("Later")
+  })
+}
+
+test "six batches are drawn, but a change is from all the earlier ones" {
+  play(() => {
+    configure(minimum: 3)
+    olga = officer("olga")
+    for n in 1..=7 {
+      _ = replied(["a{n}", "b{n}", "c{n}"], reply_of(if n == 1 { [:pay] } else { [:work] }))
+      _ = release_next(olga)
+    }
+
+    tab = olga.open_tab("/")
+    expect tab.texts(css("[data-reason=pay] .column")) == ["2", "3", "4", "5", "6", "7"]
+    expect tab.texts(css("[data-reason=pay] small")) == ["Down 17 points from 17%"]
+  })
+}
+
+test "each screen says so if there's no batch to show" {
+  play(() => {
+    tab = officer("olga").open_tab("/")
+    expect tab.is_visible("No batches yet")
+    tab.click("Batches")
+    expect tab.is_visible("No batch has been released yet.") and tab.is_disabled("Download totals")
+    tab.visit("/batches/1")
+    expect tab.is_visible("Batch 1 hasn't been released")
+  })
+}

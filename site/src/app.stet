@@ -3,6 +3,7 @@ import calls { CallError }
 import site
 import ./layout { Layout }
 import ./account_screen
+import ./batch_screens
 import ./home_screen
 import ./overview_screen
 import ./people_screen

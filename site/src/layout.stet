@@ -57,7 +57,13 @@ pub view Brand() {
 
 view Navigation(role: Role) {
   match role {
-    :leaver | :officer => {}
+    :leaver => {}
+    :officer => <nav>
+      <a href="/overview" aria-current={current("overview")}>
+        <Icon name={icons.chart_column}/>"Overview"
+      </a>
+      <a href="/batches" aria-current={current("batches")}><Icon name={icons.layers}/>"Batches"</a>
+    </nav>
     :admin => <nav>
       <a href="/people" aria-current={current("people")}><Icon name={icons.users}/>"People"</a>
     </nav>
