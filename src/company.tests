@@ -1,3 +1,4 @@
+import test_tabs
 import server/scenarios { wait }
 import ./account { signed_in }
 import ./batches { NextBatch, release_next, replied, shown }
@@ -9,7 +10,8 @@ with scenarios
 
 pub fn configure(minimum: Minimum = 5, time_zone: Str = "UTC") {
   admin = signed_in("admin")
-  edited = Edit.of(admin.send(Server.company.settings()), Settings { minimum, time_zone })
+  edited =
+    Edit.of(admin.send(Server.company.settings()), Settings { minimum, time_zone: Text(time_zone) })
   _ = admin.send(Server.company.change_settings(edited))
 }
 
@@ -69,5 +71,23 @@ test "an officer can't change the settings, and an admin can't save bad ones" {
     expect signed_in("admin")
       .post("/_calls/company/change_settings", to_two)
       .contains("from 3 to 50")
+  })
+}
+
+test "an admin changes the settings on the page" with test_tabs {
+  play(() => {
+    admin = signed_in("admin")
+    tab = admin.open_tab("/")
+    tab.click("Settings")
+    expect tab.value("Minimum batch size") == "5" and tab.value("Time zone") == "UTC"
+    tab.type("Time zone", "new york")
+    tab.click("America/New York")
+    tab.type("Minimum batch size", "2")
+    tab.click("Save")
+    expect tab.is_visible("Choose a number from 3 to 50.")
+    tab.type("Minimum batch size", "8")
+    tab.click("Save")
+    expect admin.send(Server.company.settings())
+      == Settings { minimum: 8, time_zone: "America/New_York" }
   })
 }

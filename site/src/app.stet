@@ -9,6 +9,7 @@ import ./overview_screen
 import ./people_screen
 import ./reply_screen
 import ./reset_screens
+import ./settings_screen
 import ./welcome { Welcome }
 
 // The page's settings, which an ordinary app leaves as they are.

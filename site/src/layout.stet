@@ -66,6 +66,9 @@ view Navigation(role: Role) {
     </nav>
     :admin => <nav>
       <a href="/people" aria-current={current("people")}><Icon name={icons.users}/>"People"</a>
+      <a href="/settings" aria-current={current("settings")}>
+        <Icon name={icons.settings}/>"Settings"
+      </a>
     </nav>
   }
 }
