@@ -26,8 +26,8 @@ pub fn send_links<D: members.Database>(database: D) {
       database,
       code => link_text(site_url, code, "an hour"),
       subject: "Reset your password",
-      invitation_text: code => link_text(site_url, code, "a week of being invited"),
-      invitation_subject: "You're invited",
+      invitation_text: code => link_text(site_url, code, "a week of being invited") + about,
+      invitation_subject: "You're invited to Exit Answers",
     )
   }
 }
@@ -39,3 +39,9 @@ fn link_text(site_url: Href, code: Str, limit: Str) -> Text {
 }
 
 const closing = "If you didn't expect this email, ignore it.\n"
+
+const about = """
+
+  Exit Answers asks people who are leaving the company why. Each reply is held until a date that its
+  author chooses, and personnel sees only the totals of a whole batch.
+  """

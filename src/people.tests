@@ -1,4 +1,4 @@
-import test_tabs { open_tab }
+import test_tabs { css }
 import server/scenarios { TestClient, anonymous, checkpoint }
 import ./account { mailed_code, signed_in }
 import ./main { play }
@@ -26,18 +26,43 @@ test "an admin invites another, makes them an officer, and disables them"
     with scenarios, test_tabs {
   play(() => {
     (office, since) = (signed_in("admin").open_tab("/people"), checkpoint())
+    office.click("Invite")
     office.type("Their name", "ann")
     office.type("Their email", "ann@example.com")
-    office.type("Their role", "admin")
-    office.click("Invite")
+    office.click(test_tabs.role(:radio, "Admin"))
+    office.click("Send invitation")
     anonymous().send(Server.reset.set_password(mailed_code("ann", since), "a-password"))
 
     ann = signed_in("ann")
     expect ann.send(Server.people.list()).size == 2
-    office.click("Make ann@example.com officer")
+    expect office.has_text(css("main"), "Invite a personnel officer")
+    office.click("Manage ann@example.com")
+    office.click("Make an officer")
+    expect not office.has_text(css("main"), "Invite a personnel officer")
     expect ann.send(Server.people.list()) fails e and e.kind is :forbidden
-    office.click("Disable ann@example.com")
+    for step in ["Manage ann@example.com", "Disable…", "Disable"] { office.click(step) }
+    expect office.texts(css("tbody tr"))
+      == ["Admin admin@example.com Admin Active", "ann ann@example.com Personnel officer Disabled"]
     expect ann.send(Server.people.list()) fails e and e.kind is :signed_out
+  })
+}
+
+test "an admin sends a leaver a new link, and then cancels the invitation"
+    with scenarios, test_tabs {
+  play(() => {
+    (admin, at_first) = (signed_in("admin"), checkpoint())
+    admin.send(Server.people.invite("bo", "bo@example.com", :leaver))
+    first_code = mailed_code("bo", at_first)
+    (office, since) = (admin.open_tab("/"), checkpoint())
+    expect office.texts(css("tbody tr"))[1] == "bo bo@example.com Leaver Invited"
+    for step in ["Manage bo@example.com", "Send a new link"] { office.click(step) }
+    expect office.is_visible("A new link is on its way to bo@example.com.")
+    code = mailed_code("bo", since)
+    expect code != first_code
+
+    for step in ["Manage bo@example.com", "Cancel the invitation"] { office.click(step) }
+    expect office.count(css("tbody tr")) == 1
+    expect anonymous().send(Server.reset.set_password(code, "a-password")) fails _
   })
 }
 

@@ -119,7 +119,9 @@ view Promises(terms: Terms) {
         <Icon name={icons.eye_off}/>
         <div>
           "Only you can open it"
-          <small>"The app shows nobody else your answers, or whether you replied."</small>
+          <small>
+            "Nobody is shown your answers, or whether you sent any. An admin sees only that you accepted your invitation."
+          </small>
         </div>
       </li>
       <li>
