@@ -25,7 +25,7 @@
 ## Other rules
 - Nobody can join without an invitation. Admins see who has accepted theirs, and so know that the rest haven't replied.
 - A reply has at least one reason, and no free text, since people can be recognized by their words.
-- The chosen date is today or later. It begins at midnight in the company's time zone, as that was set when the reply was last saved. The zone is UTC until an admin changes it.
+- The chosen date is today or later. It begins at midnight in the company's time zone, as that was set when the reply was sent. The zone is UTC until an admin changes it.
 - The officer isn't told of a reply until its date has come.
 - The minimum starts at 5, and can be from 3 to 50.
 - A batch takes every reply that's ready, so the officer can't choose who is in it.

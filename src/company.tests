@@ -48,8 +48,10 @@ test "a reply isn't saved under terms that its author wasn't shown" {
 test "a date begins at the company's midnight, and a later change of zone can't bring it forward" {
   play(() => {
     configure(time_zone: "America/Los_Angeles")  // It's 01:00 there.
-    (olga, _) = (officer("olga"), replied(["ann"], reply_of(day: 2)))
+    (olga, ann) = (officer("olga"), copy replied(["ann"], reply_of(day: 2))[0])
     configure(time_zone: "Asia/Tokyo")
+    expect terms_shown(ann).value.time_zone == "America/Los_Angeles"
+    change_reply(ann, reply_of(day: 2), reply_of([:work], day: 2))
     wait(10h)
     expect send_reply(leaver("bo"), reply_of(day: 1)) fails e and e.message.contains("has passed")
     wait(12h + 50m)

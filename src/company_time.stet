@@ -5,7 +5,7 @@ import zone { Zone }
 import ./state { State }
 
 pub fn today(db: State, now: Moment) -> Date { zone_named(db.time_zone).to_local(now).date }
-pub fn start_of(db: State, date: Date) -> Moment { zone_named(db.time_zone).start_of_day(date) }
+pub fn start_of(date: Date, time_zone: Str) -> Moment { zone_named(time_zone).start_of_day(date) }
 
 fn zone_named(name: Str) -> Zone {
   tzdata.load(name) else panic("only known time zones are saved")

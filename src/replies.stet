@@ -11,7 +11,7 @@ import ./state { Answers, Envelope, Minimum, State }
 
 pub data Reply { reasons: Reasons, would_return: WouldReturn, earliest_date: Date }
 
-// What a leaver is told before they reply. Their reply keeps these, whatever is set later.
+// What a leaver is told before they reply. Their reply keeps these, unless the minimum is raised.
 pub data Terms { minimum: Minimum, time_zone: Text }
 
 pub type Progress =
@@ -75,8 +75,8 @@ fn progress_of(db: State, user: User, envelope: Envelope, now: Moment) -> Progre
 }
 
 fn terms_for(db: State, envelope: Envelope?) -> Terms {
-  promised = envelope?.promised_minimum else db.minimum
-  Terms { minimum: max(promised, db.minimum), time_zone: db.time_zone }
+  sent = envelope else return Terms { minimum: db.minimum, time_zone: db.time_zone }
+  Terms { minimum: max(sent.promised_minimum, db.minimum), time_zone: sent.time_zone }
 }
 
 // Returns none if they have no reply, and fails if it's in a batch.
@@ -108,6 +108,7 @@ fn seal(edit db: State, user: User, seen: Seen<Terms>, reply: Reply) {
   claim if succeeds {
     db.envelopes.row(user.id) is some(sealed)
       and sealed.earliest_date == reply.earliest_date
+      and sealed.opens_at == company_time.start_of(reply.earliest_date, seen.value.time_zone)
       and sealed.promised_minimum == seen.value.minimum
   }
 
@@ -118,7 +119,12 @@ fn seal(edit db: State, user: User, seen: Seen<Terms>, reply: Reply) {
   )
 
   Reply { reasons, would_return, earliest_date } = reply
-  opens_at = company_time.start_of(db, earliest_date)
-  db.envelopes.put(user.id, Envelope { earliest_date, opens_at, promised_minimum: terms.minimum })
+  db.envelopes.put(user.id, Envelope {
+    earliest_date,
+    time_zone: terms.time_zone,
+    opens_at: company_time.start_of(earliest_date, terms.time_zone),
+    promised_minimum: terms.minimum,
+  })
+
   db.answers.put(user.id, Private(user.id, Answers { reasons, would_return }))
 }

@@ -24,7 +24,8 @@ pub data Answers { reasons: Reasons, would_return: WouldReturn }
 
 pub data Envelope {
   earliest_date: Date,
-  opens_at: Moment,  // when that date begins
+  time_zone: Text,
+  opens_at: Moment,  // when that date begins there
   promised_minimum: Minimum,
   batch: Int? = none,
 }

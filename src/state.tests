@@ -18,7 +18,13 @@ fn sample_state() -> State {
 
 fn force_reply(edit db: State, author: Str, wait: Duration = 0s, promised_minimum: Minimum = 3) {
   opens_at = today.start_of_day() + wait
-  db.envelopes.put(author, Envelope { earliest_date: today, opens_at, promised_minimum })
+  db.envelopes.put(author, Envelope {
+    earliest_date: today,
+    time_zone: "UTC",
+    opens_at,
+    promised_minimum,
+  })
+
   db.answers.put(author, Private(author, for_pay))
 }
 
