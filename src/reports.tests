@@ -40,7 +40,7 @@ test "the overview has the latest batch's figures, and how they've changed" {
   play(() => {
     tab = three_batches().open_tab("/")
     expect tab.is_visible("Latest: batch 3") and tab.is_visible("Released on March 3, 2027")
-    expect tab.texts(css(".stats dd")) == ["4", "Workload", "75%", "Up 37 points from 38%"]
+    expect tab.texts(css(".stats dd")) == ["4", "75%", "Up 37 points from 38%", "Workload"]
     expect tab.texts(css(".reason h3"))[..4]
       == ["Workload", "Pay and benefits", "My manager", "Room to grow"]
     expect tab.texts(css(".reason p"))[..4]
@@ -103,7 +103,7 @@ test "an older batch is compared only with those before it" {
   play(() => {
     tab = three_batches().open_tab("/batches")
     tab.click("Batch 2")
-    expect tab.texts(css(".stats dd")) == ["5", "My manager", "20%", "Down 47 points from 67%"]
+    expect tab.texts(css(".stats dd")) == ["5", "20%", "Down 47 points from 67%", "My manager"]
     expect tab.texts(css("[data-reason=pay] .column")) == ["1", "2"]
     tab.click("Earlier")
     expect tab.texts(css("[data-reason=pay] p")) == ["100% 3 of 3"]

@@ -20,6 +20,7 @@ pub view InviteDialog(on.close) {
   <dialog.Dialog aria-label="Invite someone" on.close={on.close()}>
     <form
       on.submit={
+        // allow(unchecked-edit): the form only suggests a role, and shows nothing that's saved.
         await Server.people.invite(form)
         toasts.show("The invitation is on its way.", kind: :success)
         form.reset()

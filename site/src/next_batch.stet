@@ -12,7 +12,7 @@ pub view NextBatchCard(next: NextBatch) {
   live missing = next.needed - next.ready
 
   fn release() {
-    // The count changes as the officer watches, so they decide on the one in the question.
+    // allow(unchecked-edit): the count changes as they watch, so the question repeats it.
     seen = Seen.of(next)
     question = "Release {next.ready} replies as batch {next.number}?"
     detail = "You'll see only their totals. This can't be undone, and their authors can no longer withdraw."

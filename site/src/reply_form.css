@@ -4,6 +4,7 @@ legend { margin-bottom: 0.25rem; padding: 0 }
 legend h2 { margin: 0 }
 button[aria-pressed=true] { background: var(--tint); box-shadow: inset 0 0 0 1px var(--primary) }
 input[type=date] { width: auto }
+.row :global(.field-error) { order: 1; flex-basis: 100%; color: var(--destructive) }
 
 .choices { display: grid; grid-template-columns: repeat(auto-fill, minmax(17rem, 1fr)); gap: 0.5rem }
 .choices.short { grid-template-columns: repeat(3, 1fr); margin-top: 0.35rem }

@@ -106,7 +106,7 @@ view Included(batch: Int, released_on: Date) {
     <h1>"Your reply has been counted"</h1>
     <p>"It went into batch {batch} on {locale.date(released_on, :long)}."</p>
     <p class="muted">
-      "Your own answers have been deleted, and only the batch's totals remain, so your reply can no longer be changed or withdrawn. Thank you, and good luck with what comes next."
+      "The app has deleted your own answers and kept only the batch's totals, so your reply can no longer be changed or withdrawn. Thank you, and good luck with what comes next."
     </p>
   </div>
 }
@@ -150,5 +150,8 @@ view Promises(terms: Terms) {
         </div>
       </li>
     </ul>
+    <small class="muted">
+      "You still have to trust whoever runs this site, since they hold its files and backups."
+    </small>
   </aside>
 }

@@ -13,7 +13,6 @@ pub view Report(batch: Batch, released: [Batch]) {
 
   <dl class="stats">
     <div><dt>"Replies"</dt><dd>"{batch.totals.replies}"</dd></div>
-    <div><dt>"Top reason"</dt><dd>{figures.top_reason(batch.totals)}</dd></div>
     <div>
       <dt>"Would return"</dt>
       <dd>"{@would_return}%"</dd>
@@ -24,6 +23,7 @@ pub view Report(batch: Batch, released: [Batch]) {
         />
       </dd>
     </div>
+    <div class="top-reason"><dt>"Top reason"</dt><dd>{figures.top_reason(batch.totals)}</dd></div>
   </dl>
   <section>
     <hgroup>

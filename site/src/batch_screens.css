@@ -1,0 +1,1 @@
+a.row-link { color: var(--primary-text); font-weight: 600 }
