@@ -178,7 +178,10 @@ test "the officer watches a batch fill, and releases it" with test_tabs {
     expect tab.has_text(css(".next-batch"), "needs 5, so it's 2 short")
     expect tab.count(css(".envelopes span")) == 5 and tab.count(css(".envelopes .filled")) == 3
 
-    _ = replied(["d", "e"])
+    _ = replied(["d"])
+    expect becomes_true(5s, () => tab.is_visible("4 replies are ready"))
+    expect tab.is_disabled("Release batch 1")
+    _ = replied(["e"])
     expect becomes_true(5s, () => tab.is_enabled("Release batch 1"))
     wait(1s)
     tab.click("Release batch 1")

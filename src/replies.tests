@@ -122,6 +122,7 @@ test "a leaver seals a reply, changes it and withdraws it" with test_tabs {
     configure(minimum: 7)
     tab = leaver("ann").open_tab("/")
     expect tab.has_text(css("aside"), "at least 6 others")
+    expect tab.has_text(css("hgroup"), "at least 6 other people")
     fill_in(tab)
     tab.click("Seal my reply")
     expect tab.texts(css(".answer")) == ["My manager", "Workload", "Maybe"]
@@ -140,6 +141,16 @@ test "a leaver seals a reply, changes it and withdraws it" with test_tabs {
     tab.click("Withdraw my reply")
     tab.click("Withdraw")
     expect tab.is_visible("Your reply has been withdrawn.") and not tab.is_checked("My manager")
+  })
+}
+
+test "each shortcut fills in its date" with test_tabs {
+  play(() => {
+    tab = leaver("ann").open_tab("/")
+    for (shortcut, month) in [("Today", 3), ("In 3 months", 6), ("In 6 months", 9)] {
+      tab.click(shortcut)
+      expect tab.value("Earliest date") == "2027-0{month}-01"
+    }
   })
 }
 
