@@ -11,9 +11,9 @@ NOTES.md has the rules and the open questions.
 ## Starting it
 It needs Stet, and Node 22.15 or later.
 
-    ADMIN_EMAIL=you@example.com ADMIN_PASSWORD=a-long-password stet run --watch
+    ADMIN_EMAIL=you@example.com ADMIN_PASSWORD=a-long-password stet run
 
-Open http://127.0.0.1:8081, sign in, and invite an officer and five leavers. Their links are printed in the terminal. To check a change, run `stet prove --thorough` and `stet test --thorough --scripts`.
+Open http://127.0.0.1:8080, sign in, and invite an officer and five leavers. Their links are printed in the terminal. To check a change, run `stet prove --thorough` and `stet test --thorough --scripts`.
 
 Start reading at src/state.stet and src/rules.stet, which have the data and how it may change. src/replies.stet is for leavers, src/batches.stet is for officers, and site/src/ is the page.
 
@@ -27,7 +27,7 @@ Proved for every change that the server can make:
 
 Proved of today's queries and mutations:
 - What a waiting reply says makes no difference to anyone else's own reply, to the count of ready replies or to the released batches.
-- A leaver can always withdraw a reply that isn't in a batch.
+- A leaver who is signed in can always withdraw a reply that isn't in a batch.
 - Each total is the number of answers, of those that were added up, that chose it.
 
 Checked on every change, but not proved: that the answers which were added up are just those of the batch's replies, and that only an officer releases a batch.
