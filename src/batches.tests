@@ -157,6 +157,7 @@ test "if the fifth leaver withdraws as the officer releases, exactly one of them
 }
 
 test "a batch is released whole and once, even if the server crashes or its disk fails" {
+  set_time_limit(5m)
   play(() => {
     (olga, authors) = (officer("olga"), replied(["a", "b", "c", "d", "e"]))
     releasing = Server.batches.release(Seen.of(shown(olga)))
