@@ -77,13 +77,17 @@ pub State is saved_state.Stored {
 
     is_officer = tx.role == Role.officer.rank()
     by_officer = after.batches.all_changes(before.batches, (_, _, _) => is_officer)
-    tx.guard_rule("only an officer can release a batch", by_officer)
+    kept_officer = tx.keeps_rule("only an officer can release a batch", by_officer)
+    proved require kept_officer
 
     only_own_name = after.names.all_changes(before.names, (id, _, _) => id == tx.user_id)
-    tx.guard_rule("only an admin can set someone else's name", only_own_name or is_admin)
+    kept_names =
+      tx.keeps_rule("only an admin can set someone else's name", only_own_name or is_admin)
+    proved require kept_names
 
     by_admin = after.disabled_since.all_changes(before.disabled_since, (_, _, _) => is_admin)
-    tx.guard_rule("only an admin can disable or enable someone", by_admin)
+    kept_disabling = tx.keeps_rule("only an admin can disable or enable someone", by_admin)
+    proved require kept_disabling
   }
 
   fn invariants(before: State, after: State, edit checks: saved_state.Checks) {
