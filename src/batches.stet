@@ -77,6 +77,17 @@ fn next_batch(db: State, authors: [Text]) -> NextBatch {
 // Saves the totals of these replies, and deletes their answers. It returns nothing, so no answer
 // can reach its caller.
 pub fn include(edit db: State, authors: [Text], number: Int, today: Date) {
+  claim every author: Text {
+    if authors.has(author) {
+      (old db).envelopes.row(author) is some(sealed)
+        and db.envelopes.row(author) == Envelope { ..sealed, batch: number }
+        and db.answers.row(author) is none
+    } else {
+      identical(db.envelopes.row(author), (old db).envelopes.row(author))
+        and identical(db.answers.row(author), (old db).answers.row(author))
+    }
+  }
+
   totals = tally.add_up(authors.map(author => unseal(db, author)))
   db.batches.insert(number, state.Batch { released_on: today, totals })
   for done, author in authors {

@@ -39,6 +39,16 @@ pub State is saved_state.Stored {
     )
     proved require kept_one_batch
 
+    kept_opening =
+      tx.keeps_rule("an envelope opens just as its day begins", open_on_time(before, after))
+    proved require kept_opening
+
+    kept_terms = tx.keeps_rule(
+      "an envelope has the terms that its author is shown",
+      terms_are_as_shown(before, after),
+    )
+    proved require kept_terms
+
     kept_date =
       tx.keeps_rule("no reply is included before its date", none_is_early(before, after, tx.now))
     proved require kept_date
@@ -124,6 +134,28 @@ fn is_by_author(before: State, after: State, user_id: Str) -> Bool {
 
 fn included_replies_stay(before: State, after: State) -> Bool {
   after.envelopes.all_old_rows(before.envelopes, envelope => envelope.batch is none)
+}
+
+// This isn't an invariant, since a newer list of time zones may move the start of a day, and the
+// server would then refuse to start. It doesn't call company_time, so as not to share its mistakes.
+fn open_on_time(before: State, after: State) -> Bool {
+  after.envelopes.all_changes(before.envelopes, (_, _, new_row) => {
+    sealed = new_row else return true
+    sealed.batch is not none
+      or (tzdata.load(sealed.time_zone) is some(zone)
+        and sealed.opens_at == zone.start_of_day(sealed.earliest_date))
+  })
+}
+
+// A new reply gets the company's terms. One that's changed keeps its zone, and its promise can't
+// shrink.
+fn terms_are_as_shown(before: State, after: State) -> Bool {
+  after.envelopes.all_changes(before.envelopes, (_, old_row, new_row) => {
+    sealed = new_row else return true
+    sealed.batch is not none
+      or (sealed.time_zone == (old_row?.time_zone else before.time_zone)
+        and sealed.promised_minimum == max(old_row?.promised_minimum else 0, before.minimum))
+  })
 }
 
 fn none_is_early(before: State, after: State, now: Moment) -> Bool {

@@ -94,6 +94,47 @@ test "no reply is included before its date" {
   expect broken_by("officer", db => force_batch(edit db, ["ann", "bo", "di"])).contains("its date")
 }
 
+fn reseal(edit db: State, author: Str, change: fn(edit Envelope)) {
+  _ = db.envelopes.update(author, change)
+}
+
+test "not even its author can make an envelope that opens before or after its day begins" {
+  expect broken_by("flo", db => force_reply(edit db, "flo", wait: each(-1ms, 1ms)))
+    .contains("day begins")
+
+  tomorrow = Date { ..today, day: 2 }
+  expect broken_by("ann", db => reseal(edit db, "ann", it => { it.earliest_date = tomorrow }))
+    .contains("day begins")
+  expect broken_by("ann", db => reseal(edit db, "ann", it => {
+    it.earliest_date = tomorrow
+    it.opens_at = tomorrow.start_of_day()
+  })) == ""
+}
+
+test "an envelope can't be opened sooner by a choice of time zone" {
+  in_tokyo = State { ..sample_state(), time_zone: "Asia/Tokyo" }
+  for (author, before, broken) in [
+    ("flo", copy in_tokyo, false),
+    ("flo", sample_state(), true),
+    ("ann", copy in_tokyo, true),
+  ] {
+    rule = broken_by(author, before, db => {
+      force_reply(edit db, author, wait: -9h)
+      reseal(edit db, author, it => { it.time_zone = "Asia/Tokyo" })
+    })
+
+    expect if broken { rule.contains("terms") } else { rule == "" }
+  }
+}
+
+test "an envelope can't promise less than the minimum, or than it did before" {
+  raised = State { ..sample_state(), minimum: 5 }
+  author = each("flo", "ed")
+  expect broken_by(author, raised, db => force_reply(edit db, author)).contains("terms")
+  expect broken_by(author, raised, db => force_reply(edit db, author, promised_minimum: 5)) == ""
+  expect broken_by("ed", db => force_reply(edit db, "ed")).contains("terms")
+}
+
 test "a reply that's in a batch can't be used again, sent again or withdrawn" {
   expect broken_by("officer", db => force_batch(edit db, ["ann", "bo", "al"])).contains("stays")
   expect broken_by("al", db => force_reply(edit db, "al")).contains("stays")
