@@ -148,6 +148,22 @@ test "including a reply deletes its answers" {
   }).contains("deletes its answers")
 }
 
+test "a waiting reply has its author's answers, and a withdrawn one leaves none behind" {
+  unpaired = "just while it's waiting"
+  expect broken_by("ann", db => db.answers.remove("ann")).contains(unpaired)
+  expect broken_by("ann", db => db.envelopes.remove("ann")).contains(unpaired)
+  expect broken_by("ann", db => db.answers.put("ann", Private("bo", for_pay))).contains(unpaired)
+  for author in ["flo", "al"] {
+    expect broken_by(author, db => db.answers.put(author, Private(author, for_pay)))
+      .contains(unpaired)
+  }
+
+  expect broken_by("ann", db => {
+    db.envelopes.remove("ann")
+    db.answers.remove("ann")
+  }) == ""
+}
+
 test "a batch's totals are those of its replies" {
   expect broken_by("officer", db => {
     force_batch(edit db, ["ann", "bo", "cy"])
