@@ -3,9 +3,11 @@ import calls { Seen }
 import time { Date }
 import server/backend { Now, Tx, User }
 import server/private_rows
+import ../share/questions { Reason, WouldReturn }
 import ../share/totals { Totals }
 import ./access
 import ./company_time
+import ./recount
 import ./state { Answers, Envelope, State }
 import ./tally
 
@@ -52,6 +54,7 @@ export mutation release(user: User, edit db: State, edit tx: Tx, seen: Seen<Next
 }
 
 fn ready_authors(db: State, now: Moment) -> List<Text> {
+  claim result.all_distinct(it => it)
   claim every author: Text {
     result.has(author)
       == (db.envelopes.row(author) is some(envelope)
@@ -60,8 +63,21 @@ fn ready_authors(db: State, now: Moment) -> List<Text> {
         and db.disabled_since.row(author) is none)
   }
 
-  due = db.envelopes.all_by(it => it.waiting).through(now).keys()
-  due.filter(author => not db.disabled_since.has(author))
+  due_authors(db, now).filter(author => not db.disabled_since.has(author))
+}
+
+fn due_authors(db: State, now: Moment) -> List<Text> {
+  claim every author: Text {
+    result.has(author)
+      == (db.envelopes.row(author) is some(envelope)
+        and envelope.batch is none
+        and envelope.opens_at <= now)
+  }
+
+  claim result.all_distinct(it => it)
+
+  // An index may find a row more than once, and a Map's keys are known to differ.
+  db.envelopes.all_by(it => it.waiting).through(now).to_map().keys()
 }
 
 fn next_batch(db: State, authors: [Text]) -> NextBatch {
@@ -77,6 +93,7 @@ fn next_batch(db: State, authors: [Text]) -> NextBatch {
 // Saves the totals of these replies, and deletes their answers. It returns nothing, so no answer
 // can reach its caller.
 pub fn include(edit db: State, authors: [Text], number: Int, today: Date) {
+  proved require authors.all_distinct(it => it)
   claim every author: Text {
     if authors.has(author) {
       (old db).envelopes.row(author) is some(sealed)
@@ -88,7 +105,10 @@ pub fn include(edit db: State, authors: [Text], number: Int, today: Date) {
     }
   }
 
-  totals = tally.add_up(authors.map(author => unseal(db, author)))
+  claim if (old db).is_valid() { recount.agrees_in_any_order(old db, db, number) }
+
+  totals = totals_of(db, authors)
+  spec counted = totals
   db.batches.insert(number, state.Batch { released_on: today, totals })
   for done, author in authors {
     invariant db.envelopes.sum_change(old db.envelopes, state.times_included) == some(done)
@@ -98,6 +118,31 @@ pub fn include(edit db: State, authors: [Text], number: Int, today: Date) {
     db.envelopes.put(author, Envelope { ..envelope, batch: number })
     db.answers.remove(author)
   }
+
+  prove if (old db).is_valid() { recount.are_in_batch(db, number, authors) }
+  prove every found: List<Text> {
+    if (old db).is_valid() and recount.are_in_batch(db, number, found) {
+      recount.counts_each(counted, old db, found)
+    }
+  } by {
+    recount.order_is_ignored(counted, old db, authors, found)
+  }
+}
+
+fn totals_of(db: State, authors: [Text]) -> Totals {
+  claim recount.counts_each(result, db, authors)
+
+  replies = authors.map(author => unseal(db, author))
+  prove every i, author in authors { recount.answers_of(db, author) == replies[i] }
+  prove every reason: Reason {
+    replies.count(it => it.reasons.has(reason)) == recount.choosing(db, authors, reason)
+  }
+
+  prove every answer: WouldReturn {
+    replies.count(it => it.would_return == answer) == recount.saying(db, authors, answer)
+  }
+
+  tally.add_up(replies)
 }
 
 fn unseal(db: State, author: Str) -> Answers {

@@ -83,7 +83,11 @@ pub State is saved_state.Stored {
     )
     proved require kept_size
 
-    tx.guard_rule("a batch's totals are those of its replies", totals_add_up(before, after))
+    are_totals_right = totals_add_up(before, after)
+    tx.guard_rule("a batch's totals are those of its replies", are_totals_right)
+    if not tx.skips_proof {
+      proved require if before.is_valid() { are_totals_right }
+    }
 
     is_officer = tx.role == Role.officer.rank()
     by_officer = after.batches.all_changes(before.batches, (_, _, _) => is_officer)
@@ -275,13 +279,5 @@ fn size_is_true(before: State, after: State) -> Bool {
 }
 
 fn totals_add_up(before: State, after: State) -> Bool {
-  after.batches.all_changes(before.batches, (number, _, batch) => {
-    authors = after.envelopes.all_with_key(it => it.batch, number).keys()
-    batch?.totals == tally.add_up(authors.filter_map(author => saved_answers(before, author)))
-  })
-}
-
-fn saved_answers(saved: State, author: Str) -> Answers? {
-  stored = try saved.answers.get(author)
-  stored.read(private_rows.read_as(author))
+  after.batches.all_changes(before.batches, (number, _, _) => recount.agrees(before, after, number))
 }

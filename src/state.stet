@@ -12,8 +12,8 @@ import server/saved_state { Tx }
 import server/store
 import ../share/questions { Reasons, WouldReturn }
 import ../share/totals { Totals }
+import ./recount
 import ./roles { Role }
-import ./tally
 
 // A form shows the message that follows each `where`.
 pub type UserName = Text

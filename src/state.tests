@@ -1,5 +1,6 @@
 // These tests break each rule in rules.stet on purpose. The mutations never do, so nothing else
 // would notice if a rule were weakened or removed.
+import ./tally
 
 const today = Date { year: 2027, month: 3, day: 1 }
 const for_pay = Answers { reasons: [:pay], would_return: :no }
@@ -165,10 +166,31 @@ test "a waiting reply has its author's answers, and a withdrawn one leaves none 
 }
 
 test "a batch's totals are those of its replies" {
+  miscounted = each(
+    for_growth,
+    Answers { ..for_pay, would_return: :maybe },
+    Answers { ..for_pay, reasons: [:pay, :other] },
+  )
   expect broken_by("officer", db => {
     force_batch(edit db, ["ann", "bo", "cy"])
-    db.batches.put(2, batch_of(3, for_growth))
+    db.batches.put(2, batch_of(3, miscounted))
   }).contains("totals")
+}
+
+test "a batch can't count one reply twice, in place of another" {
+  var mixed = sample_state()
+  mixed.answers.put("cy", Private("cy", for_growth))
+  for (second, is_right) in [(for_pay, true), (for_growth, false)] {
+    rule = broken_by("officer", mixed, db => {
+      force_batch(edit db, ["ann", "bo", "cy"])
+      db.batches.put(2, Batch {
+        released_on: today,
+        totals: tally.add_up([for_pay, second, for_growth]),
+      })
+    })
+
+    expect if is_right { rule == "" } else { rule.contains("totals") }
+  }
 }
 
 test "a batch never changes, and takes in no latecomer" {
