@@ -54,26 +54,14 @@ export mutation release(user: User, edit db: State, edit tx: Tx, seen: Seen<Next
 }
 
 fn ready_authors(db: State, now: Moment) -> List<Text> {
+  claim every author: Text { result.has(author) == db.is_ready(author, now) }
   claim result.all_distinct(it => it)
-  claim every author: Text {
-    result.has(author)
-      == (db.envelopes.row(author) is some(envelope)
-        and envelope.batch is none
-        and envelope.opens_at <= now
-        and db.disabled_since.row(author) is none)
-  }
 
   due_authors(db, now).filter(author => not db.disabled_since.has(author))
 }
 
 fn due_authors(db: State, now: Moment) -> List<Text> {
-  claim every author: Text {
-    result.has(author)
-      == (db.envelopes.row(author) is some(envelope)
-        and envelope.batch is none
-        and envelope.opens_at <= now)
-  }
-
+  claim every author: Text { result.has(author) == db.is_due(author, now) }
   claim result.all_distinct(it => it)
 
   // An index may find a row more than once, and a Map's keys are known to differ.

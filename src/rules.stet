@@ -89,6 +89,12 @@ pub State is saved_state.Stored {
       proved require if before.is_valid() { are_totals_right }
     }
 
+    kept_everyone = tx.keeps_rule(
+      "a batch takes every reply that's ready",
+      none_is_left_out(before, after, tx.now),
+    )
+    proved require kept_everyone
+
     is_officer = tx.role == Role.officer.rank()
     by_officer = after.batches.all_changes(before.batches, (_, _, _) => is_officer)
     kept_officer = tx.keeps_rule("only an officer can release a batch", by_officer)
@@ -238,6 +244,19 @@ fn authors_could_withdraw(before: State, after: State) -> Bool {
   after.envelopes.all_changes(before.envelopes, (author, _, new_row) => {
     new_row?.batch is none or not before.disabled_since.has(author)
   })
+}
+
+fn none_is_left_out(before: State, after: State, now: Moment) -> Bool {
+  after.batches.all_changes(before.batches, (_, _, _) => only_disabled_are_due(before, after, now))
+}
+
+fn only_disabled_are_due(before: State, after: State, now: Moment) -> Bool {
+  claim result == every author: Text {
+    if after.is_due(author, now) { before.disabled_since.row(author) is not none }
+  }
+
+  still_due = after.envelopes.all_by(it => it.waiting).through(now).keys()
+  still_due.all(author => before.disabled_since.has(author))
 }
 
 fn promises_are_kept(before: State, after: State) -> Bool {

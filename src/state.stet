@@ -63,6 +63,15 @@ pub type State {
 
 pub State is store.Tables
 
+// Whether they have a reply that's in no batch, and whose date has come.
+pub spec fn State.is_due(self, author: Str, now: Moment) -> Bool {
+  @envelopes.row(author) is some(envelope) and envelope.batch is none and envelope.opens_at <= now
+}
+
+pub spec fn State.is_ready(self, author: Str, now: Moment) -> Bool {
+  @is_due(author, now) and @disabled_since.row(author) is none
+}
+
 pub const database = saved_state.Database<State>.new()
 
 // Users sign in with an email address that they've shown is theirs. Their session is in a cookie.

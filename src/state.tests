@@ -6,13 +6,13 @@ const today = Date { year: 2027, month: 3, day: 1 }
 const for_pay = Answers { reasons: [:pay], would_return: :no }
 const for_growth = Answers { reasons: [:growth], would_return: :yes }
 
-// Al, Ab and Aj are in batch 1. Ann, Bo and Cy are ready, and just make the minimum. Di's date is a
-// moment away, and Ed was promised a batch of four.
+// Al, Ab and Aj are in batch 1. Ann, Bo and Cy are ready, and just make the minimum. Di's and Ed's
+// dates are a moment away, and Ed was promised a batch of four.
 fn sample_state() -> State {
   var sample = State { minimum: 3 }
   for author in ["al", "ab", "aj", "ann", "bo", "cy"] { force_reply(edit sample, author) }
   force_reply(edit sample, "di", wait: 1ms)
-  force_reply(edit sample, "ed", promised_minimum: 4)
+  force_reply(edit sample, "ed", wait: 1ms, promised_minimum: 4)
   force_batch(edit sample, ["al", "ab", "aj"], number: 1)
   sample
 }
@@ -80,8 +80,22 @@ test "a batch meets today's minimum, and the one that each leaver was promised" 
   raised = State { ..sample_state(), minimum: 4 }
   expect broken_by("officer", raised, db => force_batch(edit db, ["ann", "bo", "cy"]))
     .contains("minimum size")
-  expect broken_by("officer", db => force_batch(edit db, ["ann", "bo", "ed"])).contains("promised")
-  expect broken_by("officer", db => force_batch(edit db, ["ann", "bo", "cy", "ed"])) == ""
+
+  var with_ed = sample_state()
+  force_reply(edit with_ed, "ed", promised_minimum: 4)
+  expect broken_by("officer", with_ed, db => force_batch(edit db, ["ann", "bo", "cy", "ed"])) == ""
+  force_reply(edit with_ed, "cy", wait: 1ms)
+  expect broken_by("officer", with_ed, db => force_batch(edit db, ["ann", "bo", "ed"]))
+    .contains("promised")
+}
+
+test "a batch takes every reply that's ready, but not a disabled leaver's" {
+  var with_flo = sample_state()
+  force_reply(edit with_flo, "flo", wait: each(0s, -240h))
+  expect broken_by("officer", with_flo, db => force_batch(edit db, ["ann", "bo", "cy"]))
+    .contains("every reply")
+  with_flo.disabled_since.put("flo", today.start_of_day())
+  expect broken_by("officer", with_flo, db => force_batch(edit db, ["ann", "bo", "cy"])) == ""
 }
 
 test "a batch can't claim more replies than it has" {
