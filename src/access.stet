@@ -18,6 +18,9 @@ table refusal(role: Role, action: Action) -> Str? {
 
 pub fn permit(user: User, action: Action) {
   claim if action is not :reply { succeeds == (user.role == Role.officer.rank()) }
+  claim every role: Role {
+    if action is :reply and user.role == role.rank() { succeeds == (role is :leaver) }
+  }
 
   if refusal(roles.with_rank(user.role), action) is some(reason) { fail calls.forbidden(reason) }
 }

@@ -6,6 +6,7 @@ import server/private_rows { Private }
 import ../share/questions { Reasons, WouldReturn }
 import ./access
 import ./company_time
+import ./recount
 import ./roles { Role }
 import ./state { Answers, Envelope, Minimum, State }
 
@@ -22,6 +23,15 @@ pub type Progress =
 pub data Standing { progress: Progress, terms: Terms, today: Date }
 
 export query mine(user: User, db: State, now: Now) -> Standing {
+  claim if user.role == Role.leaver.rank() { succeeds }
+  claim if succeeds {
+    match result.progress {
+      :unsent => db.envelopes.row(user.id) is none and result.terms == company_terms(db)
+      :held(reply, is_ready) => is_held(db, user.id, reply) and is_ready == db.is_due(user.id, now)
+      :included(number, _) => db.envelopes.row(user.id)?.batch == number
+    }
+  }
+
   envelope = access.own_envelope(db, user)
   Standing {
     progress: if envelope is some(sent) { progress_of(db, user, sent, now) } else { :unsent },
@@ -31,6 +41,14 @@ export query mine(user: User, db: State, now: Now) -> Standing {
 }
 
 export mutation send(user: User, edit db: State, edit tx: Tx, terms: Seen<Terms>, reply: Reply) {
+  spec is_acceptable = (old db).envelopes.row(user.id) is none
+    and reply.earliest_date >= company_time.today(old db, old tx.now)
+    and terms.value == company_terms(old db)
+  claim if user.role == Role.leaver.rank() { succeeds == is_acceptable }
+  claim if succeeds {
+    is_held(db, user.id, reply) and is_promised(db, user.id, terms.value)
+  }
+
   if waiting_envelope(db, user) is not none {
     fail calls.invalid("You've already sent a reply. You can change or withdraw that one.")
   }
@@ -46,6 +64,22 @@ export mutation change(
   terms: Seen<Terms>,
   edited: Edit<Reply>,
 ) -> Reply {
+  claim if succeeds {
+    is_held(db, user.id, result) and is_promised(db, user.id, terms.value)
+  }
+
+  claim every was: Reply {
+    every typed: Reply {
+      if identical(edited, Edit.of(was, typed)) {
+        if succeeds {
+          result == typed
+        } else {
+          not is_fair_change(old db, user, old tx.now, terms.value, was, typed)
+        }
+      }
+    }
+  }
+
   envelope = waiting_envelope(db, user)
     else fail calls.invalid("Your reply has been withdrawn. You can send a new one.")
   saved = open(db, user, envelope)
@@ -127,4 +161,41 @@ fn seal(edit db: State, user: User, seen: Seen<Terms>, reply: Reply) {
   })
 
   db.answers.put(user.id, Private(user.id, Answers { reasons, would_return }))
+}
+
+// ## What the claims mean
+
+// Whether just this reply is saved for them, and is in no batch.
+spec fn is_held(db: State, author: Str, reply: Reply) -> Bool {
+  db.envelopes.row(author) is some(envelope)
+    and envelope.batch is none
+    and envelope.earliest_date == reply.earliest_date
+    and recount.answers_of(db, author) is some(saved)
+    and saved.reasons == reply.reasons
+    and saved.would_return == reply.would_return
+}
+
+spec fn is_promised(db: State, author: Str, terms: Terms) -> Bool {
+  db.envelopes.row(author) is some(envelope)
+    and envelope.promised_minimum == terms.minimum
+    and envelope.time_zone == terms.time_zone
+}
+
+spec fn company_terms(db: State) -> Terms { Terms { minimum: db.minimum, time_zone: db.time_zone } }
+
+// Whether a leaver's screen is up to date, and they kept their date or chose one that hasn't
+// passed.
+spec fn is_fair_change(
+  db: State,
+  user: User,
+  now: Moment,
+  terms: Terms,
+  was: Reply,
+  typed: Reply,
+) -> Bool {
+  user.role == Role.leaver.rank()
+    and is_held(db, user.id, was)
+    and terms == terms_for(db, db.envelopes.row(user.id))
+    and (typed.earliest_date == was.earliest_date
+      or typed.earliest_date >= company_time.today(db, now))
 }
