@@ -7,7 +7,9 @@ import ../share/questions { Reason, WouldReturn }
 import ../share/totals { Totals }
 import ./access
 import ./company_time
+import ./readiness
 import ./recount
+import ./roles { Role }
 import ./state { Answers, Envelope, State }
 import ./tally
 
@@ -18,6 +20,17 @@ pub data NextBatch { number: Int, ready: Size, needed: Int, minimum: Int }
 
 // Gives the oldest first.
 export query released(user: User, db: State) -> List<Batch> {
+  claim succeeds == (user.role == Role.officer.rank())
+  claim if succeeds {
+    result.size == db.batches.size() and every shown in result {
+      db.batches.row(shown.number) is some(saved) and identical(shown.totals, saved.totals)
+    }
+  }
+
+  claim if succeeds {
+    every i in 1..result.size { result[i - 1].number < result[i].number }
+  }
+
   access.permit(user, :see_totals)
   db.batches.all().to_list().map(((number, saved)) => Batch {
     number,
@@ -27,20 +40,36 @@ export query released(user: User, db: State) -> List<Batch> {
 }
 
 export query next(user: User, db: State, now: Now) -> NextBatch {
+  claim succeeds == (user.role == Role.officer.rank())
+  claim if succeeds { readiness.is_next(result, db, now) }
+
   access.permit(user, :see_totals)
-  next_batch(db, ready_authors(db, now))
+  next_batch(db, now).0
 }
 
 // Puts every reply that's ready in a new batch, and returns its number. If the officer could pick
 // among them, they could put a stranger with four friends whose answers they know.
 export mutation release(user: User, edit db: State, edit tx: Tx, seen: Seen<NextBatch>) -> Int {
+  spec is_up_to_date = readiness.is_next(seen.value, old db, old tx.now)
+  spec has_enough = readiness.is_enough(seen.value.ready, old db, old tx.now)
+  claim if (old db).is_valid() {
+    succeeds == (user.role == Role.officer.rank() and is_up_to_date and has_enough)
+  }
+
+  claim if succeeds {
+    result == seen.value.number and db.batches.row(result)?.totals.replies == seen.value.ready
+  }
+
   access.permit(user, :release)
   if db.batches.has(seen.value.number) {
     fail calls.invalid("Batch {seen.value.number} has already been released.")
   }
 
-  authors = ready_authors(db, tx.now)
-  batch = next_batch(db, authors)
+  (batch, authors) = next_batch(db, tx.now)
+  prove if is_up_to_date { seen.value == batch } by {
+    readiness.only_one_is_next(seen.value, batch, db, tx.now)
+  }
+
   if batch.ready < batch.needed {
     fail calls.invalid("This batch needs {batch.needed} replies, and has only {batch.ready}.")
   }
@@ -68,14 +97,30 @@ fn due_authors(db: State, now: Moment) -> List<Text> {
   db.envelopes.all_by(it => it.waiting).through(now).to_map().keys()
 }
 
-fn next_batch(db: State, authors: [Text]) -> NextBatch {
-  promised = authors.filter_map(author => db.envelopes.get(author)?.promised_minimum)
-  NextBatch {
+// Also returns whose replies would be in it.
+fn next_batch(db: State, now: Moment) -> (NextBatch, List<Text>) {
+  claim readiness.is_next(result.0, db, now)
+  claim readiness.are_ready(result.1, db, now) and result.1.size == result.0.ready
+
+  authors = ready_authors(db, now)
+  prove readiness.are_ready(authors, db, now)
+  batch = NextBatch {
     number: db.batches.size() + 1,
     ready: authors.size,
-    needed: max(db.minimum, promised.max() else db.minimum),
+    needed: needed_for(db, authors),
     minimum: db.minimum,
   }
+
+  (batch, authors)
+}
+
+fn needed_for(db: State, authors: [Text]) -> Int {
+  claim result >= db.minimum
+    and every author in authors { result >= readiness.promised(db, author) }
+  claim result == db.minimum or any author in authors { result == readiness.promised(db, author) }
+
+  promised = authors.filter_map(author => db.envelopes.get(author)?.promised_minimum)
+  max(db.minimum, promised.max() else db.minimum)
 }
 
 // Saves the totals of these replies, and deletes their answers. It returns nothing, so no answer

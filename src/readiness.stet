@@ -1,0 +1,48 @@
+// What the officer should be told of the next batch. Only proofs use this.
+import ./batches { NextBatch }
+import ./state { State }
+
+pub spec fn is_next(batch: NextBatch, db: State, now: Moment) -> Bool {
+  batch.number == db.batches.size() + 1
+    and batch.minimum == db.minimum
+    and is_ready_count(batch.ready, db, now)
+    and is_needed(batch.needed, db, now)
+}
+
+pub spec fn is_ready_count(count: Int, db: State, now: Moment) -> Bool {
+  any authors: List<Text> { are_ready(authors, db, now) and authors.size == count }
+}
+
+// Whether `authors` has everyone whose reply is ready, once, and nobody else.
+pub spec fn are_ready(authors: [Text], db: State, now: Moment) -> Bool {
+  authors.all_distinct(it => it)
+    and every author: Text { authors.has(author) == db.is_ready(author, now) }
+}
+
+// Whether a batch of this size meets the minimum, and the promise to each reply that's ready.
+pub spec fn is_enough(size: Int, db: State, now: Moment) -> Bool {
+  size >= db.minimum and every author: Text {
+    if db.is_ready(author, now) { size >= promised(db, author) }
+  }
+}
+
+pub spec fn is_needed(size: Int, db: State, now: Moment) -> Bool {
+  is_enough(size, db, now) and not is_enough(size - 1, db, now)
+}
+
+pub spec fn promised(db: State, author: Str) -> Int {
+  db.envelopes.row(author)?.promised_minimum else 0
+}
+
+pub proof fn only_one_is_next(one: NextBatch, other: NextBatch, db: State, now: Moment) {
+  require is_next(one, db, now), is_next(other, db, now)
+  claim one == other
+
+  prove every these: List<Text> {
+    every those: List<Text> {
+      if are_ready(these, db, now) and are_ready(those, db, now) { these.size <= those.size }
+    }
+  } by {
+    pigeonhole(these, it => it, those)
+  }
+}
