@@ -46,3 +46,63 @@ pub proof fn only_one_is_next(one: NextBatch, other: NextBatch, db: State, now: 
     pigeonhole(these, it => it, those)
   }
 }
+
+// Whether two states have the same replies ready, but for a swap of two authors, who may be one.
+pub spec fn differ_by_a_swap(here: State, there: State, ann: Text, bo: Text, now: Moment) -> Bool {
+  here.minimum == there.minimum
+    and here.batches.size() == there.batches.size()
+    and are_ready_there(here, there, ann, bo, now)
+    and are_ready_there(there, here, ann, bo, now)
+}
+
+spec fn are_ready_there(here: State, there: State, ann: Text, bo: Text, now: Moment) -> Bool {
+  every author: Text {
+    if here.is_ready(author, now) {
+      there.is_ready(swapped(author, ann, bo), now)
+        and promised(there, swapped(author, ann, bo)) == promised(here, author)
+    }
+  }
+}
+
+spec fn swapped(author: Text, ann: Text, bo: Text) -> Text {
+  if author == ann { bo } else if author == bo { ann } else { author }
+}
+
+pub proof fn a_swap_is_hidden(here: State, there: State, ann: Text, bo: Text, now: Moment) {
+  claim every one: NextBatch {
+    every other: NextBatch {
+      if differ_by_a_swap(here, there, ann, bo, now)
+          and is_next(one, here, now)
+          and is_next(other, there, now) {
+        one == other
+      }
+    }
+  } by {
+    is_no_larger(one, other, here, there, ann, bo, now)
+    is_no_larger(other, one, there, here, ann, bo, now)
+  }
+}
+
+proof fn is_no_larger(
+  one: NextBatch,
+  other: NextBatch,
+  here: State,
+  there: State,
+  ann: Text,
+  bo: Text,
+  now: Moment,
+) {
+  require is_next(one, here, now),
+    is_next(other, there, now),
+    here.minimum == there.minimum,
+    are_ready_there(here, there, ann, bo, now)
+  claim one.ready <= other.ready and one.needed <= other.needed
+
+  prove every these: List<Text> {
+    every those: List<Text> {
+      if are_ready(these, here, now) and are_ready(those, there, now) { these.size <= those.size }
+    }
+  } by {
+    pigeonhole(these, author => swapped(author, ann, bo), those)
+  }
+}

@@ -1,10 +1,11 @@
 // Proofs that the queries give nothing away, even by a count or a refusal. Nothing calls these.
-import calls { CallError }
+import calls { CallError, Edit, Seen }
 import error { Error }
-import server/backend { Now, User }
+import server/backend { Now, Tx, User }
 import server/private_rows { Private }
 import ./batches
-import ./replies
+import ./readiness
+import ./replies { Reply, Terms }
 import ./state { Answers, State }
 
 // Whatever a leaver has answered, everyone else gets the same from each query about replies.
@@ -22,6 +23,87 @@ pub fn answers_are_hidden(
   db.answers.put(author, Private(author, other))
   after = all_shown(db, user, now)
   proof_only(identical(before, after))
+}
+
+pub type LeaverCall = send(Seen<Terms>, Reply) | change(Seen<Terms>, Edit<Reply>) | withdraw
+
+// Nobody else can tell that a reply was sent, changed or withdrawn, while its date hasn't come.
+pub fn early_reply_is_hidden(
+  db: State,
+  edit tx: Tx,
+  author: User,
+  call: LeaverCall,
+  user: User,
+  now: Now,
+) -> ProofOnly<Bool> fails nothing {
+  claim result
+
+  after = after_call(db, edit tx, author, call) else return proof_only(true)
+  if user.id == author.id { return proof_only(true) }
+  (shown_before, shown_after) = (all_shown(db, user, now), all_shown(after, user, now))
+  spec is_early = not db.is_due(author.id, now) and not after.is_due(author.id, now)
+  prove if is_early {
+    readiness.differ_by_a_swap(db, after, author.id, author.id, now)
+  }
+
+  proof readiness.a_swap_is_hidden(db, after, author.id, author.id, now)
+  proof_only(if is_early { identical(shown_before, shown_after) })
+}
+
+// Nobody else can tell which of two leavers replied, or what they said, even once the reply is
+// ready. That's false if just one of them is disabled, as "What it doesn't protect against" in
+// README.md says.
+pub fn author_is_hidden(
+  db: State,
+  edit tx: Tx,
+  ann: User,
+  bo: User,
+  terms: Seen<Terms>,
+  anns_reply: Reply,
+  bos_reply: Reply,
+  user: User,
+  now: Now,
+) -> ProofOnly<Bool> fails nothing {
+  claim result
+
+  if user.id == ann.id
+      or user.id == bo.id
+      or anns_reply.earliest_date != bos_reply.earliest_date
+      or db.disabled_since.has(ann.id) != db.disabled_since.has(bo.id) {
+    return proof_only(true)
+  }
+
+  by_ann = after_call(db, edit tx, ann, :send(terms, anns_reply)) else return proof_only(true)
+  by_bo = after_call(db, edit tx, bo, :send(terms, bos_reply)) else return proof_only(true)
+  (if_ann, if_bo) = (all_shown(by_ann, user, now), all_shown(by_bo, user, now))
+  prove by_ann.envelopes.row(ann.id) == by_bo.envelopes.row(bo.id)
+  prove readiness.differ_by_a_swap(by_ann, by_bo, ann.id, bo.id, now)
+  proof readiness.a_swap_is_hidden(by_ann, by_bo, ann.id, bo.id, now)
+  prove identical(if_ann.own_reply, if_bo.own_reply)
+  prove identical(if_ann.next, if_bo.next)
+  prove identical(if_ann.released, if_bo.released)
+  proof_only(identical(if_ann, if_bo))
+}
+
+// Returns none if the call is refused, since nothing is saved then.
+fn after_call(db: State, edit tx: Tx, author: User, call: LeaverCall) -> State? {
+  // A leaver's call copies nothing to where another query could show it.
+  claim if result is some(saved) {
+    saved.envelopes.differs_only_at(db.envelopes, author.id)
+      and saved.answers.differs_only_at(db.answers, author.id)
+      and identical(State { ..saved, envelopes: db.envelopes, answers: db.answers }, db)
+  }
+
+  var after = copy db
+  match call {
+    :send(terms, reply) => replies.send(author, edit after, edit tx, terms, reply)
+    :change(terms, edited) => _ = replies.change(author, edit after, edit tx, terms, edited)
+    :withdraw => replies.withdraw(author, edit after)
+  } catch _ {
+    return none
+  }
+
+  after
 }
 
 type Outcome<T> = replied(T) | refused(CallError) | failed(Error)
