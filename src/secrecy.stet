@@ -3,7 +3,7 @@ import calls { CallError, Edit, Seen }
 import error { Error }
 import server/backend { Now, Tx, User }
 import server/private_rows { Private }
-import ./batches
+import ./batches { NextBatch }
 import ./readiness
 import ./replies { Reply, Terms }
 import ./state { Answers, State }
@@ -85,6 +85,66 @@ pub fn author_is_hidden(
   proof_only(identical(if_ann, if_bo))
 }
 
+// The answer to a release, even a refusal, depends only on what the officer is already shown.
+pub fn release_tells_no_more(
+  edit here: State,
+  edit there: State,
+  edit tx: Tx,
+  user: User,
+  shown: NextBatch,
+  seen: Seen<NextBatch>,
+) -> ProofOnly<Bool> fails nothing {
+  claim result
+
+  spec look_alike = identical(here.batches, there.batches)
+    and readiness.is_next(shown, here, tx.now)
+    and readiness.is_next(shown, there, tx.now)
+  prove every other: NextBatch {
+    if look_alike and readiness.is_next(other, here, tx.now) { other == shown }
+  } by {
+    readiness.only_one_is_next(other, shown, here, tx.now)
+  }
+
+  prove every other: NextBatch {
+    if look_alike and readiness.is_next(other, there, tx.now) { other == shown }
+  } by {
+    readiness.only_one_is_next(other, shown, there, tx.now)
+  }
+
+  told_here = outcome(() => batches.release(user, edit here, edit tx, seen))
+  told_there = outcome(() => batches.release(user, edit there, edit tx, seen))
+  proof_only(if look_alike { identical(told_here, told_there) })
+}
+
+// The answer to a leaver's call, even a refusal, depends only on the settings and their own reply.
+pub fn own_call_tells_no_more(
+  edit here: State,
+  edit there: State,
+  edit tx: Tx,
+  user: User,
+  call: LeaverCall,
+) -> ProofOnly<Bool> fails nothing {
+  claim result
+
+  spec look_alike = here.minimum == there.minimum
+    and here.time_zone == there.time_zone
+    and identical(here.envelopes.row(user.id), there.envelopes.row(user.id))
+    and identical(here.answers.row(user.id), there.answers.row(user.id))
+  told_here = outcome(() => make_call(edit here, edit tx, user, call))
+  told_there = outcome(() => make_call(edit there, edit tx, user, call))
+  proof_only(if look_alike { identical(told_here, told_there) })
+}
+
+fn make_call(edit db: State, edit tx: Tx, author: User, call: LeaverCall) -> Reply? {
+  match call {
+    :send(terms, reply) => replies.send(author, edit db, edit tx, terms, reply)
+    :change(terms, edited) => return replies.change(author, edit db, edit tx, terms, edited)
+    :withdraw => replies.withdraw(author, edit db)
+  }
+
+  none
+}
+
 // Returns none if the call is refused, since nothing is saved then.
 fn after_call(db: State, edit tx: Tx, author: User, call: LeaverCall) -> State? {
   // A leaver's call copies nothing to where another query could show it.
@@ -95,14 +155,7 @@ fn after_call(db: State, edit tx: Tx, author: User, call: LeaverCall) -> State? 
   }
 
   var after = copy db
-  match call {
-    :send(terms, reply) => replies.send(author, edit after, edit tx, terms, reply)
-    :change(terms, edited) => _ = replies.change(author, edit after, edit tx, terms, edited)
-    :withdraw => replies.withdraw(author, edit after)
-  } catch _ {
-    return none
-  }
-
+  _ = make_call(edit after, edit tx, author, call) catch _ { return none }
   after
 }
 
@@ -110,7 +163,7 @@ type Outcome<T> = replied(T) | refused(CallError) | failed(Error)
 
 data AllShown {
   own_reply: Outcome<replies.Standing>,
-  next: Outcome<batches.NextBatch>,
+  next: Outcome<NextBatch>,
   released: Outcome<List<batches.Batch>>,
 }
 
