@@ -4,6 +4,7 @@
 - **Should a total be blurred when everyone in a batch agrees?** The brief asks for totals, so they are exact. But "5 of 5 chose My manager" says what each of them chose, to an officer who can guess who replied. The app never says who replied, the form warns leavers of this, and a larger minimum makes it rarer.
 - **Should a company write its own list of reasons?** The list is fixed. A reason that was only on offer while one person was leaving would give their answer away, and batches couldn't be compared.
 - **Who invites leavers and sets the minimum?** The brief doesn't say, so an admin does, and the officer can't. An officer who could invite four made-up leavers could subtract their answers from a batch of five. Admins have to be trusted not to do that with a second account.
+- **Should an admin be able to disable a leaver?** Today they can, in case an invitation reached the wrong person, and the leaver's reply is then held back, since they can't withdraw it. But the officer's count drops just if that reply was ready, so the two together can learn who replied, and choose who is in a batch. Counting the reply anyway would break rule 3. Forbidding it would close this gap but not the one above, and nobody could then shut a stranger out.
 
 ## Rules that always hold
 | Who | May | May not |
@@ -28,7 +29,7 @@
 - The chosen date is today or later. It begins at midnight in the company's time zone, as that was set when the reply was sent. The zone is UTC until an admin changes it.
 - The officer isn't told of a reply until its date has come.
 - The minimum starts at 5, and can be from 3 to 50.
-- A batch takes every reply that's ready, so the officer can't choose who is in it.
+- A batch takes every reply that's ready, so the officer alone can't choose who is in it.
 - Releasing a batch deletes its replies' answers. Their authors then see only which batch they're in, and can't reply again.
 - Someone who has withdrawn may reply again.
 - While a leaver's account is disabled they can't withdraw, so their reply is left out of batches until it's enabled again.

@@ -41,7 +41,11 @@ Only tested:
 ## What it doesn't protect against
 - **Whoever runs the server** can read replies in its files, which aren't encrypted, and its log says which accounts replied. Deleted answers stay in those files for a while, and in backups. So the officer shouldn't run it.
 - **Whoever can read a leaver's mail** can reset their password. Invite leavers at a private address.
-- **An admin who also has an officer's account,** or works with an officer, can fill a batch with made-up leavers.
+- **An admin who works with an officer,** or invites themselves as one, can learn who replied and what they said. Leavers are warned of this.
+  - Disabling a leaver lowers the officer's count just if that leaver has a reply that's ready.
+  - A disabled leaver's reply is held back, so the two can choose who is in a batch.
+  - They can fill the rest of that batch with made-up leavers, and subtract their answers.
+- **An officer who watches the count** sees when a reply becomes ready, and may guess whose it is from who is leaving then.
 - **Totals can tell on people** if everyone in a batch agrees, or if the rest reveal their own answers.
 
 ## Parts of the page

@@ -1,13 +1,13 @@
-// Each of these plays a scene twice, changing only a secret. It fails if any route, including one
+// `two_worlds` plays a scene twice, changing only a secret. It fails if any route, including one
 // that's added later, then sends an outsider something different.
 import server/scenarios { anonymous }
 import server/two_worlds
 import ./account { signed_in }
-import ./batches { release_next, replied }
+import ./batches { release_next, replied, shown }
 import ./company { configure }
 import ./main { play }
-import ./people { leaver, officer }
-import ./replies { change_reply, reply_of, terms_shown }
+import ./people { invited, leaver, officer }
+import ./replies { change_reply, reply_of, send_reply, terms_shown }
 
 with scenarios
 
@@ -59,5 +59,35 @@ test "nobody else can tell which of two leavers is in a batch" {
     expect others[0].send(Server.replies.withdraw()) fails e and e.message.contains("in batch 1")
     expect change_reply(others[0], reply_of(), reply_of()) fails e
       and e.message.contains("in batch 1")
+  })
+}
+
+test "an admin alone can't tell who replied by disabling them" {
+  set_time_limit(5m)
+  two_worlds.run(play, worlds => {
+    (admin, (ann, ann_id)) = (signed_in("admin"), invited("ann"))
+    sending = Server.replies.send(terms_shown(ann), reply_of())
+    _ = worlds.secretly(owner: ann, outsiders: [admin], () => ann.post_call(sending))
+    for is_disabled in [true, false] {
+      admin.send(Server.people.set_disabled(ann_id, is_disabled))
+      _ = admin.send(Server.people.list())
+    }
+
+    _ = signed_in("ann").send(Server.replies.mine())
+  })
+}
+
+// This is a known limit. If it's ever closed, take the warnings out of README.md and the leaver's
+// screen.
+test "an admin and an officer together can tell who has a reply that's ready" {
+  play(() => {
+    (admin, olga) = (signed_in("admin"), officer("olga"))
+    ((ann, ann_id), (bo, bo_id), (_, cy_id)) = (invited("ann"), invited("bo"), invited("cy"))
+    send_reply(ann, reply_of())
+    send_reply(bo, reply_of(day: 20))
+    for (id, still_ready) in [(cy_id, 1), (bo_id, 1), (ann_id, 0)] {
+      admin.send(Server.people.set_disabled(id, true))
+      expect shown(olga).ready == still_ready
+    }
   })
 }
