@@ -1,11 +1,11 @@
 // Releasing batches by calling the server and on the page. The minimum is five.
-import tasks
 import test_tabs { becomes_true, css }
 import server/scenarios { TestClient, anonymous, kill, start, stored_rows, wait }
 import ./account { signed_in }
 import ./company { configure }
 import ./main { play }
 import ./people { invited, leaver, officer }
+import ./races { delays, race }
 import ./replies { Reply, change_reply, march, progress, reply_of, send_reply }
 
 with scenarios
@@ -126,20 +126,22 @@ test "a batch isn't released if it has changed since the officer saw it" {
 }
 
 test "two officers who release at once make one batch" {
+  set_time_limit(5m)
+  delay = each(delays)
   play(() => {
     _ = replied(["a", "b", "c", "d", "e"])
     officers = [officer("olga"), officer("omar")]
     releasing = Server.batches.release(Seen.of(shown(officers[0])))
-    simulate(only: [], () => {
-      outcomes = tasks.map_index(2, i => officers[i].post_call(releasing))
-      expect outcomes.count(it => it.status() == 200) == 1
-      expect outcomes.count(it => it.contains("Batch 1 has already been released.")) == 1
-      expect sizes(officers[0]) == [5]
-    })
+    outcomes = race(officers.map(it => it.new_call(releasing)), delay)
+    expect outcomes.count(it => it.status() == 200) == 1
+    expect outcomes.count(it => it.contains("Batch 1 has already been released.")) == 1
+    expect sizes(officers[0]) == [5]
   })
 }
 
 test "if the fifth leaver withdraws as the officer releases, exactly one of them succeeds" {
+  set_time_limit(5m)
+  delay = each(delays)
   play(() => {
     (olga, authors) = (officer("olga"), replied(["a", "b", "c", "d", "e"]))
     racing = [
@@ -147,12 +149,10 @@ test "if the fifth leaver withdraws as the officer releases, exactly one of them
       authors[0].new_call(Server.replies.withdraw()),
     ]
 
-    simulate(only: [], () => {
-      worked = tasks.map_index(2, i => racing[i].send().status() < 300)
-      expect worked[0] != worked[1]
-      expect if worked[0] { sizes(olga) == [5] } else { sizes(olga).is_empty() }
-      expect worked[1] == (progress(authors[0]) is :unsent)
-    })
+    worked = race(racing, delay).map(it => it.status() < 300)
+    expect worked[0] != worked[1]
+    expect if worked[0] { sizes(olga) == [5] } else { sizes(olga).is_empty() }
+    expect worked[1] == (progress(authors[0]) is :unsent)
   })
 }
 

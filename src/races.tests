@@ -1,0 +1,95 @@
+// A release, racing each call that could change what's in it.
+//
+// A simulation of the whole server tries only a few orders. So these also choose who starts first,
+// and by how much, on a disk that's slow enough for the second call to arrive before the first is
+// saved.
+import calls { Edit, Seen }
+import tasks
+import server/scenarios { Call, set_disk_fault, stored_rows, wait }
+import ./account { signed_in }
+import ./batches { replied, shown }
+import ./company { Settings, configure }
+import ./main { play }
+import ./people { invited, leaver, officer }
+import ./replies { reply_of, terms_shown }
+
+with scenarios
+
+// Three replies are ready, and just make the minimum. The columns say whether each call works if it
+// comes second, and how many replies are waiting at the end if it came first, or second.
+table Rival | release_can_follow: Bool | can_follow_release: Bool | left_if_first: Int
+    | left_if_second: Int {
+  release      | false | false | 0 | 0
+  withdrawal   | false | false | 2 | 0
+  new_answers  | true  | false | 0 | 0
+  later_date   | false | false | 3 | 0
+  fourth_reply | false | true  | 4 | 1
+  disabling    | false | true  | 3 | 0
+  new_minimum  | false | true  | 3 | 0
+}
+
+// Sets the scene, and returns the rival's call.
+fn prepared(rival: Rival) -> Call {
+  configure(minimum: 3)
+  (ann, ann_id) = invited("ann")
+  (terms, reply) = (terms_shown(ann), reply_of())
+  ann.send(Server.replies.send(terms, reply))
+  _ = replied(["b", "c"])
+  settings = Settings { minimum: 3, time_zone: "UTC" }
+  match rival {
+    :release => {
+      omar = officer("omar")
+      omar.new_call(Server.batches.release(Seen.of(shown(omar))))
+    }
+    :withdrawal => ann.new_call(Server.replies.withdraw())
+    :new_answers => ann.new_call(Server.replies.change(terms, Edit.of(reply, reply_of([:work]))))
+    :later_date => ann.new_call(Server.replies.change(terms, Edit.of(reply, reply_of(day: 2))))
+    :fourth_reply => leaver("di").new_call(Server.replies.send(terms, reply))
+    :disabling => signed_in("admin").new_call(Server.people.set_disabled(ann_id, true))
+    :new_minimum => signed_in("admin")
+      .new_call(Server.company.change_settings(Edit.of(settings, Settings {
+        ..settings,
+        minimum: 4,
+      })))
+  }
+}
+
+// How long after the first call the second is sent. At each end, they don't overlap.
+pub const delays: List<Duration> = [-1s, -10ms, 0s, 10ms, 1s]
+
+pub fn race(racing: [Call], delay: Duration) -> List<scenarios.Reply> {
+  set_disk_fault(:slow(20ms))
+  outcomes = simulate(only: [], () => tasks.map_index(2, i => {
+    wait(if i == 0 { 1s } else { 1s + delay })
+    racing[i].send()
+  }))
+
+  expect outcomes.all(it => it.status() < 500)
+  outcomes
+}
+
+test "a release and a rival call end as if one had come before the other" {
+  set_time_limit(5m)
+  (rival, delay) = (each(Rival.all), each(delays))
+  play(() => {
+    (rivals_call, olga) = (prepared(rival), officer("olga"))
+    releasing = olga.new_call(Server.batches.release(Seen.of(shown(olga))))
+    worked = race([releasing, rivals_call], delay).map(it => it.status() < 300)
+
+    // Each batch's size, and how many in it chose the reason that they all began with.
+    batches =
+      olga.send(Server.batches.released()).map(it => (it.totals.replies, it.totals.chose(:pay)))
+    ending = (worked[0], worked[1], Int(stored_rows("answers").size))
+    if ending == (true, rival.can_follow_release, rival.left_if_second) {
+      expect delay != -1s and batches == [(3, 3)]
+    } else {
+      expect delay != 1s
+      expect ending == (rival.release_can_follow, true, rival.left_if_first)
+      match rival {
+        :release => expect batches == [(3, 3)]
+        :new_answers => expect batches == [(3, 2)]
+        else => expect batches.is_empty()
+      }
+    }
+  })
+}
