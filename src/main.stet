@@ -10,6 +10,7 @@ import server/compression
 import server/config
 import server/earlier_pages
 import server/http
+import server/members
 import server/private_rows
 import server/saved_state
 import ./access
@@ -25,6 +26,13 @@ claim never uses private_rows.read_as except [
   batches.include,
   state.State.rules,
 ]
+
+// Otherwise a query could read one reply, by making a batch of it in a copy of the state.
+claim never uses batches.include except [batches.release]
+
+// The rules learn who is disabled from `disabled_since`, which only this keeps up to date.
+claim never uses members.disable except [people.set_disabled]
+claim never uses members.enable except [people.set_disabled]
 
 fn main() {
   system.private_file_modes()  // so that this machine's other users can't read what it saves
