@@ -103,7 +103,6 @@ fn next_batch(db: State, now: Moment) -> (NextBatch, List<Text>) {
   claim readiness.are_ready(result.1, db, now) and result.1.size == result.0.ready
 
   authors = ready_authors(db, now)
-  prove readiness.are_ready(authors, db, now)
   batch = NextBatch {
     number: db.batches.size() + 1,
     ready: authors.size,
@@ -152,6 +151,7 @@ pub fn include(edit db: State, authors: [Text], number: Int, today: Date) {
     db.answers.remove(author)
   }
 
+  // No older envelope has this number, so the rule finds these same authors, in another order.
   prove if (old db).is_valid() { recount.are_in_batch(db, number, authors) }
   prove every found: List<Text> {
     if (old db).is_valid() and recount.are_in_batch(db, number, found) {

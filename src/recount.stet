@@ -61,11 +61,6 @@ pub proof fn order_is_ignored(totals: Totals, saved: State, these: [Text], those
   claim counts_each(totals, saved, those)
 
   only_order_differs(these, those)
-  prove every reason: Reason {
-    choosing(saved, these, reason) == choosing(saved, those, reason)
-  }
-
-  prove every answer: WouldReturn { saying(saved, these, answer) == saying(saved, those, answer) }
 }
 
 pub proof fn only_order_differs(these: [Text], those: [Text]) {

@@ -27,7 +27,9 @@ export query mine(user: User, db: State, now: Now) -> Standing {
   claim if succeeds {
     match result.progress {
       :unsent => db.envelopes.row(user.id) is none and result.terms == company_terms(db)
-      :held(reply, is_ready) => is_held(db, user.id, reply) and is_ready == db.is_due(user.id, now)
+      :held(reply, is_ready) => is_held(db, user.id, reply)
+        and is_ready == db.is_due(user.id, now)
+        and result.terms == terms_for(db, db.envelopes.row(user.id))
       :included(number, _) => db.envelopes.row(user.id)?.batch == number
     }
   }

@@ -143,7 +143,8 @@ pub State is saved_state.Stored {
 
     checks.guard_rule("batches are numbered from 1, with no gaps", are_numbered)
 
-    // The guards are enough to keep the rows valid, and to refuse a start on any that aren't.
+    // The guards are enough to keep the rows valid, and to refuse a start on any that aren't. The
+    // last line covers any part that's added to `is_valid`.
     spec has_passed = before.is_valid() and checks.have_passed()
     proved require if has_passed { after.has_answers_while_waiting() }
     proved require if has_passed { after.has_no_missing_batch() }

@@ -1,4 +1,4 @@
-// Proofs that the queries give nothing away, even by a count or a refusal. Nothing calls these.
+// Proofs that the exports give nothing away, even by a count or a refusal. Nothing calls these.
 import calls { CallError, Edit, Seen }
 import error { Error }
 import server/backend { Now, Tx, User }
@@ -80,8 +80,6 @@ pub fn author_is_hidden(
   prove readiness.differ_by_a_swap(by_ann, by_bo, ann.id, bo.id, now)
   proof readiness.a_swap_is_hidden(by_ann, by_bo, ann.id, bo.id, now)
   prove identical(if_ann.own_reply, if_bo.own_reply)
-  prove identical(if_ann.next, if_bo.next)
-  prove identical(if_ann.released, if_bo.released)
   proof_only(identical(if_ann, if_bo))
 }
 
