@@ -22,15 +22,16 @@
 7. A batch's totals count just the replies that went into it, each once.
 8. A batch never changes, and is never removed.
 9. Only a personnel officer can release a batch.
+10. A batch takes every reply that's ready, so the officer alone can't choose who is in it.
+11. My answers are kept as I gave them while my reply waits, and are deleted when it's withdrawn or released.
+12. Nobody is told that I replied, or that there's a reply before its date. An admin and an officer together can get round the first (see the open questions).
 
 ## Other rules
 - Nobody can join without an invitation. Admins see who has accepted theirs, and so know that the rest haven't replied.
 - A reply has at least one reason, and no free text, since people can be recognized by their words.
 - The chosen date is today or later. It begins at midnight in the company's time zone, as that was set when the reply was sent. The zone is UTC until an admin changes it.
-- The officer isn't told of a reply until its date has come.
 - The minimum starts at 5, and can be from 3 to 50.
-- A batch takes every reply that's ready, so the officer alone can't choose who is in it.
-- Releasing a batch deletes its replies' answers. Their authors then see only which batch they're in, and can't reply again.
+- Once a reply is released, its author sees only which batch it's in, and can't reply again.
 - Someone who has withdrawn may reply again.
 - While a leaver's account is disabled they can't withdraw, so their reply is left out of batches until it's enabled again.
 - A leaver's account can't be given another role, or the other way round. An officer who leaves is invited at another address.

@@ -15,27 +15,43 @@ It needs Stet, and Node 22.15 or later.
 
 Open http://127.0.0.1:8080, sign in, and invite an officer and five leavers. Their links are printed in the terminal. To check a change, run `stet prove --thorough` and `stet test --thorough --scripts`.
 
-Start reading at src/state.stet and src/rules.stet, which have the data and how it may change. src/replies.stet is for leavers, src/batches.stet is for officers, and site/src/ is the page.
+Start reading at src/state.stet and src/rules.stet, which have the data and how it may change. src/replies.stet is for leavers, src/batches.stet is for officers, and site/src/ is the page. src/recount.stet and src/readiness.stet say what the right totals and counts are.
 
 ## What's proved, and what's tested
-Proved for every change that the server can make:
-- A batch has at least the minimum number of replies, and at least as many as each of their authors was promised.
-- No reply goes into a batch before the moment at which its date begins. Working that moment out from the date and the time zone is only tested.
+Proved for every change that the server can make, including any that's added later (src/rules.stet). Each is also checked as the change is saved.
+- Only an officer can release a batch. Only an admin can change the settings, hold back a leaver's reply, or set someone else's name.
+- A batch has at least the minimum number of replies, and at least as many as each of their authors was promised. That promise is the minimum when the reply was sent, and changing the reply never lowers it.
+- No reply goes into a batch before its date begins, in the time zone that the company had when it was sent.
+- A batch takes every waiting reply whose date has come, except those that are held back, which it never takes.
+- A batch's totals count each of its replies once, and no others.
 - A reply that's in a batch never moves to another, and a batch never changes.
-- Nobody else can send, change or withdraw your reply, and releasing it removes its answers from the app's table.
-- Only an admin can change the settings.
+- Nobody else can send, change or withdraw your reply.
+- A waiting reply has its answers, and one that's withdrawn or released leaves none in the app's table.
 
-Proved of today's queries and mutations:
-- What a waiting reply says makes no difference to anyone else's own reply, to the count of ready replies or to the released batches.
+Proved of today's queries and mutations. A new one needs its own claims.
+- A leaver's reply or change is accepted if their screen is up to date and the date hasn't passed. Its answers and date are saved as given, under the terms that were shown, and are read back the same.
 - A leaver who is signed in can always withdraw a reply that isn't in a batch.
-- Each total is the number of answers, of those that were added up, that chose it.
+- An officer, and nobody else, is given the true number of ready replies, the number needed, and each batch's saved totals.
+- An officer's release succeeds just when there are enough replies and their screen is up to date.
+- Disabling a leaver holds back their reply, and enabling them lets it in again.
 
-Checked on every change, but not proved: that the answers which were added up are just those of the batch's replies, and that only an officer releases a batch.
+Proved of the three queries about replies, which give your own reply, the next batch and the released ones (src/secrecy.stet):
+- They tell nobody else what a waiting reply says, or that there is one before its date.
+- They don't tell which of two leavers sent a waiting reply, unless just one of the two is disabled.
+- The answers to sending, changing, withdrawing and releasing tell nothing more about other people's replies, even when they're refusals.
+
+Where the proofs stop:
+- They're about calls that end with an answer or a refusal. They don't rule out a panic, which saves nothing, and they say nothing of how long a call takes.
+- They trust Stet's store and sign-in, and the server's clock.
+- They take the start of a day, and today's date, from Stet's time zones, which is only tested. A reply's moment is fixed when it's saved, so it doesn't follow a country that later changes its clocks.
+- Rows that another release saved are only checked at a start: for answers that are missing or left over, and for batches' numbers and sizes.
+
+Checked on every change, but not proved: a second count of the replies in each batch, against its size.
 
 Only tested:
-- That each role is refused what isn't theirs, and that no route tells who replied, or that there's a reply before its date.
-- That a reply is saved as it was given, that a disabled leaver's is held back, and that a release succeeds once there are enough.
-- Races, screens that are out of date, lost replies and crashes.
+- That the other routes give no reply away, and that nothing tells who is in a released batch.
+- Invitations, roles and passwords, that only leavers can reply, and that only admins can see people and settings.
+- Races between a release and each call that could change it, lost replies and crashes.
 - Everything on the page, including the charts' percentages.
 
 ## What it doesn't protect against

@@ -1,5 +1,6 @@
 // These tests break each rule in rules.stet on purpose. The mutations never do, so nothing else
-// would notice if a rule were weakened or removed.
+// would notice if a rule were weakened or removed. The invariants about batches can't be reached
+// here, since a rule refuses such a change first.
 import ./tally
 
 const today = Date { year: 2027, month: 3, day: 1 }
