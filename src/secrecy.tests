@@ -73,6 +73,7 @@ test "an admin alone can't tell who replied by disabling them" {
       _ = admin.send(Server.people.list())
     }
 
+    expect admin.send(Server.people.withdraw(ann_id)) fails e and e.code == "in_use"
     _ = signed_in("ann").send(Server.replies.mine())
   })
 }
