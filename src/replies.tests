@@ -5,7 +5,7 @@ import ./account { signed_in }
 import ./batches { release_next, replied }
 import ./company { configure }
 import ./main { play }
-import ./people { leaver, officer }
+import ./people { invited, leaver, officer }
 
 with scenarios
 
@@ -108,6 +108,19 @@ test "a reply that arrives again after a withdrawal and a restart stays withdraw
     start([])
     same_call.send(sending)
     expect progress(ann) is :unsent
+  })
+}
+
+test "a leaver whom an admin tries to disable can still withdraw, and isn't counted" {
+  play(() => {
+    (admin, olga, (ann, ann_id)) = (signed_in("admin"), officer("olga"), invited("ann"))
+    send_reply(ann, reply_of())
+    _ = replied(["a", "b", "c", "d", "e"])
+    _ = admin.post_call(Server.people.set_disabled(ann_id, true))
+    _ = ann.post_call(Server.replies.withdraw())
+    admin.send(Server.people.set_disabled(ann_id, false))
+    _ = release_next(olga)
+    expect progress(signed_in("ann")) is :unsent
   })
 }
 
