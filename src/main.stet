@@ -30,8 +30,13 @@ claim never uses private_rows.read_as except [
 // Otherwise a query could read one reply, by making a batch of it in a copy of the state.
 claim never uses batches.include except [batches.release]
 
-// The rules learn who is disabled from `disabled_since`, which only this keeps up to date.
+// Nothing takes an account away from a leaver, who needs it to withdraw.
 claim never uses members.disable except [people.set_disabled]
+claim never uses members.remove_account except [members.withdraw_invitation]
+claim never uses members.set_password
+claim never uses members.set_name
+
+// The rules learn who is disabled from `disabled_since`, which only this keeps up to date.
 claim never uses members.enable except [people.set_disabled]
 
 fn main() {

@@ -94,6 +94,9 @@ export mutation set_disabled(
   is_disabled: Bool,
 ) {
   claim if succeeds { (db.disabled_since.row(id) is not none) == is_disabled }
+  claim before members.disable(_, shut_out, _, _) {
+    (old tx).members.get(shut_out)?.role != Role.leaver.rank()
+  }
 
   if is_disabled {
     members.disable(edit tx, id, members.as_staff(staff), database)
