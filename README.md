@@ -19,10 +19,10 @@ Start reading at src/state.stet and src/rules.stet, which have the data and how 
 
 ## What's proved, and what's tested
 Proved for every change that the server can make, including any that's added later (src/rules.stet). Each is also checked as the change is saved.
-- Only an officer can release a batch. Only an admin can change the settings, hold back a leaver's reply, or set someone else's name.
+- Only an officer can release a batch. Only an admin can change the settings, mark someone as disabled, or set someone else's name.
 - A batch has at least the minimum number of replies, and at least as many as each of their authors was promised. That promise is the minimum when the reply was sent, and changing the reply never lowers it.
 - No reply goes into a batch before its date begins, in the time zone that the company had when it was sent.
-- A batch takes every waiting reply whose date has come, except those that are held back, which it never takes.
+- A batch takes every waiting reply whose date has come, except those of leavers whom an earlier release disabled, which it never takes.
 - A batch's totals count each of its replies once, and no others.
 - A reply that's in a batch never moves to another, and a batch never changes.
 - Nobody else can send, change or withdraw your reply.
@@ -33,11 +33,11 @@ Proved of today's queries and mutations. A new one needs its own claims.
 - A leaver who is signed in can always withdraw a reply that isn't in a batch.
 - An officer, and nobody else, is given the true number of ready replies, the number needed, and each batch's saved totals.
 - An officer's release succeeds just when there are enough replies and their screen is up to date.
-- Disabling a leaver holds back their reply, and enabling them lets it in again.
+- No admin can disable a leaver. No other code can disable anyone, remove an account that's in use, or replace its password or address for an admin (src/main.stet).
 
 Proved of the three queries about replies, which give your own reply, the next batch and the released ones (src/secrecy.stet):
 - They tell nobody else what a waiting reply says, or that there is one before its date.
-- They don't tell which of two leavers sent a waiting reply, unless just one of the two is disabled.
+- They don't tell which of two leavers sent a waiting reply, unless an earlier release disabled just one of the two.
 - The answers to sending, changing, withdrawing and releasing tell nothing more about other people's replies, even when they're refusals.
 
 Where the proofs stop:
@@ -57,10 +57,7 @@ Only tested:
 ## What it doesn't protect against
 - **Whoever runs the server** can read replies in its files, which aren't encrypted, and its log says which accounts replied. Deleted answers stay in those files for a while, and in backups. So the officer shouldn't run it.
 - **Whoever can read a leaver's mail** can reset their password. Invite leavers at a private address.
-- **An admin who works with an officer,** or invites themselves as one, can learn who replied and what they said. Leavers are warned of this.
-  - Disabling a leaver lowers the officer's count just if that leaver has a reply that's ready.
-  - A disabled leaver's reply is held back, so the two can choose who is in a batch.
-  - They can fill the rest of that batch with made-up leavers, and subtract their answers.
+- **An admin who works with an officer,** or invites themselves as one, can learn what a leaver said, by filling the rest of a batch with made-up leavers and subtracting their answers. Leavers are warned of this.
 - **An officer who watches the count** sees when a reply becomes ready, and may guess whose it is from who is leaving then.
 - **Totals can tell on people** if everyone in a batch agrees, or if the rest reveal their own answers.
 

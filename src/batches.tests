@@ -4,7 +4,7 @@ import server/scenarios { TestClient, anonymous, kill, start, stored_rows, wait 
 import ./account { signed_in }
 import ./company { configure }
 import ./main { play }
-import ./people { invited, leaver, officer }
+import ./people { leaver, officer }
 import ./races { delays, race }
 import ./replies { Reply, change_reply, march, progress, reply_of, send_reply }
 
@@ -89,16 +89,15 @@ test "a reply that's in a batch is deleted, and can't be withdrawn, changed or s
   })
 }
 
-test "a reply is left out for as long as its author can't sign in to withdraw it" {
-  play(() => {
-    (admin, olga, (ann, ann_id)) = (signed_in("admin"), officer("olga"), invited("ann"))
-    send_reply(ann, reply_of())
-    _ = replied(["a", "b", "c", "d", "e"])
-    admin.send(Server.people.set_disabled(ann_id, true))
-    expect release_next(olga) == 1 and sizes(olga) == [5] and shown(olga).ready == 0
-    admin.send(Server.people.set_disabled(ann_id, false))
-    expect shown(olga).ready == 1 and progress(signed_in("ann")) == :held(reply_of(), true)
-  })
+test "if an earlier release disabled a leaver, their reply is left out until they're enabled" {
+  now = march(1).start_of_day()
+  due = Envelope { earliest_date: march(1), time_zone: "UTC", opens_at: now, promised_minimum: 5 }
+  var db = State {}
+  for author in ["ann", "bo"] { db.envelopes.put(author, due) }
+  db.disabled_since.put("ann", now)
+  expect ready_authors(db, now) == ["bo"]
+  db.disabled_since.remove("ann")
+  expect ready_authors(db, now) == ["ann", "bo"]
 }
 
 test "only an officer can see counts and totals, or release a batch" {

@@ -84,8 +84,7 @@ export mutation set_role(staff: Staff, edit _db: State, edit tx: Tx, id: Text, r
   members.set_role(edit tx, id, role.rank(), members.as_staff(staff), database)
 }
 
-// Someone who is disabled is signed out and can't sign in. Since they can't withdraw their reply,
-// it's left out of batches meanwhile.
+// Someone who is disabled is signed out and can't sign in.
 export mutation set_disabled(
   staff: Staff,
   edit db: State,
@@ -99,6 +98,10 @@ export mutation set_disabled(
   }
 
   if is_disabled {
+    if tx.members.get(id)?.role == Role.leaver.rank() {
+      fail calls.invalid("A leaver can't be disabled, since they have to be able to withdraw.")
+    }
+
     members.disable(edit tx, id, members.as_staff(staff), database)
     db.disabled_since.put(id, tx.now)
   } else {

@@ -66,6 +66,15 @@ test "an admin sends a leaver a new link, and then cancels the invitation"
   })
 }
 
+test "an admin is offered nothing to do to a leaver who has accepted" with scenarios, test_tabs {
+  play(() => {
+    _ = (leaver("ann"), officer("olga"))
+    office = signed_in("admin").open_tab("/people")
+    expect office.is_visible("Manage olga@example.com")
+    expect office.is_visible("ann@example.com") and not office.is_visible("Manage ann@example.com")
+  })
+}
+
 test "an officer can't invite a leaver, shut one out, or become an admin" with scenarios {
   play(() => {
     ((olga, olga_id), (_, ann_id)) = (invited("olga", :officer), invited("ann"))

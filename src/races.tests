@@ -10,7 +10,7 @@ import ./account { signed_in }
 import ./batches { replied, shown }
 import ./company { Settings, configure }
 import ./main { play }
-import ./people { invited, leaver, officer }
+import ./people { leaver, officer }
 import ./replies { reply_of, terms_shown }
 
 with scenarios
@@ -24,14 +24,13 @@ table Rival | release_can_follow: Bool | can_follow_release: Bool | left_if_firs
   new_answers  | true  | false | 0 | 0
   later_date   | false | false | 3 | 0
   fourth_reply | false | true  | 4 | 1
-  disabling    | false | true  | 3 | 0
   new_minimum  | false | true  | 3 | 0
 }
 
 // Sets the scene, and returns the rival's call.
 fn prepared(rival: Rival) -> Call {
   configure(minimum: 3)
-  (ann, ann_id) = invited("ann")
+  ann = leaver("ann")
   (terms, reply) = (terms_shown(ann), reply_of())
   ann.send(Server.replies.send(terms, reply))
   _ = replied(["b", "c"])
@@ -45,7 +44,6 @@ fn prepared(rival: Rival) -> Call {
     :new_answers => ann.new_call(Server.replies.change(terms, Edit.of(reply, reply_of([:work]))))
     :later_date => ann.new_call(Server.replies.change(terms, Edit.of(reply, reply_of(day: 2))))
     :fourth_reply => leaver("di").new_call(Server.replies.send(terms, reply))
-    :disabling => signed_in("admin").new_call(Server.people.set_disabled(ann_id, true))
     :new_minimum => signed_in("admin")
       .new_call(Server.company.change_settings(Edit.of(settings, Settings {
         ..settings,

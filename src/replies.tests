@@ -116,8 +116,9 @@ test "a leaver whom an admin tries to disable can still withdraw, and isn't coun
     (admin, olga, (ann, ann_id)) = (signed_in("admin"), officer("olga"), invited("ann"))
     send_reply(ann, reply_of())
     _ = replied(["a", "b", "c", "d", "e"])
-    _ = admin.post_call(Server.people.set_disabled(ann_id, true))
-    _ = ann.post_call(Server.replies.withdraw())
+    expect admin.send(Server.people.set_disabled(ann_id, true)) fails e
+      and e.message.contains("able to withdraw")
+    ann.send(Server.replies.withdraw())
     admin.send(Server.people.set_disabled(ann_id, false))
     _ = release_next(olga)
     expect progress(signed_in("ann")) is :unsent

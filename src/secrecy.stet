@@ -51,8 +51,7 @@ pub fn early_reply_is_hidden(
 }
 
 // Nobody else can tell which of two leavers replied, or what they said, even once the reply is
-// ready. That's false if just one of them is disabled, as "What it doesn't protect against" in
-// README.md says.
+// ready. That's false if an earlier release disabled just one of them.
 pub fn author_is_hidden(
   db: State,
   edit tx: Tx,

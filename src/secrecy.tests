@@ -62,14 +62,14 @@ test "nobody else can tell which of two leavers is in a batch" {
   })
 }
 
-test "an admin alone can't tell who replied by disabling them" {
+test "an admin can't tell who replied by trying to disable or remove them" {
   set_time_limit(5m)
   two_worlds.run(play, worlds => {
     (admin, (ann, ann_id)) = (signed_in("admin"), invited("ann"))
     sending = Server.replies.send(terms_shown(ann), reply_of())
     _ = worlds.secretly(owner: ann, outsiders: [admin], () => ann.post_call(sending))
-    for is_disabled in [true, false] {
-      admin.send(Server.people.set_disabled(ann_id, is_disabled))
+    for (is_disabled, status) in [(true, 400), (false, 200)] {
+      expect admin.post_call(Server.people.set_disabled(ann_id, is_disabled)).status() == status
       _ = admin.send(Server.people.list())
     }
 
@@ -78,17 +78,15 @@ test "an admin alone can't tell who replied by disabling them" {
   })
 }
 
-// This is a known limit. If it's ever closed, take the warnings out of README.md and the leaver's
-// screen.
-test "an admin and an officer together can tell who has a reply that's ready" {
+test "an admin can't make the officer's count show whose reply is ready" {
   play(() => {
     (admin, olga) = (signed_in("admin"), officer("olga"))
     ((ann, ann_id), (bo, bo_id), (_, cy_id)) = (invited("ann"), invited("bo"), invited("cy"))
     send_reply(ann, reply_of())
     send_reply(bo, reply_of(day: 20))
-    for (id, still_ready) in [(cy_id, 1), (bo_id, 1), (ann_id, 0)] {
-      admin.send(Server.people.set_disabled(id, true))
-      expect shown(olga).ready == still_ready
+    for id in [cy_id, bo_id, ann_id] {
+      expect admin.send(Server.people.set_disabled(id, true)) fails e and e.kind is :invalid
+      expect shown(olga).ready == 1
     }
   })
 }

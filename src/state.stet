@@ -56,6 +56,9 @@ pub type State {
   pub names: store.Table<Text, UserName> = store.Table(),
   pub envelopes: store.Table<Text, Envelope, store.InMemory, EnvelopeIndexes> = store.Table(),
   pub answers: store.Table<Text, Private<Answers>> = store.Table(),
+
+  // A leaver is only here if an earlier release disabled them. They can't sign in to withdraw, so
+  // their reply is held back until they're enabled.
   pub disabled_since: store.Table<Text, Moment> = store.Table(),
 
   pub batches: store.Table<Int, Batch> = store.Table(),  // by number, from 1

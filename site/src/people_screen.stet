@@ -72,11 +72,16 @@ view PeopleTable(everyone: [Person]) {
         >
           {row.status}
         </span>
-        "actions" => if row.person.may_change { <PersonMenu person={row.person}/> }
+        "actions" => if has_actions(row.person) { <PersonMenu person={row.person}/> }
         else => "{@table.cell_text(row, field)}"
       }
     }
   </data_table.DataTable>
+}
+
+// Once a leaver can sign in, nobody else can do anything to their account.
+fn has_actions(person: Person) -> Bool {
+  person.may_change and (person.role is not :leaver or person.is_invited or person.is_disabled)
 }
 
 view PersonMenu(person: Person) {
@@ -110,12 +115,7 @@ fn invite_again(person: Person) {
 }
 
 fn disable(person: Person) {
-  detail = if person.role is :leaver {
-    "They won't be able to sign in to withdraw a reply, so any that's waiting will be left out of batches until you enable them again."
-  } else {
-    "They'll be signed out, and won't be able to sign in until you enable them again."
-  }
-
+  detail = "They'll be signed out, and won't be able to sign in until you enable them again."
   if await dialog.confirm(
     "Disable {person.name}?",
     detail,
