@@ -1,5 +1,5 @@
 import test_tabs { css }
-import server/scenarios { TestClient, anonymous, checkpoint }
+import server/scenarios { TestClient, anonymous, checkpoint, wait }
 import ./account { mailed_code, signed_in }
 import ./main { play }
 import ./people
@@ -96,6 +96,41 @@ test "a leaver's account never gets another role, or the other way round" with s
     expect admin.send(Server.people.invite("ann", "ann@example.com", :officer)) fails e
       and e.code == "taken"
     expect ann.send(Server.account.profile()).role is :leaver
+  })
+}
+
+test "inviting someone again in another role is refused, and their first link still works"
+    with scenarios {
+  (first, second) = each((Role.officer, Role.leaver), (Role.leaver, Role.officer))
+  play(() => {
+    (admin, since) = (signed_in("admin"), checkpoint())
+    admin.send(Server.people.invite("bo", "bo@example.com", first))
+    code = mailed_code("bo", since)
+    expect admin.send(Server.people.invite("bo", "Bo@example.com", second)) fails e
+      and e.message.contains("another role")
+    anonymous().send(Server.reset.set_password(code, "a-password"))
+    expect signed_in("bo").send(Server.account.profile()).role == first
+  })
+}
+
+test "a late request for a new link doesn't undo a demotion or a cancellation"
+    with scenarios, test_tabs {
+  is_canceled = each(false, true)
+  play(() => {
+    (admin, (other, _)) = (signed_in("admin"), invited("ann", :admin))
+    admin.send(Server.people.invite("bo", "bo@example.com", :admin))
+    (office, bo_id) = (other.open_tab("/people"), id_of(admin, "bo"))
+    office.set_network(:late_request(5s))
+    for step in ["Manage bo@example.com", "Send a new link"] { office.click(step) }
+    if is_canceled {
+      admin.send(Server.people.withdraw(bo_id))
+    } else {
+      admin.send(Server.people.set_role(bo_id, :officer))
+    }
+
+    decided = admin.send(Server.people.list())
+    wait(20s)
+    expect admin.send(Server.people.list()) == decided
   })
 }
 
