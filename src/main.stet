@@ -36,6 +36,9 @@ claim never uses members.remove_account except [members.withdraw_invitation]
 claim never uses members.set_password
 claim never uses members.set_name
 
+// Each of these keeps a leaver from getting another role, and anyone else from becoming one.
+claim never uses members.set_role except [people.set_role, people.Invitation.save]
+
 // The rules learn who is disabled from `disabled_since`, which only this keeps up to date.
 claim never uses members.enable except [people.set_disabled]
 

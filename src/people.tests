@@ -142,3 +142,43 @@ test "an admin can disable another, even the first, but not themselves" with sce
     expect ann.send(Server.people.set_disabled(ann_id, true)) fails e and e.kind is :forbidden
   })
 }
+
+// What can happen to Bo's account.
+type Step = invite(Role) | set_role(Role) | set_disabled(Bool) | cancel
+type Steps = List<Step> where it.size <= 6
+
+test "whatever an admin does, a role only changes when they move an officer or an admin" (
+  first: Role,
+  has_accepted: Bool,
+  steps: Steps,
+) with scenarios {
+  set_time_limit(5m)
+  play(() => {
+    admin = signed_in("admin")
+    if has_accepted {
+      _ = invited("bo", first)
+    } else {
+      admin.send(Server.people.invite("bo", "bo@example.com", first))
+    }
+
+    id = id_of(admin, "bo")
+    var expected = first
+    for step in steps {
+      answer = match step {
+        :invite(role) => admin.post_call(Server.people.invite("bo", "bo@example.com", role))
+        :set_role(role) => admin.post_call(Server.people.set_role(id, role))
+        :set_disabled(is_disabled) => admin.post_call(Server.people.set_disabled(id, is_disabled))
+        :cancel => admin.post_call(Server.people.withdraw(id))
+      }
+
+      expect answer.status() < 500
+      if step is :set_role(role) and role is not :leaver and first is not :leaver {
+        expected = role
+      }
+
+      if step is :cancel and not has_accepted { return }
+      everyone = admin.send(Server.people.list())
+      expect everyone.first_where(it => it.id == id)?.role == expected
+    }
+  })
+}
