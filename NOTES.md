@@ -35,3 +35,4 @@
 - Someone who has withdrawn may reply again.
 - A leaver whom an earlier release disabled stays so, and their reply is left out of batches, until an admin enables them. They aren't told of that, and it can then be released at once, so ask them first.
 - A leaver's account can't be given another role, or the other way round. An officer who leaves is invited at another address.
+- Inviting an address again before it has accepted sends a new link, and is refused if the role differs.

@@ -25,6 +25,12 @@ test "only an admin can tell what a leaver's email address is" with scenarios {
       () => admin.post_call(Server.people.invite("Ann", "ann@example.com", :leaver)),
       () => admin.post_call(Server.people.invite("Ann", "amy@example.com", :leaver)),
     )
+
+    for person in admin.send(Server.people.list()) {
+      expect bo.send(Server.people.send_new_link(person.id)) fails e and e.kind is :forbidden
+      expect anonymous().send(Server.people.send_new_link(person.id)) fails e
+        and e.kind is :signed_out
+    }
   })
 }
 

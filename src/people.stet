@@ -61,8 +61,32 @@ data Invitation { name: UserName, email: Text, role: Role }
 Invitation is backend.Change {
   fn save(self, staff: Staff, edit db: State, edit tx: Tx) {
     member = password_reset.invite(edit tx, @email, members.as_staff(staff), database)
+    was_invited = db.names.has(member.id)
+    if was_invited and member.role != @role.rank() {
+      fail calls.invalid(
+        "That address has been invited in another role. Cancel that invitation, or use another address.",
+        field: "email",
+      )
+    }
+
     members.set_role(edit tx, member.id, @role.rank(), members.as_staff(staff), database)
     db.names.put(member.id, @name)
+  }
+}
+
+// This takes only an id, so that a screen that's out of date can't bring back an old role, or an
+// invitation that has been canceled.
+export mutation send_new_link(_: Staff, id: Text) -> After<NewLink, ()> {
+  account_mail.check_can_send()
+  After(NewLink { id })
+}
+
+data NewLink { id: Text }
+
+NewLink is backend.Change {
+  fn save(self, staff: Staff, edit _db: State, edit tx: Tx) {
+    member = tx.members.get(@id) else fail calls.not_found("That invitation has been canceled.")
+    _ = password_reset.invite(edit tx, member.name, members.as_staff(staff), database)
   }
 }
 

@@ -95,6 +95,7 @@ test "a leaver's account never gets another role, or the other way round" with s
       and e.message.contains("another address")
     expect admin.send(Server.people.invite("ann", "ann@example.com", :officer)) fails e
       and e.code == "taken"
+    expect admin.send(Server.people.send_new_link(ann_id)) fails e and e.code == "taken"
     expect ann.send(Server.account.profile()).role is :leaver
   })
 }
@@ -144,7 +145,7 @@ test "an admin can disable another, even the first, but not themselves" with sce
 }
 
 // What can happen to Bo's account.
-type Step = invite(Role) | set_role(Role) | set_disabled(Bool) | cancel
+type Step = invite(Role) | new_link | set_role(Role) | set_disabled(Bool) | cancel
 type Steps = List<Step> where it.size <= 6
 
 test "whatever an admin does, a role only changes when they move an officer or an admin" (
@@ -166,6 +167,7 @@ test "whatever an admin does, a role only changes when they move an officer or a
     for step in steps {
       answer = match step {
         :invite(role) => admin.post_call(Server.people.invite("bo", "bo@example.com", role))
+        :new_link => admin.post_call(Server.people.send_new_link(id))
         :set_role(role) => admin.post_call(Server.people.set_role(id, role))
         :set_disabled(is_disabled) => admin.post_call(Server.people.set_disabled(id, is_disabled))
         :cancel => admin.post_call(Server.people.withdraw(id))
