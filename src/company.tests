@@ -4,7 +4,7 @@ import ./account { signed_in }
 import ./batches { NextBatch, release_next, replied, shown }
 import ./main { play }
 import ./people { leaver, officer }
-import ./replies { change_reply, reply_of, send_reply, terms_shown }
+import ./replies { change_reply, march, progress, reply_of, send_reply, terms_shown }
 
 with scenarios
 
@@ -58,6 +58,19 @@ test "a date begins at the company's midnight, and a later change of zone can't 
     expect shown(olga).ready == 0
     wait(10m)
     expect shown(olga).ready == 1
+  })
+}
+
+test "if the zone is corrected after people reply, their date still has to begin at the company" {
+  play(() => {
+    (olga, authors) = (officer("olga"), replied(["a", "b", "c", "d", "e"], reply_of(day: 2)))
+    configure(time_zone: "America/Los_Angeles")
+    wait(15h)  // It's March 2 by UTC, but 16:00 on March 1 there.
+    expect release_next(olga) fails e and e.message.contains("has only 0")
+    wait(7h + 50m)
+    expect shown(olga).ready == 0 and progress(authors[0]) == :held(reply_of(day: 2), false)
+    wait(10m)
+    expect release_next(olga) == 1 and progress(authors[0]) == :included(1, march(2))
   })
 }
 
