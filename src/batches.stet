@@ -23,7 +23,7 @@ export query released(user: User, db: State) -> List<Batch> {
   claim succeeds == (user.role == Role.officer.rank())
   claim if succeeds {
     result.size == db.batches.size() and every shown in result {
-      db.batches.row(shown.number) is some(saved) and identical(shown.totals, saved.totals)
+      db.batches.row(shown.number) is some(saved) and identical(shown.totals, saved.totals) and shown.released_on == saved.released_on
     }
   }
 
@@ -58,6 +58,10 @@ export mutation release(user: User, edit db: State, edit tx: Tx, seen: Seen<Next
 
   claim if succeeds {
     result == seen.value.number and db.batches.row(result)?.totals.replies == seen.value.ready
+  }
+
+  claim if succeeds {
+    db.batches.row(result)?.released_on == company_time.today(old db, old tx.now)
   }
 
   access.permit(user, :release)

@@ -53,6 +53,12 @@ pub State is saved_state.Stored {
       tx.keeps_rule("no reply is included before its date", none_is_early(before, after, tx.now))
     proved require kept_date
 
+    kept_calendar = tx.keeps_rule(
+      "a batch isn't dated before any of its replies",
+      dates_are_in_order(before, after),
+    )
+    proved require kept_calendar
+
     kept_consent = tx.keeps_rule(
       "no reply is included while its author is disabled",
       authors_could_withdraw(before, after),
@@ -238,6 +244,14 @@ fn terms_are_as_shown(before: State, after: State) -> Bool {
 fn none_is_early(before: State, after: State, now: Moment) -> Bool {
   after.envelopes.all_changes(before.envelopes, (_, old_row, new_row) => {
     new_row?.batch is none or (old_row is some(waiting) and waiting.opens_at <= now)
+  })
+}
+
+fn dates_are_in_order(before: State, after: State) -> Bool {
+  after.envelopes.all_changes(before.envelopes, (_, old_row, new_row) => {
+    number = new_row?.batch else return true
+    batch = after.batches.get(number) else return false
+    old_row is some(waiting) and waiting.earliest_date <= batch.released_on
   })
 }
 

@@ -110,6 +110,13 @@ test "no reply is included before its date" {
   expect broken_by("officer", db => force_batch(edit db, ["ann", "bo", "di"])).contains("its date")
 }
 
+test "a batch isn't dated before any of its replies" {
+  expect broken_by("officer", db => {
+    force_batch(edit db, ["ann", "bo", "cy"])
+    _ = db.batches.update(2, batch => { batch.released_on = Date { ..today, month: 2, day: 28 } })
+  }).contains("dated before")
+}
+
 fn reseal(edit db: State, author: Str, change: fn(edit Envelope)) {
   _ = db.envelopes.update(author, change)
 }
