@@ -29,7 +29,7 @@
 ## Other rules
 - Nobody can join without an invitation. Admins see who has accepted theirs, and so know that the rest haven't replied.
 - A reply has at least one reason, and no free text, since people can be recognized by their words.
-- The chosen date is today or later. It begins at midnight in the company's time zone, as that was set when the reply was sent. The zone is UTC until an admin changes it.
+- The chosen date is today or later. It begins at midnight in the company's time zone, as that was set when the reply was sent. If the zone has changed since, the reply waits until the date has begun in both. The zone is UTC until an admin changes it.
 - The minimum starts at 5, and can be from 3 to 50.
 - Once a reply is released, its author sees only which batch it's in, and can't reply again.
 - Someone who has withdrawn may reply again.

@@ -23,7 +23,9 @@ export query released(user: User, db: State) -> List<Batch> {
   claim succeeds == (user.role == Role.officer.rank())
   claim if succeeds {
     result.size == db.batches.size() and every shown in result {
-      db.batches.row(shown.number) is some(saved) and identical(shown.totals, saved.totals) and shown.released_on == saved.released_on
+      db.batches.row(shown.number) is some(saved)
+        and identical(shown.totals, saved.totals)
+        and shown.released_on == saved.released_on
     }
   }
 
@@ -90,11 +92,18 @@ fn ready_authors(db: State, now: Moment) -> List<Text> {
   claim every author: Text { result.has(author) == db.is_ready(author, now) }
   claim result.all_distinct(it => it)
 
-  due_authors(db, now).filter(author => not db.disabled_since.has(author))
+  // If the company's zone has changed, an envelope may open while it's still the day before there.
+  today = company_time.today(db, now)
+  opened_authors(db, now)
+    .filter(author => is_dated_by(db, author, today) and not db.disabled_since.has(author))
 }
 
-fn due_authors(db: State, now: Moment) -> List<Text> {
-  claim every author: Text { result.has(author) == db.is_due(author, now) }
+fn is_dated_by(db: State, author: Str, day: Date) -> Bool {
+  db.envelopes.get(author) is some(envelope) and envelope.earliest_date <= day
+}
+
+fn opened_authors(db: State, now: Moment) -> List<Text> {
+  claim every author: Text { result.has(author) == db.has_opened(author, now) }
   claim result.all_distinct(it => it)
 
   // An index may find a row more than once, and a Map's keys are known to differ.

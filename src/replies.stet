@@ -105,7 +105,8 @@ export mutation withdraw(user: User, edit db: State) {
 }
 
 fn progress_of(db: State, user: User, envelope: Envelope, now: Moment) -> Progress {
-  number = envelope.batch else return :held(open(db, user, envelope), envelope.opens_at <= now)
+  is_ready = envelope.opens_at <= now and envelope.earliest_date <= company_time.today(db, now)
+  number = envelope.batch else return :held(open(db, user, envelope), is_ready)
   batch = db.batches.get(number) else panic("a batch is never removed")
   :included(number, batch.released_on)
 }

@@ -270,8 +270,16 @@ fn only_disabled_are_due(before: State, after: State, now: Moment) -> Bool {
     if after.is_due(author, now) { before.disabled_since.row(author) is not none }
   }
 
-  still_due = after.envelopes.all_by(it => it.waiting).through(now).keys()
-  still_due.all(author => before.disabled_since.has(author))
+  opened = after.envelopes.all_by(it => it.waiting).through(now).keys()
+  prove every author: Text { opened.has(author) == after.has_opened(author, now) }
+  company_date = company_time.today(after, now)
+  opened.all(
+    author => before.disabled_since.has(author) or is_for_later(after, author, company_date)
+  )
+}
+
+fn is_for_later(saved: State, author: Str, day: Date) -> Bool {
+  saved.envelopes.get(author) is some(envelope) and envelope.earliest_date > day
 }
 
 fn promises_are_kept(before: State, after: State) -> Bool {

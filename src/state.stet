@@ -12,6 +12,7 @@ import server/saved_state { Tx }
 import server/store
 import ../share/questions { Reasons, WouldReturn }
 import ../share/totals { Totals }
+import ./company_time
 import ./recount
 import ./roles { Role }
 
@@ -66,9 +67,17 @@ pub type State {
 
 pub State is store.Tables
 
-// Whether they have a reply that's in no batch, and whose date has come.
-pub spec fn State.is_due(self, author: Str, now: Moment) -> Bool {
+// Whether they have a reply that's in no batch, and whose date has begun in the zone that they saw.
+pub spec fn State.has_opened(self, author: Str, now: Moment) -> Bool {
   @envelopes.row(author) is some(envelope) and envelope.batch is none and envelope.opens_at <= now
+}
+
+// Whether that date has also begun in the zone that the company has now.
+pub spec fn State.is_due(self, author: Str, now: Moment) -> Bool {
+  @has_opened(author, now)
+    and company_time.date_in(@time_zone, now) is some(company_date)
+    and @envelopes.row(author) is some(envelope)
+    and envelope.earliest_date <= company_date
 }
 
 pub spec fn State.is_ready(self, author: Str, now: Moment) -> Bool {
