@@ -1,7 +1,7 @@
-import test_tabs
+import test_tabs { css }
 import server/scenarios { wait }
 import ./account { signed_in }
-import ./batches { NextBatch, release_next, replied, shown }
+import ./batches { NextBatch, release_next, replied, shown, sizes }
 import ./main { play }
 import ./people { leaver, officer }
 import ./replies { change_reply, march, progress, reply_of, send_reply, terms_shown }
@@ -33,6 +33,17 @@ test "raising the minimum raises it for replies that were sent" {
     _ = replied(["a", "b", "c", "d", "e"])
     configure(minimum: 6)
     expect release_next(officer("olga")) fails e and e.message.contains("needs 6 replies")
+  })
+}
+
+test "a leaver isn't promised a raised minimum, which an admin could lower again" with test_tabs {
+  play(() => {
+    (olga, authors) = (officer("olga"), replied(["a", "b", "c", "d", "e"]))
+    configure(minimum: 20)
+    promised = authors[0].open_tab("/").texts(css("aside")).join("")
+    configure(minimum: 5)
+    _ = release_next(olga)
+    expect promised.contains("counted with at least {sizes(olga)[0] - 1} others")
   })
 }
 
