@@ -29,7 +29,7 @@ export query mine(user: User, db: State, now: Now) -> Standing {
       :unsent => db.envelopes.row(user.id) is none and result.terms == company_terms(db)
       :held(reply, is_ready) => is_held(db, user.id, reply)
         and is_ready == db.is_due(user.id, now)
-        and result.terms == terms_for(db, db.envelopes.row(user.id))
+        and is_promised(db, user.id, result.terms)
       :included(number, _) => db.envelopes.row(user.id)?.batch == number
     }
   }
@@ -198,7 +198,7 @@ spec fn is_fair_change(
 ) -> Bool {
   user.role == Role.leaver.rank()
     and is_held(db, user.id, was)
-    and terms == terms_for(db, db.envelopes.row(user.id))
+    and is_promised(db, user.id, terms)
     and (typed.earliest_date == was.earliest_date
       or typed.earliest_date >= company_time.today(db, now))
 }
