@@ -30,7 +30,7 @@
 - Nobody can join without an invitation. Admins see who has accepted theirs, and so know that the rest haven't replied.
 - A reply has at least one reason, and no free text, since people can be recognized by their words.
 - The chosen date is today or later. It begins at midnight in the company's time zone, as that was set when the reply was sent. If the zone has changed since, the reply waits until the date has begun in both. The zone is UTC until an admin changes it.
-- The minimum starts at 5, and can be from 3 to 50.
+- The minimum starts at 5, and can be from 3 to 50. A raise applies to waiting replies for as long as it lasts, but their authors are still shown the minimum that they were promised.
 - Once a reply is released, its author sees only which batch it's in, and can't reply again.
 - Someone who has withdrawn may reply again.
 - A leaver whom an earlier release disabled stays so, and their reply is left out of batches, until an admin enables them. They aren't told of that, and it can then be released at once, so ask them first.

@@ -20,7 +20,7 @@ Start reading at src/state.stet and src/rules.stet, which have the data and how 
 ## What's proved, and what's tested
 Proved for every change that the server can make, including any that's added later (src/rules.stet). Each is also checked as the change is saved.
 - Only an officer can release a batch. Only an admin can change the settings, mark someone as disabled, or set someone else's name.
-- A batch has at least the minimum number of replies, and at least as many as each of their authors was promised. That promise is the minimum when the reply was sent, and changing the reply never lowers it.
+- A batch has at least the minimum number of replies, and at least as many as each of their authors was promised. That promise is the minimum when the reply was sent, and stays the same if the reply is changed.
 - No reply goes into a batch before its date begins, in the time zone that the company had when it was sent. Nor is a batch dated before any of its replies.
 - A batch takes every waiting reply whose date has come, except those of leavers whom an earlier release disabled, which it never takes.
 - A batch's totals count each of its replies once, and no others.
@@ -29,7 +29,7 @@ Proved for every change that the server can make, including any that's added lat
 - A waiting reply has its answers, and one that's withdrawn or released leaves none in the app's table.
 
 Proved of today's queries and mutations. A new one needs its own claims.
-- A leaver's reply or change is accepted if their screen is up to date and the date hasn't passed. Its answers and date are saved as given, under the terms that were shown, and are read back the same.
+- A leaver's reply or change is accepted if their screen is up to date and the date hasn't passed. Its answers and date are saved as given, under the terms that were shown, and are read back the same, with those terms.
 - A leaver who is signed in can always withdraw a reply that isn't in a batch.
 - An officer, and nobody else, is given the true number of ready replies, the number needed, and each batch's saved totals and date.
 - An officer's release succeeds just when there are enough replies and their screen is up to date. The batch gets that day's date at the company.

@@ -12,7 +12,7 @@ import ./state { Answers, Envelope, Minimum, State }
 
 pub data Reply { reasons: Reasons, would_return: WouldReturn, earliest_date: Date }
 
-// What a leaver is told before they reply. Their reply keeps these, unless the minimum is raised.
+// What a leaver is told before they reply. Their reply keeps these, whatever the settings become.
 pub data Terms { minimum: Minimum, time_zone: Text }
 
 pub type Progress =
@@ -113,7 +113,7 @@ fn progress_of(db: State, user: User, envelope: Envelope, now: Moment) -> Progre
 
 fn terms_for(db: State, envelope: Envelope?) -> Terms {
   sent = envelope else return Terms { minimum: db.minimum, time_zone: db.time_zone }
-  Terms { minimum: max(sent.promised_minimum, db.minimum), time_zone: sent.time_zone }
+  Terms { minimum: sent.promised_minimum, time_zone: sent.time_zone }
 }
 
 // Returns none if they have no reply, and fails if it's in a batch.

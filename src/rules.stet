@@ -230,14 +230,13 @@ fn open_on_time(before: State, after: State) -> Bool {
   })
 }
 
-// A new reply gets the company's terms. One that's changed keeps its zone, and its promise can't
-// shrink.
+// A new reply gets the company's terms, and one that's changed keeps its own.
 fn terms_are_as_shown(before: State, after: State) -> Bool {
   after.envelopes.all_changes(before.envelopes, (_, old_row, new_row) => {
     sealed = new_row else return true
     sealed.batch is not none
       or (sealed.time_zone == (old_row?.time_zone else before.time_zone)
-        and sealed.promised_minimum == max(old_row?.promised_minimum else 0, before.minimum))
+        and sealed.promised_minimum == (old_row?.promised_minimum else before.minimum))
   })
 }
 

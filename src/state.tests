@@ -150,11 +150,14 @@ test "an envelope can't be opened sooner by a choice of time zone" {
   }
 }
 
-test "an envelope can't promise less than the minimum, or than it did before" {
+test "a new envelope promises the minimum, and one that's changed keeps its promise" {
   raised = State { ..sample_state(), minimum: 5 }
   author = each("flo", "ed")
   expect broken_by(author, raised, db => force_reply(edit db, author)).contains("terms")
-  expect broken_by(author, raised, db => force_reply(edit db, author, promised_minimum: 5)) == ""
+  expect broken_by("flo", raised, db => force_reply(edit db, "flo", promised_minimum: 5)) == ""
+  expect broken_by("ed", raised, db => force_reply(edit db, "ed", promised_minimum: 4)) == ""
+  expect broken_by("ed", raised, db => force_reply(edit db, "ed", promised_minimum: 5))
+    .contains("terms")
   expect broken_by("ed", db => force_reply(edit db, "ed")).contains("terms")
 }
 
