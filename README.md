@@ -42,6 +42,7 @@ Proved of the three queries about replies, which give your own reply, the next b
 
 Where the proofs stop:
 - They're about calls that end with an answer or a refusal. They don't rule out a panic, which saves nothing, and they say nothing of how long a call takes.
+- The compiler keeps other code from reading answers, and from trying a release on a copy of the state (src/main.stet). It wouldn't stop a new mutation in src/batches.stet from doing the second, or a new query from listing who has replied.
 - They trust Stet's store and sign-in, and the server's clock.
 - They take the start of a day, and today's date, from Stet's time zones, which is only tested. A reply's moment is fixed when it's saved, so it doesn't follow a country that later changes its clocks.
 - Rows that another release saved are only checked at a start: for answers that are missing or left over, and for batches' numbers and sizes.

@@ -19,6 +19,7 @@ import ./people
 import ./routes
 import ./secrecy  // so that a release proves it
 import ./state { database }
+import ./replies
 
 // Only these can look at a leaver's saved answers.
 claim never uses private_rows.read_as except [
@@ -27,8 +28,14 @@ claim never uses private_rows.read_as except [
   state.State.rules,
 ]
 
-// Otherwise a query could read one reply, by making a batch of it in a copy of the state.
+// Nor can other code get at them by an index, or by comparing them with a guess.
+claim never uses private_rows.Private.read_for_index
+claim never uses private_rows.Private.new except [replies.send, replies.change]
+
+// Two trial batches in a copy of the state, made a reply apart, would give that reply away. The
+// second claim lets off every mutation in batches.stet, so don't add a preview there.
 claim never uses batches.include except [batches.release]
+claim never uses batches.release except [batches.add_routes]
 
 // Nothing takes an account away from a leaver, who needs it to withdraw.
 claim never uses members.disable except [people.set_disabled]

@@ -27,6 +27,25 @@ test "nobody else can tell what a waiting reply says" {
   })
 }
 
+test "an officer who has enough replies learns nothing of them without releasing them" {
+  set_time_limit(5m)
+  two_worlds.run(
+    play,
+    worlds => {
+      configure(minimum: 3)
+      (olga, ann, _) = (officer("olga"), leaver("ann"), replied(["b", "c"]))
+      terms = terms_shown(ann)
+      _ = worlds.secretly_either(
+        owner: ann,
+        outsiders: [olga],
+        () => ann.post_call(Server.replies.send(terms, reply_of([:pay], :yes))),
+        () => ann.post_call(Server.replies.send(terms, reply_of([:manager], :no))),
+      )
+    },
+    except: ["POST /_calls/batches/release"],
+  )
+}
+
 test "nobody else can tell that there's a reply before its date" {
   set_time_limit(5m)
   two_worlds.run(play, worlds => {
@@ -73,6 +92,7 @@ test "an admin can't tell who replied by trying to disable or remove them" {
       _ = admin.send(Server.people.list())
     }
 
+    expect admin.send(Server.people.send_new_link(ann_id)) fails e and e.code == "taken"
     expect admin.send(Server.people.withdraw(ann_id)) fails e and e.code == "in_use"
     _ = signed_in("ann").send(Server.replies.mine())
   })
