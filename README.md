@@ -25,7 +25,7 @@ Proved for every change that the server can make, including any that's added lat
 - A batch takes every waiting reply whose date has come, except those of leavers whom an earlier release disabled, which it never takes.
 - A batch's totals count each of its replies once, and no others.
 - A reply that's in a batch never moves to another, and a batch never changes.
-- Nobody else can send, change or withdraw your reply.
+- Nobody else can send, change or withdraw your reply, and no officer or admin can send one of their own.
 - A waiting reply has its answers, and one that's withdrawn or released leaves none in the app's table.
 
 Proved of today's queries and mutations. A new one needs its own claims.
@@ -51,7 +51,7 @@ Checked on every change, but not proved: a second count of the replies in each b
 
 Only tested:
 - That the other routes give no reply away, and that nothing tells who is in a released batch.
-- Invitations, roles and passwords, that only leavers can reply, and that only admins can see people and settings.
+- Invitations, roles and passwords, and that only admins can see people and settings.
 - Races between a release and each call that could change it, lost replies and crashes.
 - Everything on the page, including the charts' percentages.
 

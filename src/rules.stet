@@ -106,6 +106,14 @@ pub State is saved_state.Stored {
     kept_officer = tx.keeps_rule("only an officer can release a batch", by_officer)
     proved require kept_officer
 
+    only_includes =
+      after.envelopes.all_changes(before.envelopes, (_, _, new_row) => new_row?.batch is not none)
+    kept_leavers = tx.keeps_rule(
+      "an officer or an admin can't reply",
+      only_includes or not (is_officer or is_admin),
+    )
+    proved require kept_leavers
+
     only_own_name = after.names.all_changes(before.names, (id, _, _) => id == tx.user_id)
     kept_names =
       tx.keeps_rule("only an admin can set someone else's name", only_own_name or is_admin)

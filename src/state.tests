@@ -71,6 +71,11 @@ test "only its author can send, change or withdraw a reply" {
     .contains("its author")
 }
 
+test "an officer or an admin can't pad a batch with a reply of their own" {
+  who = each("officer", "admin")
+  expect broken_by(who, db => force_reply(edit db, who)).contains("can't reply")
+}
+
 test "only an officer can release a batch" {
   expect broken_by("officer", db => force_batch(edit db, ["ann", "bo", "cy"])) == ""
   expect broken_by(each("ann", "admin"), db => force_batch(edit db, ["ann", "bo", "cy"]))
