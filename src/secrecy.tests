@@ -1,5 +1,6 @@
 // `two_worlds` plays a scene twice, changing only a secret. It fails if any route, including one
 // that's added later, then sends an outsider something different.
+import test_tabs { css }
 import server/scenarios { anonymous }
 import server/two_worlds
 import ./account { signed_in }
@@ -108,5 +109,20 @@ test "an admin can't make the officer's count show whose reply is ready" {
       expect admin.send(Server.people.set_disabled(id, true)) fails e and e.kind is :invalid
       expect shown(olga).ready == 1
     }
+  })
+}
+
+// This is a known limit. If it's ever closed, take the warnings out of README.md and the leaver's
+// screen.
+test "an admin alone can learn a reply with made-up accounts, and leavers are warned"
+    with test_tabs {
+  play(() => {
+    ann = copy replied(["ann"], reply_of([:manager], :no))[0]
+    small_print = ann.open_tab("/").texts(css("aside")).join("")
+    (second_account, _) = (officer("admin2"), replied(["admin3", "admin4", "admin5", "admin6"]))
+    _ = release_next(second_account)
+    totals = copy second_account.send(Server.batches.released())[0].totals
+    expect totals.chose(:manager) == 1 and totals.said(:no) == 1
+    expect small_print.contains("An admin could also work out your answers")
   })
 }
