@@ -136,7 +136,7 @@ test "a leaver seals a reply, changes it and withdraws it" with test_tabs {
     configure(minimum: 7)
     tab = leaver("ann").open_tab("/")
     expect tab.has_text(css("aside"), "at least 6 others")
-    expect tab.has_text(css("aside"), "An admin and personnel could also work out your answers")
+    expect tab.has_text(css("aside"), "An admin could also work out your answers")
     expect tab.has_text(css("hgroup"), "at least 6 other people")
     fill_in(tab)
     tab.click("Seal my reply")

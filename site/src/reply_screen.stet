@@ -151,7 +151,7 @@ view Promises(terms: Terms) {
       </li>
     </ul>
     <small class="muted">
-      "You still have to trust whoever runs this site, since they hold its files and backups. An admin and personnel could also work out your answers, if they acted together."
+      "You still have to trust whoever runs this site, since they hold its files and backups. An admin could also work out your answers, by filling your batch with made-up leavers."
     </small>
   </aside>
 }
