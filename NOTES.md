@@ -5,6 +5,7 @@
 - **Should a company write its own list of reasons?** The list is fixed. A reason that was only on offer while one person was leaving would give their answer away, and batches couldn't be compared.
 - **Who invites leavers and sets the minimum?** The brief doesn't say, so an admin does, and the officer can't. An officer who could invite four made-up leavers could subtract their answers from a batch of five. But one admin can do just that, by also inviting themselves as an officer, and leavers are warned of it. The alternative is for a second person to approve each invitation, or to take leavers from the payroll.
 - **What should happen if a stranger accepts a leaver's invitation?** An invitation can be canceled until it's accepted. After that a leaver can't be disabled, since the brief lets them withdraw until their reply is included. So a stranger can send one reply, which counts. The alternative is to let an admin set a reply aside, but the officer's count would then show whose it was, and the two could choose who is in a batch.
+- **Should a leaver be signed out automatically?** A session lasts 30 days, so personnel could read a reply on a laptop that's handed back signed in. The screen tells leavers to sign out. A short session would be safer, but would apply to officers and admins too.
 
 ## Rules that always hold
 | Who | May | May not |

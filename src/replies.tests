@@ -140,6 +140,7 @@ test "a leaver seals a reply, changes it and withdraws it" with test_tabs {
     expect tab.has_text(css("hgroup"), "at least 6 other people")
     fill_in(tab)
     tab.click("Seal my reply")
+    expect tab.has_text(css("hgroup"), "sign out")
     expect tab.texts(css(".answer")) == ["My manager", "Workload", "Maybe"]
     expect tab.texts(css("[aria-current=step] small")) == ["Until April 1, 2027"]
 
