@@ -6,6 +6,7 @@
 - **Who invites leavers and sets the minimum?** The brief doesn't say, so an admin does, and the officer can't. An officer who could invite four made-up leavers could subtract their answers from a batch of five. But one admin can do just that, by also inviting themselves as an officer, and leavers are warned of it. The alternative is for a second person to approve each invitation, or to take leavers from the payroll.
 - **What should happen if a stranger accepts a leaver's invitation?** An invitation can be canceled until it's accepted. After that a leaver can't be disabled, since the brief lets them withdraw until their reply is included. So a stranger can send one reply, which counts. The alternative is to let an admin set a reply aside, but the officer's count would then show whose it was, and the two could choose who is in a batch.
 - **Should a leaver be signed out automatically?** A session lasts 30 days, so personnel could read a reply on a laptop that's handed back signed in. The screen tells leavers to sign out. A short session would be safer, but would apply to officers and admins too.
+- **Should one reply's larger promise hold up the rest?** If someone replies while the minimum is 50, and it's then lowered to 5, nothing can be released from their date until 50 are ready or they withdraw. The officer is told why, and so learns that someone replied while it was 50, which may point to one person. The alternative is to release the others and let that reply wait, which would change rule 10.
 
 ## Rules that always hold
 | Who | May | May not |

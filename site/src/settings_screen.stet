@@ -45,7 +45,7 @@ view SettingsScreen() at "/settings" in Shell {
           on.search={@search = value}
         />
         <small>
-          "Type a large city near you. The date that a leaver chooses begins at midnight there. Changing it never brings forward a reply that has been sent, and may hold one a little longer."
+          "Type a large city near you. The date that a leaver chooses begins at midnight there. If you change this, a reply that has been sent waits until its date has begun in both zones."
         </small>
       </label>
       <footer><button class="primary">"Save"</button></footer>
