@@ -26,7 +26,7 @@
 9. Only a personnel officer can release a batch.
 10. A batch takes every reply that's ready, so the officer can't choose who is in it.
 11. My answers are kept as I gave them while my reply waits, and are deleted when it's withdrawn or released.
-12. Nobody is told that I replied, or that there's a reply before its date.
+12. Nobody is told that I replied, or that there's a reply before its date. The officer may still guess the first from the count, as README.md says.
 
 ## Other rules
 - Nobody can join without an invitation. Admins see who has accepted theirs, and so know that the rest haven't replied.
