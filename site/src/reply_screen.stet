@@ -49,7 +49,9 @@ view Held(reply: Reply, is_ready: Bool, standing: Standing) {
   } else {
     <hgroup>
       <h1>"Your reply is sealed"</h1>
-      <p>"Thank you. If this device is shared or the company's, sign out, or the next person to use it can read your reply."</p>
+      <p>
+        "Thank you. If this device is shared or the company's, sign out, or the next person to use it can read your reply."
+      </p>
     </hgroup>
     <Journey date={reply.earliest_date} is_ready={is_ready} minimum={standing.terms.minimum}/>
     <Summary reply={reply}/>
