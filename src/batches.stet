@@ -150,6 +150,9 @@ pub fn include(edit db: State, authors: [Text], number: Int, today: Date) {
     }
   }
 
+  claim db.batches.row(number) is some(saved)
+    and saved.released_on == today
+    and saved.totals.replies == authors.size
   claim if (old db).is_valid() { recount.agrees_in_any_order(old db, db, number) }
 
   totals = totals_of(db, authors)
