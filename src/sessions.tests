@@ -42,3 +42,49 @@ test "a sign-in ends after an hour though it's in use, and the reply is unaffect
     expect progress(again) is :unsent
   })
 }
+
+// What might be thought to keep a sign-in alive.
+type Event = nothing | reads | saves | opens_page | signs_in_elsewhere | server_restarts
+type Minutes = Int where 1 <= it <= 45
+type Events = List<(Minutes, Event)> where 2 <= it.size <= 5
+
+test "whatever happens meanwhile, a sign-in reaches a reply for an hour and no longer" (
+  events: Events,
+) {
+  set_time_limit(5m)
+  play(() => {
+    (ann, reply) = (leaver("ann"), reply_of([:manager]))
+    saving = Server.replies.change(terms_shown(ann), Edit.of(reply, reply))
+    send_reply(ann, reply)
+
+    // The server keeps its answer to this call, which has the reply, in case it's sent again.
+    repeated = ann.with_header("idempotency-key", "k1").new_call(saving)
+    expect repeated.send().contains("manager")
+
+    var age = 0
+    for (minutes, event) in events {
+      wait(1m * minutes)
+      age += minutes
+      match event {
+        :nothing => {}
+        :reads => _ = ann.post_call(Server.replies.mine())
+        :saves => _ = ann.post_call(saving)
+        :opens_page => expect ann.get("/reply").contains("My manager") == (age < 60)
+        :signs_in_elsewhere => expect progress(signed_in("ann")) == :held(reply, true)
+        :server_restarts => scenarios.start([])
+      }
+    }
+
+    calls = [
+      ann.new_call(Server.replies.mine()),
+      ann.new_call(saving),
+      repeated,
+      ann.new_call(Server.replies.withdraw()),
+    ]
+    for call in calls {
+      expect call.send().status() == if age < 60 { 200 } else { 401 }
+    }
+
+    expect progress(signed_in("ann")) == if age < 60 { :unsent } else { :held(reply, true) }
+  })
+}
