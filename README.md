@@ -51,6 +51,7 @@ Checked on every change, but not proved: a second count of the replies in each b
 
 Only tested:
 - That the other routes give no reply away, and that nothing tells who is in a released batch.
+- That a sign-in ends after an hour, however it's used.
 - Invitations, roles and passwords, and that only admins can see people and settings.
 - Races between a release and each call that could change it, lost replies and crashes.
 - Everything on the page, including the charts' percentages.
@@ -58,7 +59,7 @@ Only tested:
 ## What it doesn't protect against
 - **Whoever runs the server** can read replies in its files, which aren't encrypted, and its log says which accounts replied. Deleted answers stay in those files for a day or two, and in backups. So the officer shouldn't run it.
 - **Whoever can read a leaver's mail** can reset their password. Invite leavers at a private address.
-- **Whoever has a device that a leaver left signed in** can read and change their reply for up to 30 days. Leavers are told to sign out.
+- **Whoever has a device that a leaver left signed in** can read and change their reply until an hour after they signed in. Leavers are told of that, and advised to sign out.
 - **An admin who works with an officer,** or invites themselves as one, can learn what a leaver said, by filling the rest of a batch with made-up leavers and subtracting their answers. Leavers are warned of this.
 - **An officer who watches the count** sees when a reply becomes ready, and may guess whose it is from who is leaving then. After the minimum is lowered, the number needed also shows that a ready reply was sent before that.
 - **Totals can tell on people** if everyone in a batch agrees, or if the rest reveal their own answers.

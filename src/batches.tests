@@ -43,18 +43,19 @@ test "four replies can't be released, and five can" {
 
 test "a reply waits for its date, and goes in one batch, which stays as it was" {
   play(() => {
-    olga = officer("olga")
+    var olga = officer("olga")
     _ = replied(["a", "b", "c", "d", "e"], reply_of([:pay], :yes))
-    late = replied(["f"], reply_of([:manager], :no, day: 2))
+    _ = replied(["f"], reply_of([:manager], :no, day: 2))
     _ = release_next(olga)
     first = copy olga.send(Server.batches.released())[0]
     expect first.totals.chose(:pay) == 5 and first.totals.chose(:manager) == 0
 
     _ = replied(["g", "h", "i", "j"], reply_of([:work, :manager], :maybe))
     wait(14h + 50m)
+    olga = signed_in("olga")
     expect shown(olga).ready == 4
     wait(10m)
-    expect release_next(olga) == 2 and progress(late[0]) == :included(2, march(2))
+    expect release_next(olga) == 2 and progress(signed_in("f")) == :included(2, march(2))
 
     kill()
     start([])

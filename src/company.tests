@@ -59,13 +59,14 @@ test "a reply isn't saved under terms that its author wasn't shown" {
 test "a date begins at the company's midnight, and a later change of zone can't bring it forward" {
   play(() => {
     configure(time_zone: "America/Los_Angeles")  // It's 01:00 there.
-    (olga, ann) = (officer("olga"), copy replied(["ann"], reply_of(day: 2))[0])
+    ann = copy replied(["ann"], reply_of(day: 2))[0]
     configure(time_zone: "Asia/Tokyo")
     expect terms_shown(ann).value.time_zone == "America/Los_Angeles"
     change_reply(ann, reply_of(day: 2), reply_of([:work], day: 2))
     wait(10h)
     expect send_reply(leaver("bo"), reply_of(day: 1)) fails e and e.message.contains("has passed")
     wait(12h + 50m)
+    olga = officer("olga")
     expect shown(olga).ready == 0
     wait(10m)
     expect shown(olga).ready == 1
@@ -74,14 +75,15 @@ test "a date begins at the company's midnight, and a later change of zone can't 
 
 test "if the zone is corrected after people reply, their date still has to begin at the company" {
   play(() => {
-    (olga, authors) = (officer("olga"), replied(["a", "b", "c", "d", "e"], reply_of(day: 2)))
+    _ = replied(["a", "b", "c", "d", "e"], reply_of(day: 2))
     configure(time_zone: "America/Los_Angeles")
     wait(15h)  // It's March 2 by UTC, but 16:00 on March 1 there.
-    expect release_next(olga) fails e and e.message.contains("has only 0")
+    expect release_next(officer("olga")) fails e and e.message.contains("has only 0")
     wait(7h + 50m)
-    expect shown(olga).ready == 0 and progress(authors[0]) == :held(reply_of(day: 2), false)
+    (olga, author) = (signed_in("olga"), signed_in("a"))
+    expect shown(olga).ready == 0 and progress(author) == :held(reply_of(day: 2), false)
     wait(10m)
-    expect release_next(olga) == 1 and progress(authors[0]) == :included(1, march(2))
+    expect release_next(olga) == 1 and progress(author) == :included(1, march(2))
   })
 }
 

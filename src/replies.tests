@@ -68,9 +68,9 @@ test "a screen that's out of date can't add a reply, overwrite one or bring one 
 
 test "a date that has passed can be kept, but not chosen" {
   play(() => {
-    ann = leaver("ann")
-    send_reply(ann, reply_of())
+    send_reply(leaver("ann"), reply_of())
     wait(48h)
+    ann = signed_in("ann")
     change_reply(ann, reply_of(), reply_of([:work]))
     expect change_reply(ann, reply_of([:work]), reply_of(day: 2)) fails e
       and e.message.contains("has passed")
@@ -138,9 +138,10 @@ test "a leaver seals a reply, changes it and withdraws it" with test_tabs {
     expect tab.has_text(css("aside"), "at least 6 others")
     expect tab.has_text(css("aside"), "An admin could also work out your answers")
     expect tab.has_text(css("hgroup"), "at least 6 other people")
+    expect tab.has_text(css("hgroup"), "one hour")
     fill_in(tab)
     tab.click("Seal my reply")
-    expect tab.has_text(css("hgroup"), "sign out")
+    expect tab.has_text(css("hgroup"), "one hour") and tab.has_text(css("hgroup"), "sign out")
     expect tab.texts(css(".answer")) == ["My manager", "Workload", "Maybe"]
     expect tab.texts(css("[aria-current=step] small")) == ["Until April 1, 2027"]
 

@@ -1,6 +1,7 @@
 // Reads the officer's figures and charts back from the page. The answers were worked out by hand.
 import test_tabs { BrowserTab, css }
 import server/scenarios { TestClient, wait }
+import ./account { signed_in }
 import ./batches { release_next, replied }
 import ./company { configure }
 import ./main { play }
@@ -17,7 +18,7 @@ with scenarios, test_tabs
 //   3      4        1    1        3         3    0      1
 pub fn three_batches() -> TestClient {
   configure(minimum: 3)
-  olga = officer("olga")
+  var olga = officer("olga")
   _ = (replied(["a", "b"], reply_of([:pay], :yes)), replied(["c"], reply_of([:pay, :manager], :no)))
   _ = replied(["d"], reply_of([:pay], :yes, day: 2))
   _ = replied(["e", "f", "g", "h"], reply_of([:manager], :maybe, day: 2))
@@ -26,6 +27,7 @@ pub fn three_batches() -> TestClient {
   for _ in 0..3 {
     _ = release_next(olga)
     wait(24h)
+    olga = signed_in("olga")
   }
 
   olga

@@ -90,6 +90,7 @@ pub const database = saved_state.Database<State>.new()
 pub const store_options: saved_state.Options = saved_state.Options {
   members: members.Options {
     token_transport: :cookie,
+    lifetime: 1h,  // since leavers hand their laptops back to personnel
     names: :confirmed_emails,
     top_role: Role.admin.rank(),  // so that an admin who leaves can be removed by another
   },

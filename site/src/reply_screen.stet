@@ -9,6 +9,8 @@ import ../../src/replies { Reply, Standing, Terms }
 import ./layout { Shell }
 import ./reply_form { ChangeReplyForm, NewReplyForm, icon_for }
 
+const sign_out_advice = "You'll be signed out one hour after you signed in. Until then anyone who uses this device can see this page, so sign out if it's shared or the company's."
+
 view ReplyScreen() at "/reply" in Shell {
   live standing = await Server.replies.mine()
 
@@ -23,6 +25,7 @@ view ReplyScreen() at "/reply" in Shell {
               <p>
                 "Three questions. Personnel will only see your answers added up with those of at least {@standing.terms.minimum - 1} other people."
               </p>
+              <p>{sign_out_advice}</p>
             </hgroup>
             <NewReplyForm terms={@standing.terms} today={@standing.today}/>
           }
@@ -49,9 +52,7 @@ view Held(reply: Reply, is_ready: Bool, standing: Standing) {
   } else {
     <hgroup>
       <h1>"Your reply is sealed"</h1>
-      <p>
-        "Thank you. If this device is shared or the company's, sign out, or the next person to use it can read your reply."
-      </p>
+      <p>"Thank you. {sign_out_advice}"</p>
     </hgroup>
     <Journey date={reply.earliest_date} is_ready={is_ready} minimum={standing.terms.minimum}/>
     <Summary reply={reply}/>
@@ -110,6 +111,7 @@ view Included(batch: Int, released_on: Date) {
     <p class="muted">
       "The app has deleted your own answers and kept only the batch's totals, so your reply can no longer be changed or withdrawn. Thank you, and good luck with what comes next."
     </p>
+    <p class="muted">{sign_out_advice}</p>
   </div>
 }
 
