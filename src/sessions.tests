@@ -1,9 +1,10 @@
 // A sign-in lasts an hour, since leavers hand their laptops back. A scene starts just after 9:00.
 import calls { Edit }
-import test_tabs
-import server/scenarios { wait }
+import test_server { NetworkMode }
+import test_tabs { BrowserTab }
+import server/scenarios { TestClient, wait }
 import ./account { signed_in }
-import ./batches { shown }
+import ./batches { replied, shown }
 import ./main { play }
 import ./people { leaver, officer }
 import ./replies { progress, reply_of, send_reply, terms_shown }
@@ -86,5 +87,44 @@ test "whatever happens meanwhile, a sign-in reaches a reply for an hour and no l
     }
 
     expect progress(signed_in("ann")) == if age < 60 { :unsent } else { :held(reply, true) }
+  })
+}
+
+// ## A page that's left open
+
+// Opens their screen, with an earlier visit to it two steps back.
+fn open_with_history(author: TestClient) -> BrowserTab {
+  tab = author.open_tab("/")
+  for link in ["Account menu", "Change password", "Exit Answers"] { tab.click(link) }
+  tab
+}
+
+test "a sent reply and a half-filled form both give way to the sign-in screen" with test_tabs {
+  set_time_limit(5m)
+  network = each(NetworkMode.ok, :offline)
+  play(() => {
+    (ann, bo) = (leaver("ann"), leaver("bo"))
+    send_reply(ann, reply_of([:manager]))
+    tabs = [open_with_history(ann), open_with_history(bo)]
+    tabs[1].click("My manager")
+    for tab in tabs { tab.set_network(network) }
+    wait(65m)
+    for tab in tabs {
+      expect tab.is_visible("Password") and not tab.screen().contains("My manager")
+      for _ in 0..2 {
+        tab.back()
+        expect not tab.screen().contains("My manager")
+      }
+    }
+  })
+}
+
+test "a question that was left open doesn't show that the leaver replied" with test_tabs {
+  set_time_limit(5m)
+  play(() => {
+    tab = replied(["ann"])[0].open_tab("/")
+    tab.click("Withdraw my reply")
+    wait(65m)
+    expect not tab.screen().contains("Withdraw your reply?")
   })
 }
