@@ -127,7 +127,7 @@ test "a leaver whom an admin tries to disable can still withdraw, and isn't coun
 
 // ## Through the page
 
-fn fill_in(tab: BrowserTab) {
+pub fn fill_in(tab: BrowserTab) {
   for choice in ["Workload", "My manager", "Maybe", "In a month"] { tab.click(choice) }
 }
 

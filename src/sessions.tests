@@ -1,13 +1,13 @@
 // A sign-in lasts an hour, since leavers hand their laptops back. A scene starts just after 9:00.
 import calls { Edit }
 import test_server { NetworkMode }
-import test_tabs { BrowserTab }
-import server/scenarios { TestClient, wait }
+import test_tabs { BrowserTab, css }
+import server/scenarios { TestClient, anonymous, kill, wait }
 import ./account { signed_in }
-import ./batches { replied, shown }
+import ./batches { release_next, replied, shown }
 import ./main { play }
 import ./people { leaver, officer }
-import ./replies { progress, reply_of, send_reply, terms_shown }
+import ./replies { change_reply, fill_in, progress, reply_of, send_reply, terms_shown }
 
 with scenarios
 
@@ -126,5 +126,80 @@ test "a question that was left open doesn't show that the leaver replied" with t
     tab.click("Withdraw my reply")
     wait(65m)
     expect not tab.screen().contains("Withdraw your reply?")
+  })
+}
+
+// What a leaver might walk away from.
+type LeftOpen = form | lost_save | reply | conflict | question | withdrawal | refusal
+
+// Has Ann open her screen two minutes before her hour is up, and leave that on it.
+fn leave_open(left: LeftOpen) -> BrowserTab {
+  (ann, reply) = (leaver("ann"), reply_of([:manager]))
+  if left is not :form | :lost_save { send_reply(ann, reply) }
+  wait(58m)
+  tab = open_with_history(ann)
+  match left {
+    :form => {
+      fill_in(tab)
+      tab.type("Earliest date", "2027-05-05")
+    }
+    :lost_save => {
+      fill_in(tab)
+      tab.set_network(:lost_reply(test_server.every_time))
+      tab.click("Seal my reply")
+    }
+    :reply => {}
+    :conflict => {
+      tab.click("Change my reply")
+      fill_in(tab)
+      change_reply(ann, reply, reply_of([:culture], day: 9))
+      tab.click("Save changes")
+    }
+    :question => tab.click("Withdraw my reply")
+    :withdrawal => for step in ["Withdraw my reply", "Withdraw"] { tab.click(step) }
+    :refusal => {
+      tab.click("Withdraw my reply")
+      _ = replied(["b", "c", "d", "e"])
+      _ = release_next(officer("olga"))
+      tab.click("Withdraw")
+    }
+  }
+
+  tab
+}
+
+type Laptop = online | offline | tab_hidden | server_down
+
+fn walk_away(tab: BrowserTab, laptop: Laptop) {
+  match laptop {
+    :online => {}
+    :offline => tab.set_network(:offline)
+    :tab_hidden => tab.hide()
+    :server_down => kill()
+  }
+
+  wait(4m)
+}
+
+// The count finds a screen that's only invisible, which a browser's tools would show.
+fn all_held_by(tab: BrowserTab) -> (Text, Text, Int) {
+  (tab.title(), tab.screen(), tab.count(css("main *")))
+}
+
+test "whatever was left open, and wherever, it's a visitor's page soon after the hour"
+    with test_tabs {
+  set_time_limit(5m)
+  (left, laptop) = (each(LeftOpen.all), each(Laptop.all))
+  play(() => {
+    visitor = anonymous().open_tab("/reply")
+    for_anyone = all_held_by(visitor)
+    visitor.close()
+
+    tab = leave_open(left)
+    walk_away(tab, laptop)
+    expect all_held_by(tab) == for_anyone and tab.browser_messages().is_empty()
+    tab.back()
+    tab.back()
+    expect all_held_by(tab) == for_anyone
   })
 }
