@@ -27,10 +27,12 @@
 11. My answers are kept as I gave them while my reply waits, and are deleted when it's withdrawn or released.
 12. Nobody is told that I replied, or that there's a reply before its date. The officer may still guess the first from the count, as README.md says.
 13. Nobody can fetch, change or withdraw my reply with a sign-in that's more than an hour old.
+14. Within five minutes of that hour's end, a page that I left open shows the sign-in screen, and nothing of my answers or of whether I replied.
 
 ## Other rules
 - Nobody can join without an invitation. Admins see who has accepted theirs, and so know that the rest haven't replied.
 - Everyone's sign-in ends an hour after it began, an officer's and an admin's too. Changing a password takes the old one, and begins a new hour.
+- Whatever hasn't been sent when a sign-in ends is lost, on any screen.
 - A reply has at least one reason, and no free text, since people can be recognized by their words.
 - The chosen date is today or later. It begins at midnight in the company's time zone, as that was set when the reply was sent. If the zone has changed since, the reply waits until the date has begun in both. The zone is UTC until an admin changes it.
 - The minimum starts at 5, and can be from 3 to 50. A raise applies to waiting replies for as long as it lasts, but their authors are still shown the minimum that they were promised.

@@ -51,7 +51,7 @@ Checked on every change, but not proved: a second count of the replies in each b
 
 Only tested:
 - That the other routes give no reply away, and that nothing tells who is in a released batch.
-- That a sign-in ends after an hour, however it's used.
+- That a sign-in ends after an hour, however it's used, and that a page that's left open is then cleared, even offline or in a hidden tab.
 - Invitations, roles and passwords, and that only admins can see people and settings.
 - Races between a release and each call that could change it, lost replies and crashes.
 - Everything on the page, including the charts' percentages.

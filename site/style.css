@@ -21,8 +21,3 @@ h2 { font-size: 1.25rem }
 .points small { display: block; color: var(--muted-foreground); font-size: 0.93em; font-weight: 400 }
 
 .sign-in { width: 100%; max-width: 24rem; margin-inline: auto }
-.signed-out { visibility: hidden }
-.sign-in-again { width: 26rem; border: 0; background: none; box-shadow: none }
-.sign-in-again[open] { display: grid; gap: 1rem }
-.sign-in-again > .row { order: -1 }
-.sign-in-again::backdrop { background: var(--background) }

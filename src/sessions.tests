@@ -2,8 +2,8 @@
 import calls { Edit }
 import test_server { NetworkMode }
 import test_tabs { BrowserTab, css }
-import server/scenarios { TestClient, anonymous, kill, wait }
-import ./account { signed_in }
+import server/scenarios { TestClient, anonymous, checkpoint, kill, wait }
+import ./account { mailed_code, sign_in_by_form, signed_in }
 import ./batches { release_next, replied, shown }
 import ./main { play }
 import ./people { leaver, officer }
@@ -201,5 +201,49 @@ test "whatever was left open, and wherever, it's a visitor's page soon after the
     tab.back()
     tab.back()
     expect all_held_by(tab) == for_anyone
+  })
+}
+
+test "a page stays for its whole hour, and then takes the leaver's password to open again"
+    with test_tabs {
+  set_time_limit(5m)
+  laptop = each(Laptop.all)
+  play(() => {
+    tab = leave_open(:reply)
+    wait(110s)
+    expect tab.is_visible("My manager")
+    walk_away(tab, laptop)
+    tab.set_network(:ok)
+    tab.show()
+    if laptop is :server_down { scenarios.start([]) }
+    sign_in_by_form(tab, "ann", "a-password")
+    wait(2m)
+    expect tab.is_visible("My manager")
+  })
+}
+
+test "a sign-in that fails on that page says why" with test_tabs {
+  (laptop, reason) = each((Laptop.online, "don't match"), (Laptop.offline, "can't be reached"))
+  play(() => {
+    tab = leave_open(:reply)
+    walk_away(tab, laptop)
+    sign_in_by_form(tab, "ann", "a-wrong-one")
+    wait(45s)
+    expect tab.has_text(css("form"), reason)
+  })
+}
+
+test "a leaver whose sign-in has ended can reset their password in that browser" with test_tabs {
+  play(() => {
+    (tab, since) = (leave_open(:reply), checkpoint())
+    walk_away(tab, :online)
+    tab.click("Forgot your password?")
+    tab.type("Email", "ann@example.com")
+    tab.click("Send a link")
+    tab.visit("/reset#{mailed_code("ann", since)}")
+    tab.type("Password", "another-password")
+    for step in ["Set password", "Sign in with it"] { tab.click(step) }
+    sign_in_by_form(tab, "ann", "another-password")
+    expect tab.is_visible("My manager")
   })
 }

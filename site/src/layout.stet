@@ -8,28 +8,35 @@ import widgets/toasts
 import widgets/tooltips
 import ../../src/account
 import ../../src/roles { Role }
-import ./sign_in { SignInAgain }
+import ./session
+import ./welcome { Welcome }
 
-// Goes around every screen.
+// Goes around every screen. Once a sign-in has ended, even a dialog or a toast could tell the next
+// person that a leaver replied.
 pub view Layout(children: view()) {
   <title>"Exit Answers"</title>
-  if Server.session_ended { <SignInAgain/> }
-
-  // An invisible screen keeps its typing and its scroll position.
-  <div class.signed-out={Server.session_ended}>children()</div>
-  <dialog.ConfirmDialog/>
-  <toasts.ToastList/>
-  <tooltips.Tooltips/>
-
-  // The last title wins, and the screen's may be private.
-  if Server.session_ended { <title>"Sign in again"</title> }
+  if session.has_ended {
+    <Welcome/>
+  } else {
+    children()
+    <dialog.ConfirmDialog/>
+    <toasts.ToastList/>
+    <tooltips.Tooltips/>
+  }
 }
 
 // Goes around the screens that need an account.
 pub view Shell(children: view()) in Layout {
   live profile = await Server.account.profile()
+  live minutes_left = await Server.account.minutes_left()
 
   task live { await Server.follow_changes() }
+
+  task keep_time {
+    restart on @minutes_left
+
+    session.end_in(1m * @minutes_left)
+  }
 
   <div class="shell">
     <header>

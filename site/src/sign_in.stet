@@ -1,11 +1,20 @@
 // Signing in, which loads the page afresh at the same address.
 import ../../src/account
 import ./layout { Field }
+import ./session
 
 pub view SignInForm() {
   <div class="card stack sign-in">
     <h2>"Welcome"</h2>
-    <form on.submit={await Server.account.sign_in(form)}>
+    <form
+      id="sign-in"
+      on.submit={
+        await Server.account.sign_in(form)
+
+        // Stet doesn't reload for the person who was signed in before.
+        if session.has_ended { Nav.reload() }
+      }
+    >
       <Field label="Email" name="email" type="email" required autocomplete="username"/>
       <Field
         label="Password"
@@ -15,23 +24,9 @@ pub view SignInForm() {
         autocomplete="current-password"
       />
       <button class="primary">"Sign in"</button>
-      // This loads a new page, so that SignInAgain doesn't stay over it.
+      // This loads a new page, since one whose sign-in has ended draws no other screen.
       <a href="/forgot-password" rel="external">"Forgot your password?"</a>
     </form>
     <small class="muted">"New here? Open the link in your invitation to choose a password."</small>
   </div>
-}
-
-// For a session that ends while a screen is open. The same member signs in with no reload.
-pub view SignInAgain() {
-  // Escape does nothing, since there's no screen to go back to.
-  <dialog aria-label="Sign in again" class="sign-in-again" on.cancel={}>
-    <SignInForm/>
-
-    // This follows the form so that it doesn't get the focus, where a typed space would press it.
-    <div class="row">
-      <p>"Your session has ended."</p>
-      <button class="end" on.click={Nav.reload()}>"Continue as a visitor"</button>
-    </div>
-  </dialog>
 }
