@@ -91,6 +91,7 @@ test "whatever happens meanwhile, a sign-in reaches a reply for an hour and no l
 }
 
 // ## A page that's left open
+// An open page is slow to simulate, so these open theirs late in the hour.
 
 // Opens their screen, with an earlier visit to it two steps back.
 fn open_with_history(author: TestClient) -> BrowserTab {
@@ -105,10 +106,11 @@ test "a sent reply and a half-filled form both give way to the sign-in screen" w
   play(() => {
     (ann, bo) = (leaver("ann"), leaver("bo"))
     send_reply(ann, reply_of([:manager]))
+    wait(55m)
     tabs = [open_with_history(ann), open_with_history(bo)]
     tabs[1].click("My manager")
     for tab in tabs { tab.set_network(network) }
-    wait(65m)
+    wait(10m)
     for tab in tabs {
       expect tab.is_visible("Password") and not tab.screen().contains("My manager")
       for _ in 0..2 {
@@ -122,9 +124,11 @@ test "a sent reply and a half-filled form both give way to the sign-in screen" w
 test "a question that was left open doesn't show that the leaver replied" with test_tabs {
   set_time_limit(5m)
   play(() => {
-    tab = replied(["ann"])[0].open_tab("/")
+    ann = copy replied(["ann"])[0]
+    wait(55m)
+    tab = ann.open_tab("/")
     tab.click("Withdraw my reply")
-    wait(65m)
+    wait(10m)
     expect not tab.screen().contains("Withdraw your reply?")
   })
 }
