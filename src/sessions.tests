@@ -51,7 +51,7 @@ type Events = List<(Minutes, Event)> where 2 <= it.size <= 5
 
 test "whatever happens meanwhile, a sign-in reaches a reply for an hour and no longer" (
   events: Events,
-) {
+) with test_tabs {
   set_time_limit(5m)
   play(() => {
     (ann, reply) = (leaver("ann"), reply_of([:manager]))
@@ -70,7 +70,11 @@ test "whatever happens meanwhile, a sign-in reaches a reply for an hour and no l
         :nothing => {}
         :reads => _ = ann.post_call(Server.replies.mine())
         :saves => _ = ann.post_call(saving)
-        :opens_page => expect ann.get("/reply").contains("My manager") == (age < 60)
+        :opens_page => {
+          tab = ann.open_tab("/reply")
+          expect tab.is_visible("My manager") == (age < 60)
+          tab.close()
+        }
         :signs_in_elsewhere => expect progress(signed_in("ann")) == :held(reply, true)
         :server_restarts => scenarios.start([])
       }
