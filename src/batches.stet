@@ -58,6 +58,16 @@ export mutation release(user: User, edit db: State, edit tx: Tx, seen: Seen<Next
     succeeds == (user.role == Role.officer.rank() and is_up_to_date and has_enough)
   }
 
+  // Nobody else's reply, and no choice of the officer's, holds up those who could go together.
+  claim every group: List<Text> {
+    if (old db).is_valid()
+        and user.role == Role.officer.rank()
+        and is_up_to_date
+        and readiness.can_go(group, old db, old tx.now) {
+      succeeds and every author in group { db.envelopes.row(author)?.batch == result }
+    }
+  }
+
   claim if succeeds {
     result == seen.value.number and db.batches.row(result)?.totals.replies == seen.value.ready
   }

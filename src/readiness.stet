@@ -30,6 +30,13 @@ pub spec fn is_needed(size: Int, db: State, now: Moment) -> Bool {
   is_enough(size, db, now) and not is_enough(size - 1, db, now)
 }
 
+// Whether these replies are ready, and are enough for the minimum and for each of their promises.
+pub spec fn can_go(group: [Text], db: State, now: Moment) -> Bool {
+  group.all_distinct(it => it) and group.size >= db.minimum and every author in group {
+    db.is_ready(author, now) and promised(db, author) <= group.size
+  }
+}
+
 pub spec fn promised(db: State, author: Str) -> Int {
   db.envelopes.row(author)?.promised_minimum else 0
 }
