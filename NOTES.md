@@ -5,7 +5,6 @@
 - **Should a company write its own list of reasons?** The list is fixed. A reason that was only on offer while one person was leaving would give their answer away, and batches couldn't be compared.
 - **Who invites leavers and sets the minimum?** The brief doesn't say, so an admin does, and the officer can't. An officer who could invite four made-up leavers could subtract their answers from a batch of five. But one admin can do just that, by also inviting themselves as an officer, and leavers are warned of it. The alternative is for a second person to approve each invitation, or to take leavers from the payroll.
 - **What should happen if a stranger accepts a leaver's invitation?** An invitation can be canceled until it's accepted. After that a leaver can't be disabled, since the brief lets them withdraw until their reply is included. So a stranger can send one reply, which counts. The alternative is to let an admin set a reply aside, but the officer's count would then show whose it was, and the two could choose who is in a batch.
-- **Should one reply's larger promise hold up the rest?** If someone replies while the minimum is 50, and it's then lowered to 5, nothing can be released from their date until 50 are ready or they withdraw. The officer is told why, and so learns that someone replied while it was 50, which may point to one person. The alternative is to release the others and let that reply wait, which would change rule 10.
 
 ## Rules that always hold
 | Who | May | May not |
@@ -23,7 +22,7 @@
 7. A batch's totals count just the replies that went into it, each once.
 8. A batch never changes, and is never removed.
 9. Only a personnel officer can release a batch.
-10. A batch takes every reply that's ready, so the officer can't choose who is in it.
+10. A batch takes as many ready replies as their promises and the minimum allow, so the officer can't choose who is in it.
 11. My answers are kept as I gave them while my reply waits, and are deleted when it's withdrawn or released.
 12. Nobody is told that I replied, or that there's a reply before its date. The officer may still guess the first from the count, as README.md says.
 13. Nobody can fetch, change or withdraw my reply with a sign-in that's more than an hour old.
@@ -36,6 +35,7 @@
 - A reply has at least one reason, and no free text, since people can be recognized by their words.
 - The chosen date is today or later. It begins at midnight in the company's time zone, as that was set when the reply was sent. If the zone has changed since, the reply waits until the date has begun in both. The zone is UTC until an admin changes it.
 - The minimum starts at 5, and can be from 3 to 50. A raise applies to waiting replies for as long as it lasts, but their authors are still shown the minimum that they were promised.
+- A reply that was promised a larger batch than the others can make stays behind. It's still ready, keeps its promise, and goes into the first batch that can take it.
 - Once a reply is released, its author sees only which batch it's in, and can't reply again.
 - Someone who has withdrawn may reply again.
 - A leaver whom an earlier release disabled stays so, and their reply is left out of batches, until an admin enables them. They aren't told of that, and it can then be released at once, so ask them first.

@@ -10,13 +10,20 @@ import ./company_time
 import ./readiness
 import ./recount
 import ./roles { Role }
+import ./selection
 import ./state { Answers, Envelope, State }
 import ./tally
 
 pub data Batch { key number: Int, released_on: Date, totals: Totals }
 
-// `needed` is above `minimum` if one of the replies was promised a larger batch.
-pub data NextBatch { number: Int, ready: Size, needed: Int, minimum: Int }
+pub data NextBatch {
+  number: Int,
+  ready: Size,
+  going: Size,    // how many of those a release would take
+  missing: Size,  // the fewest further replies that would make a batch possible
+  needed: Int,    // the size that suits them all, which is above `minimum` if one was promised more
+  minimum: Int,
+}
 
 // Gives the oldest first.
 export query released(user: User, db: State) -> List<Batch> {
@@ -49,11 +56,12 @@ export query next(user: User, db: State, now: Now) -> NextBatch {
   next_batch(db, now).0
 }
 
-// Puts every reply that's ready in a new batch, and returns its number. If the officer could pick
-// among them, they could put a stranger with four friends whose answers they know.
+// Puts as many ready replies in a new batch as their promises allow, and returns its number. If the
+// officer could pick among them, they could put a stranger with four friends whose answers they
+// know.
 export mutation release(user: User, edit db: State, edit tx: Tx, seen: Seen<NextBatch>) -> Int {
   spec is_up_to_date = readiness.is_next(seen.value, old db, old tx.now)
-  spec has_enough = readiness.is_enough(seen.value.ready, old db, old tx.now)
+  spec has_enough = readiness.is_possible_with(0, old db, old tx.now)
   claim if (old db).is_valid() {
     succeeds == (user.role == Role.officer.rank() and is_up_to_date and has_enough)
   }
@@ -63,13 +71,13 @@ export mutation release(user: User, edit db: State, edit tx: Tx, seen: Seen<Next
     if (old db).is_valid()
         and user.role == Role.officer.rank()
         and is_up_to_date
-        and readiness.can_go(group, old db, old tx.now) {
+        and readiness.can_go(group, 0, old db, old tx.now) {
       succeeds and every author in group { db.envelopes.row(author)?.batch == result }
     }
   }
 
   claim if succeeds {
-    result == seen.value.number and db.batches.row(result)?.totals.replies == seen.value.ready
+    result == seen.value.number and db.batches.row(result)?.totals.replies == seen.value.going
   }
 
   claim if succeeds {
@@ -86,16 +94,21 @@ export mutation release(user: User, edit db: State, edit tx: Tx, seen: Seen<Next
     readiness.only_one_is_next(seen.value, batch, db, tx.now)
   }
 
-  if batch.ready < batch.needed {
-    fail calls.invalid("This batch needs {batch.needed} replies, and has only {batch.ready}.")
-  }
-
+  if batch.missing > 0 { fail calls.invalid(too_few(batch)) }
   seen.check_unchanged(
     batch,
     message: "The batch has changed since you saw it. Check it, and try again.",
   )
   include(edit db, authors, batch.number, company_time.today(db, tx.now))
   batch.number
+}
+
+fn too_few(batch: NextBatch) -> Text {
+  if batch.needed > batch.minimum {
+    "A batch needs {batch.missing.with_noun("more reply", "more replies")}."
+  } else {
+    "This batch needs {batch.needed} replies, and has only {batch.ready}."
+  }
 }
 
 fn ready_authors(db: State, now: Moment) -> List<Text> {
@@ -123,17 +136,25 @@ fn opened_authors(db: State, now: Moment) -> List<Text> {
 // Also returns whose replies would be in it.
 fn next_batch(db: State, now: Moment) -> (NextBatch, List<Text>) {
   claim readiness.is_next(result.0, db, now)
-  claim readiness.are_ready(result.1, db, now) and result.1.size == result.0.ready
+  claim result.1.size == result.0.going
+  claim if result.0.missing == 0 { readiness.can_go(result.1, 0, db, now) }
+  claim every group: List<Text> {
+    if readiness.can_go(group, 0, db, now) { readiness.is_among(group, result.1) }
+  }
 
-  authors = ready_authors(db, now)
+  ready = ready_authors(db, now)
+  going = selection.largest_group(db, ready) else []
   batch = NextBatch {
     number: db.batches.size() + 1,
-    ready: authors.size,
-    needed: needed_for(db, authors),
+    ready: ready.size,
+    going: going.size,
+    missing: selection.fewest_missing(db, ready),
+    needed: needed_for(db, ready),
     minimum: db.minimum,
   }
 
-  (batch, authors)
+  proof readiness.no_group_is_larger(going)
+  (batch, going)
 }
 
 fn needed_for(db: State, authors: [Text]) -> Int {

@@ -32,12 +32,13 @@ test "four replies can't be released, and five can" {
     olga = officer("olga")
     expect release_next(olga) fails e and e.message.contains("has only 0")
     _ = replied(["a", "b", "c", "d"])
-    forged = Seen.of(NextBatch { ..shown(olga), needed: 4, minimum: 4 })
+    forged = Seen.of(NextBatch { ..shown(olga), going: 4, missing: 0, needed: 4, minimum: 4 })
     expect olga.send(Server.batches.release(forged)) fails e
       and e.message == "This batch needs 5 replies, and has only 4."
     _ = replied(["e"])
     expect release_next(olga) == 1 and sizes(olga) == [5]
-    expect shown(olga) == NextBatch { number: 2, ready: 0, needed: 5, minimum: 5 }
+    expect shown(olga)
+      == NextBatch { number: 2, ready: 0, going: 0, missing: 5, needed: 5, minimum: 5 }
   })
 }
 

@@ -21,10 +21,10 @@ test "lowering the minimum doesn't lower it for a reply that was sent, even if t
     configure(minimum: 3)
     change_reply(ann, reply_of(), reply_of([:work]))
     _ = replied(["b", "c", "d"])
-    expect shown(olga) == NextBatch { number: 1, ready: 4, needed: 5, minimum: 3 }
-    expect release_next(olga) fails e and e.message.contains("needs 5 replies")
-    ann.send(Server.replies.withdraw())
-    expect release_next(olga) == 1
+    expect shown(olga)
+      == NextBatch { number: 1, ready: 4, going: 3, missing: 0, needed: 5, minimum: 3 }
+    expect release_next(olga) == 1 and sizes(olga) == [3]
+    expect progress(ann) == :held(reply_of([:work]), true)
   })
 }
 

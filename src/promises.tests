@@ -1,12 +1,18 @@
 // Batches after the minimum has been lowered, when some replies were promised more than it.
-import server/scenarios
-import ./batches { release_next, replied, sizes }
+import server/scenarios { TestClient }
+import ./batches { NextBatch, release_next, replied, shown, sizes }
 import ./company { configure }
 import ./main { play }
 import ./people { officer }
-import ./replies { progress, reply_of, terms_shown }
+import ./replies { change_reply, progress, reply_of, terms_shown }
+import ./state { Minimum }
 
 with scenarios
+
+fn replied_at(minimum: Minimum, names: [Str], day: Int = 1) -> List<TestClient> {
+  configure(minimum: minimum)
+  replied(names, reply_of(day: day))
+}
 
 test "a reply that was promised 50 waits, and the 21 others go" {
   play(() => {
@@ -14,13 +20,62 @@ test "a reply that was promised 50 waits, and the 21 others go" {
     (olga, ann) = (officer("olga"), copy replied(["ann"], reply_of([:manager]))[0])
     configure(minimum: 5)
     for n in 0..21 { _ = replied(["other{n}"], reply_of([:pay])) }
+    expect shown(olga) is NextBatch { ready: 22, going: 21, missing: 0, needed: 50, .. }
     expect release_next(olga) == 1 and sizes(olga) == [21]
     totals = copy olga.send(Server.batches.released())[0].totals
     expect totals.chose(:pay) == 21 and totals.chose(:manager) == 0
 
+    expect shown(olga) is NextBatch { ready: 1, going: 0, missing: 5, .. }
     expect progress(ann) == :held(reply_of([:manager]), true)
     expect terms_shown(ann).value.minimum == 50
     ann.send(Server.replies.withdraw())
     expect progress(ann) is :unsent
+  })
+}
+
+test "a reply that can't go doesn't count toward the minimum" {
+  play(() => {
+    (olga, _, _) = (officer("olga"), replied_at(50, ["ann"]), replied_at(5, ["b", "c", "d", "e"]))
+    expect shown(olga) is NextBatch { ready: 5, going: 0, missing: 1, .. }
+    expect release_next(olga) fails e and e.message == "A batch needs 1 more reply."
+  })
+}
+
+test "a larger batch may be closer than one of the minimum size" {
+  play(() => {
+    (olga, _, _) =
+      (officer("olga"), replied_at(8, ["a", "b", "c", "d"]), replied_at(5, ["e", "f", "g"]))
+    expect shown(olga) is NextBatch { ready: 7, going: 0, missing: 1, .. }
+    expect release_next(olga) fails e and e.message == "A batch needs 1 more reply."
+    _ = replied(["h"])
+    expect release_next(olga) == 1 and sizes(olga) == [8]
+  })
+}
+
+test "a reply that stays behind can be changed, and goes into the first batch that can take it" {
+  play(() => {
+    (olga, ann) = (officer("olga"), copy replied_at(5, ["ann"])[0])
+    _ = (replied_at(3, ["b", "c", "d"]), release_next(olga))
+    change_reply(ann, reply_of(), reply_of([:work]))
+    _ = (replied(["e", "f", "g"]), release_next(olga))
+    _ = (replied(["h", "i", "j", "k"]), release_next(olga))
+    expect sizes(olga) == [3, 3, 5] and progress(ann) is :included(3, _)
+    expect olga.send(Server.batches.released()).map(it => it.totals.chose(:work)) == [0, 0, 1]
+  })
+}
+
+// They're promised 6, 5, 3, 3 and 3.
+fn five_reply() {
+  _ = (replied_at(6, ["a"]), replied_at(5, ["b"]), replied_at(3, ["c", "d", "e"]))
+}
+
+test "an officer who waits for one more reply can release them all" {
+  play(() => {
+    five_reply()
+    olga = officer("olga")
+    expect shown(olga) is NextBatch { ready: 5, going: 3, missing: 0, needed: 6, .. }
+    _ = replied(["f"])
+    expect shown(olga) is NextBatch { ready: 6, going: 6, missing: 0, .. }
+    expect release_next(olga) == 1 and sizes(olga) == [6]
   })
 }

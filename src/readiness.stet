@@ -1,4 +1,4 @@
-// What the officer should be told of the next batch. Only proofs use this.
+// Who can go into the next batch, and what the officer should be told of it. Only proofs use this.
 import ./batches { NextBatch }
 import ./state { State }
 
@@ -6,6 +6,8 @@ pub spec fn is_next(batch: NextBatch, db: State, now: Moment) -> Bool {
   batch.number == db.batches.size() + 1
     and batch.minimum == db.minimum
     and is_ready_count(batch.ready, db, now)
+    and is_most_that_can_go(batch.going, db, now)
+    and is_fewest_missing(batch.missing, db, now)
     and is_needed(batch.needed, db, now)
 }
 
@@ -30,10 +32,47 @@ pub spec fn is_needed(size: Int, db: State, now: Moment) -> Bool {
   is_enough(size, db, now) and not is_enough(size - 1, db, now)
 }
 
-// Whether these replies are ready, and are enough for the minimum and for each of their promises.
-pub spec fn can_go(group: [Text], db: State, now: Moment) -> Bool {
-  group.all_distinct(it => it) and group.size >= db.minimum and every author in group {
-    db.is_ready(author, now) and promised(db, author) <= group.size
+// Whether a batch of this group and so many others meets the minimum, and the group's promises.
+pub spec fn are_enough(group: [Text], others: Int, db: State) -> Bool {
+  group.size + others >= db.minimum
+    and every author in group { group.size + others >= promised(db, author) }
+}
+
+pub spec fn can_go(group: [Text], others: Int, db: State, now: Moment) -> Bool {
+  group.all_distinct(it => it)
+    and are_enough(group, others, db)
+    and every author in group { db.is_ready(author, now) }
+}
+
+pub spec fn is_most_that_can_go(count: Int, db: State, now: Moment) -> Bool {
+  (count == 0 or any group: List<Text> { can_go(group, 0, db, now) and group.size == count })
+    and every group: List<Text> { if can_go(group, 0, db, now) { group.size <= count } }
+}
+
+pub spec fn is_fewest_missing(count: Int, db: State, now: Moment) -> Bool {
+  is_possible_with(count, db, now) and every fewer in 0..count { not is_possible_with(fewer, db, now) }
+}
+
+// Whether there could be a batch if so many more replies were sent under today's minimum.
+pub spec fn is_possible_with(others: Int, db: State, now: Moment) -> Bool {
+  any group: List<Text> { can_go(group, others, db, now) }
+}
+
+// Whether no ready reply could be added to a batch of this size, alone or with others.
+pub spec fn none_can_join(size: Int, db: State, now: Moment) -> Bool {
+  every group: List<Text> { if can_go(group, size, db, now) { group.is_empty() } }
+}
+
+// Whether `group` has nobody twice, and nobody who isn't one of `authors`.
+pub spec fn is_among(group: [Text], authors: [Text]) -> Bool {
+  group.all_distinct(it => it) and every author in group { authors.has(author) }
+}
+
+pub proof fn no_group_is_larger(authors: [Text]) {
+  claim every group: List<Text> {
+    if is_among(group, authors) { group.size <= authors.size }
+  } by {
+    pigeonhole(group, it => it, authors)
   }
 }
 

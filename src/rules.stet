@@ -96,7 +96,7 @@ pub State is saved_state.Stored {
     }
 
     kept_everyone = tx.keeps_rule(
-      "a batch takes every reply that's ready",
+      "a batch takes every reply that the promises allow",
       none_is_left_out(before, after, tx.now),
     )
     proved require kept_everyone
@@ -269,24 +269,41 @@ fn authors_could_withdraw(before: State, after: State) -> Bool {
 }
 
 fn none_is_left_out(before: State, after: State, now: Moment) -> Bool {
-  after.batches.all_changes(before.batches, (_, _, _) => only_disabled_are_due(before, after, now))
+  after.batches.all_changes(before.batches, (_, _, new_row) => {
+    new_row is some(batch) and none_could_join(after, now, batch.totals.replies)
+  })
 }
 
-fn only_disabled_are_due(before: State, after: State, now: Moment) -> Bool {
-  claim result == every author: Text {
-    if after.is_due(author, now) { before.disabled_since.row(author) is not none }
+// This looks at who is left, so as not to share a mistake with selection.stet.
+fn none_could_join(after: State, now: Moment, taken: Size) -> Bool {
+  claim result == readiness.none_can_join(taken, after, now)
+
+  left = still_ready(after, now)
+  for size in taken + 1..taken + left.size + 1 {
+    joining = left.filter(author => allows(after, author, size))
+    if taken + joining.size >= max(size, after.minimum) { return false }
   }
 
-  opened = after.envelopes.all_by(it => it.waiting).through(now).keys()
+  true
+}
+
+fn still_ready(after: State, now: Moment) -> List<Text> {
+  claim readiness.are_ready(result, after, now)
+
+  opened = after.envelopes.all_by(it => it.waiting).through(now).to_map().keys()
   prove every author: Text { opened.has(author) == after.has_opened(author, now) }
   company_date = company_time.today(after, now)
-  opened.all(
-    author => before.disabled_since.has(author) or is_for_later(after, author, company_date)
+  opened.filter(
+    author => not after.disabled_since.has(author) and not is_for_later(after, author, company_date)
   )
 }
 
 fn is_for_later(saved: State, author: Str, day: Date) -> Bool {
   saved.envelopes.get(author) is some(envelope) and envelope.earliest_date > day
+}
+
+fn allows(saved: State, author: Str, size: Int) -> Bool {
+  saved.envelopes.get(author) is some(envelope) and envelope.promised_minimum <= size
 }
 
 fn promises_are_kept(before: State, after: State) -> Bool {

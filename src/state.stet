@@ -13,6 +13,7 @@ import server/store
 import ../share/questions { Reasons, WouldReturn }
 import ../share/totals { Totals }
 import ./company_time
+import ./readiness
 import ./recount
 import ./roles { Role }
 

@@ -104,6 +104,20 @@ test "a batch takes every reply that's ready, but not a disabled leaver's" {
   expect broken_by("officer", with_flo, db => force_batch(edit db, ["ann", "bo", "cy"])) == ""
 }
 
+test "a batch leaves out only the replies that it couldn't take, even together" {
+  var waiting = sample_state()
+  force_reply(edit waiting, "flo", promised_minimum: 5)
+  expect broken_by("officer", waiting, db => force_batch(edit db, ["ann", "bo", "cy"])) == ""
+
+  force_reply(edit waiting, "gus", promised_minimum: 5)
+  force_reply(edit waiting, "hal", promised_minimum: 7)
+  expect broken_by("officer", waiting, db => force_batch(edit db, ["ann", "bo", "cy"]))
+    .contains("every reply")
+  expect broken_by("officer", waiting, db => force_batch(edit db, [
+    "ann", "bo", "cy", "flo", "gus",
+  ])) == ""
+}
+
 test "a batch can't claim more replies than it has" {
   expect broken_by("officer", db => {
     force_batch(edit db, ["ann"])
