@@ -207,12 +207,13 @@ test "nothing is released if someone withdraws while the officer is being asked"
   })
 }
 
-test "the officer is told why a batch needs more than the minimum" with test_tabs {
+test "the officer is told that a reply was promised more than the minimum" with test_tabs {
   play(() => {
     _ = replied(["a"])
     configure(minimum: 3)
     tab = officer("olga").open_tab("/")
-    expect tab.is_visible("1 reply is ready") and tab.has_text(css(".next-batch"), "4 short")
+    expect tab.is_visible("1 reply is ready") and tab.is_disabled("Release batch 1")
+    expect tab.has_text(css(".next-batch"), "A batch needs 3 more replies.")
     expect tab.has_text(css(".next-batch"), "The minimum is now 3, but it was 5")
   })
 }

@@ -1,5 +1,7 @@
 // Batches after the minimum has been lowered, when some replies were promised more than it.
-import server/scenarios { TestClient }
+import test_tabs { css }
+import server/scenarios { TestClient, wait }
+import ./account { signed_in }
 import ./batches { NextBatch, release_next, replied, shown, sizes }
 import ./company { configure }
 import ./main { play }
@@ -14,7 +16,7 @@ fn replied_at(minimum: Minimum, names: [Str], day: Int = 1) -> List<TestClient> 
   replied(names, reply_of(day: day))
 }
 
-test "a reply that was promised 50 waits, and the 21 others go" {
+test "a reply that was promised 50 waits, and the 21 others go" with test_tabs {
   play(() => {
     configure(minimum: 50)
     (olga, ann) = (officer("olga"), copy replied(["ann"], reply_of([:manager]))[0])
@@ -28,6 +30,7 @@ test "a reply that was promised 50 waits, and the 21 others go" {
     expect shown(olga) is NextBatch { ready: 1, going: 0, missing: 5, .. }
     expect progress(ann) == :held(reply_of([:manager]), true)
     expect terms_shown(ann).value.minimum == 50
+    expect ann.open_tab("/").is_visible("Waits for a batch of 50 or more")
     ann.send(Server.replies.withdraw())
     expect progress(ann) is :unsent
   })
@@ -77,5 +80,45 @@ test "an officer who waits for one more reply can release them all" {
     _ = replied(["f"])
     expect shown(olga) is NextBatch { ready: 6, going: 6, missing: 0, .. }
     expect release_next(olga) == 1 and sizes(olga) == [6]
+  })
+}
+
+// ## Through the page
+
+test "the officer is told how many go, how many stay, and what would take them all" with test_tabs {
+  play(() => {
+    five_reply()
+    olga = officer("olga")
+    tab = olga.open_tab("/")
+    expect tab.is_visible("5 replies are ready")
+    expect tab.has_text(css(".next-batch"), "3 would go and 2 would stay")
+    expect tab.has_text(css(".next-batch"), "a batch of 6 would take them all")
+    expect tab.count(css(".envelopes span")) == 5 and tab.count(css(".envelopes .staying")) == 2
+
+    tab.click("Release batch 1")
+    expect tab.is_visible("Release 3 replies as batch 1, while 2 stay behind?")
+    tab.click("Release")
+    expect sizes(olga) == [3] and tab.is_visible("2 replies are ready")
+    expect tab.has_text(css(".next-batch"), "A batch needs 3 more replies.")
+    expect tab.is_disabled("Release batch 2") and tab.count(css(".envelopes .staying")) == 0
+  })
+}
+
+test "a release is out of date if as many are ready, but fewer would go" with test_tabs {
+  play(() => {
+    _ = replied_at(50, ["tomorrow"], day: 2)
+    five_reply()
+    _ = replied(["f"])
+    wait(14h + 59m)
+    olga = officer("olga")
+    tab = olga.open_tab("/")
+    tab.click("Release batch 1")
+    expect tab.is_visible("Release 6 replies as batch 1?")
+
+    signed_in("c").send(Server.replies.withdraw())
+    wait(1m)
+    expect shown(olga) is NextBatch { ready: 6, going: 3, .. }
+    tab.click("Release")
+    expect tab.has_text(css("body"), "has changed since") and sizes(olga).is_empty()
   })
 }

@@ -23,5 +23,6 @@ button { min-height: 2.75rem; padding-inline: 1.25rem }
   color: transparent;
 }
 .envelopes .filled { border: 0; background: var(--primary); color: var(--primary-foreground) }
+.envelopes .staying { border: 1px solid var(--primary-text); background: none; color: var(--primary-text) }
 
 @media print { .next-batch { display: none } }
