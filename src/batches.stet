@@ -100,6 +100,7 @@ export mutation release(user: User, edit db: State, edit tx: Tx, seen: Seen<Next
     message: "The batch has changed since you saw it. Check it, and try again.",
   )
   include(edit db, authors, batch.number, company_time.today(db, tx.now))
+  proof readiness.none_is_left_to_join(authors, old db, db, tx.now)
   batch.number
 }
 
@@ -138,9 +139,7 @@ fn next_batch(db: State, now: Moment) -> (NextBatch, List<Text>) {
   claim readiness.is_next(result.0, db, now)
   claim result.1.size == result.0.going
   claim if result.0.missing == 0 { readiness.can_go(result.1, 0, db, now) }
-  claim every group: List<Text> {
-    if readiness.can_go(group, 0, db, now) { readiness.is_among(group, result.1) }
-  }
+  claim readiness.has_all_who_can_go(result.1, db, now)
 
   ready = ready_authors(db, now)
   going = selection.largest_group(db, ready) else []

@@ -46,11 +46,14 @@ pub spec fn can_go(group: [Text], others: Int, db: State, now: Moment) -> Bool {
 
 pub spec fn is_most_that_can_go(count: Int, db: State, now: Moment) -> Bool {
   (count == 0 or any group: List<Text> { can_go(group, 0, db, now) and group.size == count })
-    and every group: List<Text> { if can_go(group, 0, db, now) { group.size <= count } }
+    and every group: List<Text> {
+      if can_go(group, 0, db, now) { group.size <= count }
+    }
 }
 
 pub spec fn is_fewest_missing(count: Int, db: State, now: Moment) -> Bool {
-  is_possible_with(count, db, now) and every fewer in 0..count { not is_possible_with(fewer, db, now) }
+  is_possible_with(count, db, now)
+    and every fewer in 0..count { not is_possible_with(fewer, db, now) }
 }
 
 // Whether there could be a batch if so many more replies were sent under today's minimum.
@@ -60,7 +63,9 @@ pub spec fn is_possible_with(others: Int, db: State, now: Moment) -> Bool {
 
 // Whether no ready reply could be added to a batch of this size, alone or with others.
 pub spec fn none_can_join(size: Int, db: State, now: Moment) -> Bool {
-  every group: List<Text> { if can_go(group, size, db, now) { group.is_empty() } }
+  every group: List<Text> {
+    if can_go(group, size, db, now) { group.is_empty() }
+  }
 }
 
 // Whether `group` has nobody twice, and nobody who isn't one of `authors`.
@@ -73,6 +78,45 @@ pub proof fn no_group_is_larger(authors: [Text]) {
     if is_among(group, authors) { group.size <= authors.size }
   } by {
     pigeonhole(group, it => it, authors)
+  }
+}
+
+// Whether `going` has everyone from every group that could be a batch.
+pub spec fn has_all_who_can_go(going: [Text], db: State, now: Moment) -> Bool {
+  every group: List<Text> {
+    if can_go(group, 0, db, now) { is_among(group, going) }
+  }
+}
+
+// Any who could join the batch afterward could have gone with it, as one larger group.
+pub proof fn none_is_left_to_join(going: List<Text>, before: State, after: State, now: Moment) {
+  require can_go(going, 0, before, now),
+    has_all_who_can_go(going, before, now),
+    any ready: List<Text> { are_ready(ready, before, now) },
+    after.minimum == before.minimum,
+    every author: Text {
+      if after.is_ready(author, now) {
+        before.is_ready(author, now)
+          and not going.has(author)
+          and promised(after, author) == promised(before, author)
+      }
+    }
+
+  claim none_can_join(going.size, after, now)
+
+  prove every group: List<Text> {
+    if can_go(group, going.size, after, now) { group.is_empty() }
+  } by {
+    // The two together aren't too long for a List.
+    prove every ready: List<Text> {
+      if are_ready(ready, before, now) { (group + going).size <= ready.size }
+    } by {
+      pigeonhole(group + going, it => it, ready)
+    }
+
+    prove can_go(group + going, 0, before, now)
+    prove is_among(group + going, going)
+    pigeonhole(group + going, it => it, going)
   }
 }
 
@@ -126,6 +170,8 @@ pub proof fn a_swap_is_hidden(here: State, there: State, ann: Text, bo: Text, no
   } by {
     is_no_larger(one, other, here, there, ann, bo, now)
     is_no_larger(other, one, there, here, ann, bo, now)
+    as_many_can_go(one, other, here, there, ann, bo, now)
+    as_many_can_go(other, one, there, here, ann, bo, now)
   }
 }
 
@@ -150,5 +196,35 @@ proof fn is_no_larger(
     }
   } by {
     pigeonhole(these, author => swapped(author, ann, bo), those)
+  }
+}
+
+proof fn as_many_can_go(
+  one: NextBatch,
+  other: NextBatch,
+  here: State,
+  there: State,
+  ann: Text,
+  bo: Text,
+  now: Moment,
+) {
+  require is_next(one, here, now),
+    is_next(other, there, now),
+    here.minimum == there.minimum,
+    are_ready_there(here, there, ann, bo, now)
+  claim one.going <= other.going and one.missing >= other.missing
+
+  can_go_there(0, here, there, ann, bo, now)
+  can_go_there(one.missing, here, there, ann, bo, now)
+}
+
+proof fn can_go_there(others: Int, here: State, there: State, ann: Text, bo: Text, now: Moment) {
+  require here.minimum == there.minimum, are_ready_there(here, there, ann, bo, now)
+  claim every group: List<Text> {
+    if can_go(group, others, here, now) {
+      any twin: List<Text> { can_go(twin, others, there, now) and twin.size == group.size }
+    }
+  } by {
+    prove can_go(group.map(author => swapped(author, ann, bo)), others, there, now)
   }
 }

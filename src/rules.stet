@@ -280,10 +280,18 @@ fn none_could_join(after: State, now: Moment, taken: Size) -> Bool {
 
   left = still_ready(after, now)
   for size in taken + 1..taken + left.size + 1 {
+    invariant every group: List<Text> {
+      if readiness.can_go(group, taken, after, now) {
+        group.is_empty() or taken + group.size >= size
+      }
+    }
+
     joining = left.filter(author => allows(after, author, size))
     if taken + joining.size >= max(size, after.minimum) { return false }
+    proof readiness.no_group_is_larger(joining)
   }
 
+  proof readiness.no_group_is_larger(left)
   true
 }
 
