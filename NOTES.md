@@ -1,10 +1,11 @@
 # Notes
 
 ## Open questions
-- **Should a total be blurred when everyone in a batch agrees?** The brief asks for totals, so they are exact. But "5 of 5 chose My manager" says what each of them chose, to an officer who can guess who replied. The app never says who replied, the form warns leavers of this, and a larger minimum makes it rarer.
-- **Should a company write its own list of reasons?** The list is fixed. A reason that was only on offer while one person was leaving would give their answer away, and batches couldn't be compared.
-- **Who invites leavers and sets the minimum?** The brief doesn't say, so an admin does, and the officer can't. An officer who could invite four made-up leavers could subtract their answers from a batch of five. But one admin can do just that, by also inviting themselves as an officer, and leavers are warned of it. The alternative is for a second person to approve each invitation, or to take leavers from the payroll.
-- **What should happen if a stranger accepts a leaver's invitation?** An invitation can be canceled until it's accepted. After that a leaver can't be disabled, since the brief lets them withdraw until their reply is included. So a stranger can send one reply, which counts. The alternative is to let an admin set a reply aside, but the officer's count would then show whose it was, and the two could choose who is in a batch.
+None. The owner has settled these:
+- **Totals are exact,** even when everyone in a batch agrees. Leavers are warned that the totals then show their answer.
+- **The list of reasons is fixed.**
+- **An admin invites people and sets the minimum, with no second approver,** since one admin could invite that approver too. An admin is trusted, as whoever runs the server is. Leavers are warned that an admin could work out their answers.
+- **A leaver can't be disabled.** An invitation can be canceled until it's accepted. If a stranger accepts it, their one reply counts.
 
 ## Rules that always hold
 | Who | May | May not |

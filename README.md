@@ -6,7 +6,7 @@ An exit questionnaire that holds each leaver's answers until enough others can b
 - **A personnel officer** sees how many replies are ready, releases them once there are enough, and sees each batch's totals charted beside earlier ones, or as a spreadsheet.
 - **An admin** invites both, and sets the minimum batch size and the time zone. Admins see no replies or totals, and can demote or disable each other.
 
-NOTES.md has the rules and the open questions.
+NOTES.md has the rules and the owner's decisions.
 
 ## Starting it
 It needs Stet, and Node 22.15 or later.
@@ -14,6 +14,8 @@ It needs Stet, and Node 22.15 or later.
     ADMIN_EMAIL=you@example.com ADMIN_PASSWORD=a-long-password stet run
 
 Open http://127.0.0.1:8080, sign in, and invite an officer and five leavers. Their links are printed in the terminal. To check a change, run `stet prove --thorough` and `stet test --thorough --scripts`.
+
+Choose admins who are outside personnel and manage no leavers. An admin is trusted, as whoever runs the server is, since either could learn what a leaver said.
 
 Start reading at src/state.stet and src/rules.stet, which have the data and how it may change. src/replies.stet is for leavers, src/batches.stet is for officers, and site/src/ is the page. src/recount.stet and src/readiness.stet say what the right totals and counts are.
 
