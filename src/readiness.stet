@@ -38,6 +38,7 @@ pub spec fn are_enough(group: [Text], others: Int, db: State) -> Bool {
     and every author in group { group.size + others >= promised(db, author) }
 }
 
+// The same, for a group whose replies are all ready.
 pub spec fn can_go(group: [Text], others: Int, db: State, now: Moment) -> Bool {
   group.all_distinct(it => it)
     and are_enough(group, others, db)
@@ -73,18 +74,24 @@ pub spec fn is_among(group: [Text], authors: [Text]) -> Bool {
   group.all_distinct(it => it) and every author in group { authors.has(author) }
 }
 
+// Whether `going` has everyone from every group that could be a batch.
+pub spec fn has_all_who_can_go(going: [Text], db: State, now: Moment) -> Bool {
+  every group: List<Text> {
+    if can_go(group, 0, db, now) { is_among(group, going) }
+  }
+}
+
+pub spec fn promised(db: State, author: Str) -> Int {
+  db.envelopes.row(author)?.promised_minimum else 0
+}
+
+// ## Proofs
+
 pub proof fn no_group_is_larger(authors: [Text]) {
   claim every group: List<Text> {
     if is_among(group, authors) { group.size <= authors.size }
   } by {
     pigeonhole(group, it => it, authors)
-  }
-}
-
-// Whether `going` has everyone from every group that could be a batch.
-pub spec fn has_all_who_can_go(going: [Text], db: State, now: Moment) -> Bool {
-  every group: List<Text> {
-    if can_go(group, 0, db, now) { is_among(group, going) }
   }
 }
 
@@ -115,13 +122,7 @@ pub proof fn none_is_left_to_join(going: List<Text>, before: State, after: State
     }
 
     prove can_go(group + going, 0, before, now)
-    prove is_among(group + going, going)
-    pigeonhole(group + going, it => it, going)
   }
-}
-
-pub spec fn promised(db: State, author: Str) -> Int {
-  db.envelopes.row(author)?.promised_minimum else 0
 }
 
 pub proof fn only_one_is_next(one: NextBatch, other: NextBatch, db: State, now: Moment) {
@@ -214,6 +215,7 @@ proof fn as_many_can_go(
     are_ready_there(here, there, ann, bo, now)
   claim one.going <= other.going and one.missing >= other.missing
 
+  // The group that would go has a twin there, and so has the one that's closest to going.
   can_go_there(0, here, there, ann, bo, now)
   can_go_there(one.missing, here, there, ann, bo, now)
 }

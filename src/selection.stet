@@ -42,8 +42,6 @@ pub fn fewest_missing(db: State, ready: [Text]) -> Size {
     if largest_group(db, ready, others: others) is not none { return others }
   }
 
-  spec nobody = List<Text>()
-  prove is_among(nobody, ready) and are_enough(nobody, db.minimum, db)
   db.minimum
 }
 
