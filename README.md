@@ -3,7 +3,7 @@
 An exit questionnaire that holds each leaver's answers until enough others can be released with them.
 
 - **A leaver** chooses their reasons, says whether they'd return, and picks the earliest date for their answers to be used. They can change or withdraw their reply until it's in a batch.
-- **A personnel officer** sees how many replies are ready, releases them once there are enough, and sees each batch's totals charted beside earlier ones, or as a spreadsheet.
+- **A personnel officer** sees how many replies are ready, releases as many as are enough for what each was promised, and sees each batch's totals charted beside earlier ones, or as a spreadsheet.
 - **An admin** invites both, and sets the minimum batch size and the time zone. Admins see no replies or totals, and can demote or disable each other.
 
 NOTES.md has the rules and the owner's decisions.
@@ -17,14 +17,14 @@ Open http://127.0.0.1:8080, sign in, and invite an officer and five leavers. The
 
 Choose admins who are outside personnel and manage no leavers. An admin is trusted, as whoever runs the server is, since either could learn what a leaver said.
 
-Start reading at src/state.stet and src/rules.stet, which have the data and how it may change. src/replies.stet is for leavers, src/batches.stet is for officers, and site/src/ is the page. src/recount.stet and src/readiness.stet say what the right totals and counts are.
+Start reading at src/state.stet and src/rules.stet, which have the data and how it may change. src/replies.stet is for leavers, src/batches.stet is for officers, src/selection.stet picks a batch's replies, and site/src/ is the page. src/recount.stet and src/readiness.stet say what the right totals and counts are.
 
 ## What's proved, and what's tested
 Proved for every change that the server can make, including any that's added later (src/rules.stet). Each is also checked as the change is saved.
 - Only an officer can release a batch. Only an admin can change the settings, mark someone as disabled, or set someone else's name.
 - A batch has at least the minimum number of replies, and at least as many as each of their authors was promised. That promise is the minimum when the reply was sent, and stays the same if the reply is changed.
 - No reply goes into a batch before its date begins, in the time zone that the company had when it was sent. Nor is a batch dated before any of its replies.
-- A batch takes every waiting reply whose date has come, except those of leavers whom an earlier release disabled, which it never takes.
+- A batch takes as many ready replies as the promises allow: none that it leaves could have joined it, alone or with others. A waiting reply is ready once its date has come, unless an earlier release disabled its author, when no batch takes it.
 - A batch's totals count each of its replies once, and no others.
 - A reply that's in a batch never moves to another, and a batch never changes.
 - Nobody else can send, change or withdraw your reply, and no officer or admin can send one of their own.
@@ -33,8 +33,8 @@ Proved for every change that the server can make, including any that's added lat
 Proved of today's queries and mutations. A new one needs its own claims.
 - A leaver's reply or change is accepted if their screen is up to date and the date hasn't passed. Its answers and date are saved as given, under the terms that were shown, and are read back the same, with those terms.
 - A leaver who is signed in can always withdraw a reply that isn't in a batch.
-- An officer, and nobody else, is given the true number of ready replies, the number needed, and each batch's saved totals and date.
-- An officer's release succeeds just when there are enough replies and their screen is up to date. The batch gets that day's date at the company.
+- An officer, and nobody else, is given the true number of ready replies, how many would go, the size that would take them all, the fewest more that would make a batch possible, and each batch's saved totals and date.
+- An officer's release succeeds just when their screen is up to date, and some group of ready replies is enough for the minimum and for its own promises. The batch takes every such group, has the size that was shown, and gets that day's date at the company.
 - No admin can disable a leaver. No other code can disable anyone, remove an account that's in use, or replace its password or address for an admin (src/main.stet).
 
 Proved of the three queries about replies, which give your own reply, the next batch and the released ones (src/secrecy.stet):
@@ -53,7 +53,7 @@ Checked on every change, but not proved: a second count of the replies in each b
 
 Only tested:
 - That the other routes give no reply away, and that nothing tells who is in a released batch.
-- That a sign-in ends after an hour, however it's used, and that a page that's left open is then cleared, even offline or in a hidden tab.
+- That a sign-in ends after an hour, however it's used, and that a page that's left open is then cleared, even offline or in a hidden tab. That the hour covers an earlier release's sign-ins was checked by hand.
 - Invitations, roles and passwords, and that only admins can see people and settings.
 - Races between a release and each call that could change it, lost replies and crashes.
 - Everything on the page, including the charts' percentages.
@@ -61,9 +61,9 @@ Only tested:
 ## What it doesn't protect against
 - **Whoever runs the server** can read replies in its files, which aren't encrypted, and its log says which accounts replied. Deleted answers stay in those files for a day or two, and in backups. So the officer shouldn't run it.
 - **Whoever can read a leaver's mail** can reset their password. Invite leavers at a private address.
-- **Whoever has a device that a leaver left signed in** can read and change their reply until an hour after they signed in. Leavers are told of that, and advised to sign out.
+- **Whoever has a device that a leaver left signed in** can read and change their reply until an hour after they signed in. Leavers are told of that, and advised to sign out. The hour is no help if the browser has saved their password. A page that has been open since a release without the hour only hides its screen, and only once it reaches the server.
 - **An admin who works with an officer,** or invites themselves as one, can learn what a leaver said, by filling the rest of a batch with made-up leavers and subtracting their answers. Leavers are warned of this.
-- **An officer who watches the count** sees when a reply becomes ready, and may guess whose it is from who is leaving then. After the minimum is lowered, the number needed also shows that a ready reply was sent before that.
+- **An officer who watches the count** sees when a reply becomes ready, and may guess whose it is from who is leaving then. After the minimum is lowered, the numbers that would go and stay, the number missing and the size that would take them all also show that some ready replies were sent before that, which may point to one person.
 - **Totals can tell on people** if everyone in a batch agrees, or if the rest reveal their own answers.
 
 ## Parts of the page
