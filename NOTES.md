@@ -1,7 +1,9 @@
 # Notes
 
 ## Open questions
-None. The owner has settled these:
+- **With no department open, may someone whose reply names a closed one still change it?** The question isn't asked then, but a leaver can change any answer. For now they're asked, and can keep it or pick "Rather not say".
+
+The owner has settled these:
 - **Totals are exact,** even when everyone in a batch agrees. Leavers are warned that the totals then show their answer.
 - **The list of reasons is fixed.**
 - **An admin invites people and sets the minimum, with no second approver,** since one admin could invite that approver too. An admin is trusted, as whoever runs the server is. Leavers are warned that an admin could work out their answers.
@@ -11,10 +13,10 @@ None. The owner has settled these:
 | Who | May | May not |
 |-|-|-|
 | A leaver | Send one reply, and read, change or withdraw it until it's in a batch | See anyone else's reply, any count or any totals |
-| A personnel officer | See how many replies are ready, release them, and see each batch's totals | See a reply or who sent one, manage accounts, or change the minimum |
-| An admin | Invite people, disable officers and admins, and set the minimum and the time zone | See a reply, who sent one, any count or any totals, or shut a leaver out |
+| A personnel officer | See how many replies are ready, release them, and see the totals of each batch and its parts | See a reply or who sent one, manage accounts or departments, or change the minimum |
+| An admin | Invite people, disable officers and admins, set the minimum and the time zone, and add, close and reopen departments | See a reply, who sent one, any count or any totals, or shut a leaver out |
 
-1. Nobody sees my answers but me. The officer sees only a batch's totals.
+1. Nobody sees my answers but me, and my department is one of them. The officer sees only the totals of a batch and of its parts.
 2. Nobody but me can send, change or withdraw my reply.
 3. I can withdraw my reply at any time until it's in a batch.
 4. My reply is never in a batch before the date that I chose.
@@ -28,6 +30,10 @@ None. The owner has settled these:
 12. Nobody is told that I replied, or that there's a reply before its date. The officer may still guess the first from the count, as README.md says.
 13. Nobody can fetch, change or withdraw my reply with a sign-in that's more than an hour old.
 14. Within five minutes of that hour's end, a page that I left open shows the sign-in screen, and nothing of my answers or of whether I replied.
+15. No totals that the officer can see, or get by subtracting some from others, cover fewer replies than the minimum at their release, or than anyone among them was promised.
+16. Each reply in a batch is counted in exactly one part, its own department's or "Everyone else". The parts add up to the batch's totals, and never change.
+17. While my reply waits, nobody else can learn which department it names. Nothing that an officer or an admin is shown or refused depends on that.
+18. Nothing says which departments are in "Everyone else".
 
 ## Other rules
 - Nobody can join without an invitation. Admins see who has accepted theirs, and so know that the rest haven't replied.
@@ -42,3 +48,12 @@ None. The owner has settled these:
 - A leaver whom an earlier release disabled stays so, and their reply is left out of batches, until an admin enables them. They aren't told of that, and it can then be released at once, so ask them first.
 - A leaver's account can't be given another role, or the other way round. An officer who leaves is invited at another address.
 - Inviting an address again before it has accepted sends a new link, and is refused if the role differs.
+
+### Departments
+- A name has 1 to 40 characters after trimming. Ignoring case, it differs from every other, open or closed, and from "Everyone else" and "Rather not say". A department is never renamed or removed.
+- While any is open, a new reply has to pick an open one or "Rather not say", and nothing is preselected. A reply that was sent without the question counts as "Rather not say", and has that picked when its author changes it.
+- A reply keeps a department that closes, and is counted under it. Once it's saved with another, it can't go back.
+- If the department that's picked on an unsent form closes, the reply is refused until its author picks again. If that leaves none to pick, the question goes instead.
+- A part is large enough if it meets the minimum at the release, and the promise of every reply in it. Each department that's large enough is a part, and any other replies are "Everyone else". While that isn't large enough, the smallest department joins it whole, or in a tie the one added last.
+- Parts are listed largest first, ties in the order added, and "Everyone else" last. A batch from before there were departments has only that part.
+- A department's screen compares its latest part with all its earlier ones together. A batch where it wasn't a part reads "Not shown separately", and is left out of its sums.
