@@ -23,3 +23,7 @@ pub table WouldReturn | label: Str {
 }
 
 pub type Reasons = List<Reason> where 1 <= it.size <= Reason.all.size, "Choose at least one reason."
+
+// These are shown among the departments, so none can have either name.
+pub const rather_not_say = "Rather not say"
+pub const everyone_else = "Everyone else"

@@ -37,7 +37,9 @@ test "only an admin can tell what a leaver's email address is" with scenarios {
 // Each role's list says what it may use, so that a route that's added later is refused too.
 const for_everyone = "/_calls/account/* /_calls/reset/* /_calls/session /_calls/sign_out"
 const not_for_officers = "/_calls/* except {for_everyone} /_calls/batches/*"
-const not_for_admins = "/_calls/* except {for_everyone} /_calls/people/* /_calls/company/*"
+
+const not_for_admins =
+  "/_calls/* except {for_everyone} /_calls/people/* /_calls/company/* /_calls/departments/*"
 
 // This is called for each of two leavers, on one server.
 fn set_up_users(name: Str) -> Customer {
@@ -48,7 +50,9 @@ fn set_up_users(name: Str) -> Customer {
   Customer {
     people: [user],
     staff: [copy admin, copy clerk],
-    staff_only: ["/_calls/people/*", "/_calls/company/*", "/_calls/batches/*"],
+    staff_only: [
+      "/_calls/people/*", "/_calls/company/*", "/_calls/departments/*", "/_calls/batches/*",
+    ],
     refused: [
       (signed_out, "/_calls/account/profile"),
       (clerk, not_for_officers),

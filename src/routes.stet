@@ -5,6 +5,7 @@ import ./account
 import ./account_mail
 import ./batches
 import ./company
+import ./departments
 import ./people
 import ./replies
 import ./reset
@@ -22,6 +23,7 @@ pub fn add(edit router: backend.Router) {
   account.add_routes(edit router)
   batches.add_routes(edit router)
   company.add_routes(edit router)
+  departments.add_routes(edit router)
   people.add_routes(edit router)
   replies.add_routes(edit router)
   reset.add_routes(edit router)

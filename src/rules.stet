@@ -17,6 +17,7 @@ pub State is saved_state.Stored {
       answers: _,
       disabled_since: _,
       batches: _,
+      departments: _,
     } = after
 
     is_admin = tx.role >= Role.admin.rank()
@@ -26,6 +27,16 @@ pub State is saved_state.Stored {
       is_admin or settings_are_unchanged(before, after),
     )
     proved require kept_settings
+
+    kept_list = tx.keeps_rule(
+      "only an admin can change the departments",
+      after.departments.all_changes(before.departments, (_, _, _) => is_admin),
+    )
+    proved require kept_list
+
+    kept_departments =
+      tx.keeps_rule("a department is never renamed or removed", departments_stay(before, after))
+    proved require kept_departments
 
     kept_author = tx.keeps_rule(
       "only its author can send, change or withdraw a reply",
@@ -206,6 +217,13 @@ fn is_paired(saved: State, author: Str) -> Bool {
 
 fn settings_are_unchanged(before: State, after: State) -> Bool {
   after.minimum == before.minimum and after.time_zone == before.time_zone
+}
+
+// Replies and batches refer to them by number.
+fn departments_stay(before: State, after: State) -> Bool {
+  after.departments.all_changes(before.departments, (_, old_row, new_row) => {
+    old_row is none or new_row?.name == old_row?.name
+  })
 }
 
 // All that anyone else can do to a reply is put it in a batch, which deletes its answers.

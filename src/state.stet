@@ -23,6 +23,10 @@ pub type UserName = Text
 
 pub type Minimum = Int where 3 <= it <= 50, "Choose a number from 3 to 50."
 
+pub type DepartmentName = Text where 1 <= it.char_count() <= 40
+
+pub data Department { name: DepartmentName, is_open: Bool }
+
 pub data Answers { reasons: Reasons, would_return: WouldReturn }
 
 pub data Envelope {
@@ -63,7 +67,9 @@ pub type State {
   // their reply is held back until they're enabled.
   pub disabled_since: store.Table<Text, Moment> = store.Table(),
 
-  pub batches: store.Table<Int, Batch> = store.Table(),  // by number, from 1
+  // These are by number, from 1.
+  pub batches: store.Table<Int, Batch> = store.Table(),
+  pub departments: store.Table<Int, Department> = store.Table(),
 }
 
 pub State is store.Tables

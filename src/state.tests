@@ -60,6 +60,21 @@ test "only an admin can set someone else's name, or change the settings" {
   expect broken_by(other, db => { db.time_zone = "Asia/Tokyo" }).contains("settings")
 }
 
+test "only an admin can add or close a department, and nobody can rename or remove one" {
+  sales = Department { name: "Sales", is_open: true }
+  var listed = sample_state()
+  listed.departments.put(1, sales)
+  (number, closed) = (each(1, 2), Department { ..sales, is_open: false })
+  expect broken_by("admin", listed, db => db.departments.put(number, closed)) == ""
+  expect broken_by(each("officer", "ann"), listed, db => db.departments.put(number, closed))
+    .contains("only an admin")
+  expect broken_by("admin", listed, db => db.departments.remove(1)).contains("or removed")
+  expect broken_by("admin", listed, db => db.departments.put(1, Department {
+    ..sales,
+    name: "Legal",
+  })).contains("never renamed")
+}
+
 test "only its author can send, change or withdraw a reply" {
   other = each("bo", "officer", "admin")
   expect broken_by("flo", db => force_reply(edit db, "flo")) == ""

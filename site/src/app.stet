@@ -4,6 +4,7 @@ import site
 import ./layout { Layout }
 import ./account_screen
 import ./batch_screens
+import ./departments_screen
 import ./home_screen
 import ./overview_screen
 import ./people_screen

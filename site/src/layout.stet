@@ -73,6 +73,9 @@ view Navigation(role: Role) {
     </nav>
     :admin => <nav>
       <a href="/people" aria-current={current("people")}><Icon name={icons.users}/>"People"</a>
+      <a href="/departments" aria-current={current("departments")}>
+        <Icon name={icons.network}/>"Departments"
+      </a>
       <a href="/settings" aria-current={current("settings")}>
         <Icon name={icons.settings}/>"Settings"
       </a>

@@ -1,0 +1,89 @@
+import test_tabs { css }
+import server/scenarios
+import ./account { signed_in }
+import ./main { play }
+import ./people { leaver, officer }
+import ./races { delays, race }
+
+with scenarios
+
+// The numbers that `add_departments` gives them.
+pub const sales = 1
+pub const engineering = 2
+pub const legal = 3
+
+// Returns the admin.
+pub fn add_departments(names: [Str] = ["Sales", "Engineering", "Legal"]) -> scenarios.TestClient {
+  admin = signed_in("admin")
+  for name in names { admin.send(Server.departments.add(name)) }
+  admin
+}
+
+test "a name is trimmed, and has 1 to 40 characters" {
+  play(() => {
+    admin = add_departments([" X\u{a0}", "  {"é".repeat(40)}  "])
+    for name in ["", " \t\u{3000}", "x".repeat(41)] {
+      expect admin.send(Server.departments.add(name)) fails e and e.message.contains("1 to 40")
+    }
+
+    expect admin.send(Server.departments.list()).map(it => it.name) == ["X", "é".repeat(40)]
+  })
+}
+
+test "ignoring case, a name differs from every other, open or closed, and from the app's own" {
+  play(() => {
+    admin = add_departments(["Sales", "Études", "Legal"])
+    admin.send(Server.departments.set_open(legal, false))
+    for name in [" legal ", "SALES", "études", "E\u{301}tudes"] {
+      expect admin.send(Server.departments.add(name)) fails e and e.message.contains("already")
+    }
+
+    for name in ["everyone else", " RATHER NOT SAY"] {
+      expect admin.send(Server.departments.add(name)) fails e and e.message.contains("app uses")
+    }
+
+    expect admin.send(Server.departments.list()).map(it => it.is_open) == [true, true, false]
+  })
+}
+
+test "only an admin can list, add or close departments" {
+  play(() => {
+    admin = add_departments()
+    expect admin.send(Server.departments.set_open(4, false)) fails e and e.kind is :not_found
+    for other in [officer("olga"), leaver("ann")] {
+      expect other.send(Server.departments.list()) fails e and e.kind is :forbidden
+      expect other.send(Server.departments.add("Mine")) fails e and e.kind is :forbidden
+      expect other.send(Server.departments.set_open(sales, false)) fails e and e.kind is :forbidden
+    }
+  })
+}
+
+test "a name that's added twice at once makes one department" {
+  set_time_limit(5m)
+  delay = each(delays)
+  play(() => {
+    admin = signed_in("admin")
+    racing = ["Sales", "sales"].map(name => admin.new_call(Server.departments.add(name)))
+    expect race(racing, delay).count(it => it.status() < 300) == 1
+    expect admin.send(Server.departments.list()).size == 1
+  })
+}
+
+test "an admin adds departments, closes one and reopens it" with test_tabs {
+  play(() => {
+    tab = signed_in("admin").open_tab("/")
+    tab.click("Departments")
+    expect tab.is_visible("There are no departments yet.")
+    for name in ["Sales", "Legal", " legal "] {
+      tab.type("New department", name)
+      tab.click("Add")
+    }
+
+    expect tab.is_visible("There's already a department with that name.")
+    tab.click("Close Sales")
+    expect tab.is_visible("Sales has been closed.")
+    expect tab.texts(css("tbody tr")) == ["Sales Closed Reopen", "Legal Open Close"]
+    tab.click("Reopen Sales")
+    expect tab.texts(css("tbody tr")) == ["Sales Open Close", "Legal Open Close"]
+  })
+}
