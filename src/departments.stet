@@ -40,3 +40,5 @@ pub fn all(db: State) -> List<Department> {
     .to_list()
     .map(((number, saved)) => Department { number, name: saved.name, is_open: saved.is_open })
 }
+
+pub fn is_any_open(db: State) -> Bool { all(db).any(it => it.is_open) }

@@ -3,14 +3,22 @@ import calls { Edit, Seen }
 import time { Date }
 import server/backend { Now, Tx, User }
 import server/private_rows { Private }
-import ../share/questions { Reasons, WouldReturn }
+import ../share/questions { Reasons, WouldReturn, rather_not_say }
 import ./access
 import ./company_time
+import ./departments { Department }
 import ./recount
 import ./roles { Role }
 import ./state { Answers, Envelope, Minimum, State }
 
-pub data Reply { reasons: Reasons, would_return: WouldReturn, earliest_date: Date }
+pub type Pick = named(Int) | rather_not_say
+
+pub data Reply {
+  reasons: Reasons,
+  would_return: WouldReturn,
+  earliest_date: Date,
+  department: Pick? = none,  // Only a new reply can have none, and only if no department is open.
+}
 
 // What a leaver is told before they reply. Their reply keeps these, whatever the settings become.
 pub data Terms { minimum: Minimum, time_zone: Text }
@@ -20,7 +28,8 @@ pub type Progress =
   | held(reply: Reply, is_ready: Bool)
   | included(batch: Int, released_on: Date)
 
-pub data Standing { progress: Progress, terms: Terms, today: Date }
+// `departments` are those that they may pick.
+pub data Standing { progress: Progress, terms: Terms, today: Date, departments: List<Department> }
 
 export query mine(user: User, db: State, now: Now) -> Standing {
   claim if user.role == Role.leaver.rank() { succeeds }
@@ -39,6 +48,7 @@ export query mine(user: User, db: State, now: Now) -> Standing {
     progress: if envelope is some(sent) { progress_of(db, user, sent, now) } else { :unsent },
     terms: terms_for(db, envelope),
     today: company_time.today(db, now),
+    departments: offered(db, user),
   }
 }
 
@@ -56,6 +66,10 @@ export mutation send(user: User, edit db: State, edit tx: Tx, terms: Seen<Terms>
   }
 
   check_date(db, tx.now, reply.earliest_date)
+  if reply.department is not none or departments.is_any_open(db) {
+    check_pick(db, reply.department)
+  }
+
   seal(edit db, user, terms, reply)
 }
 
@@ -87,6 +101,7 @@ export mutation change(
   saved = open(db, user, envelope)
   reply = edited.over(saved)
   if reply.earliest_date != saved.earliest_date { check_date(db, tx.now, reply.earliest_date) }
+  if reply.department != saved.department { check_pick(db, reply.department) }
   seal(edit db, user, terms, reply)
   reply
 }
@@ -134,10 +149,25 @@ fn check_date(db: State, now: Moment, date: Date) {
   }
 }
 
+fn check_pick(db: State, pick: Pick?) {
+  picked =
+    pick else fail calls.invalid("Pick a department, or “{rather_not_say}”.", field: "department")
+  if picked is :named(number) and db.departments.get(number)?.is_open != true {
+    fail calls.invalid("That department is no longer on the list. Pick again.", field: "department")
+  }
+}
+
+// The open ones, and the one that their reply already names.
+fn offered(db: State, user: User) -> List<Department> {
+  own = access.own_answers(db, user)?.department
+  departments.all(db).filter(it => it.is_open or it.number == own)
+}
+
 fn open(db: State, user: User, envelope: Envelope) -> Reply {
-  Answers { reasons, would_return } =
+  Answers { reasons, would_return, department } =
     access.own_answers(db, user) else panic("a waiting reply has answers")
-  Reply { reasons, would_return, earliest_date: envelope.earliest_date }
+  pick: Pick = if department is some(number) { :named(number) } else { :rather_not_say }
+  Reply { reasons, would_return, earliest_date: envelope.earliest_date, department: pick }
 }
 
 fn seal(edit db: State, user: User, seen: Seen<Terms>, reply: Reply) {
@@ -155,7 +185,7 @@ fn seal(edit db: State, user: User, seen: Seen<Terms>, reply: Reply) {
     message: "The minimum batch size or the time zone has just changed. Check them, and try again.",
   )
 
-  Reply { reasons, would_return, earliest_date } = reply
+  Reply { reasons, would_return, earliest_date, department: pick } = reply
   db.envelopes.put(user.id, Envelope {
     earliest_date,
     time_zone: terms.time_zone,
@@ -163,7 +193,8 @@ fn seal(edit db: State, user: User, seen: Seen<Terms>, reply: Reply) {
     promised_minimum: terms.minimum,
   })
 
-  db.answers.put(user.id, Private(user.id, Answers { reasons, would_return }))
+  department: Int? = if pick is some(:named(number)) { number } else { none }
+  db.answers.put(user.id, Private(user.id, Answers { reasons, would_return, department }))
 }
 
 // ## What the claims mean

@@ -15,8 +15,10 @@ pub fn reply_of(
   reasons: Reasons = [:pay],
   would_return: WouldReturn = :yes,
   day: Int = 1,
+  department: Int? = none,
 ) -> Reply {
-  Reply { reasons, would_return, earliest_date: march(day) }
+  pick: Pick = if department is some(number) { :named(number) } else { :rather_not_say }
+  Reply { reasons, would_return, earliest_date: march(day), department: pick }
 }
 
 pub fn send_reply(author: TestClient, reply: Reply) {

@@ -6,6 +6,7 @@ import server/two_worlds
 import ./account { signed_in }
 import ./batches { release_next, replied, shown }
 import ./company { configure }
+import ./departments { add_departments, legal, sales }
 import ./main { play }
 import ./people { invited, leaver, officer }
 import ./replies { change_reply, reply_of, send_reply, terms_shown }
@@ -15,16 +16,18 @@ with scenarios
 test "nobody else can tell what a waiting reply says" {
   set_time_limit(5m)
   two_worlds.run(play, worlds => {
-    (olga, ann) = (officer("olga"), leaver("ann"))
+    (olga, ann, bo) = (officer("olga"), leaver("ann"), leaver("bo"))
     terms = terms_shown(ann)
     _ = worlds.secretly_either(
       owner: ann,
-      outsiders: [olga, signed_in("admin"), leaver("bo"), anonymous()],
+      outsiders: [olga, signed_in("admin"), bo, anonymous()],
       () => ann.post_call(Server.replies.send(terms, reply_of([:pay], :yes))),
       () => ann.post_call(Server.replies.send(terms, reply_of([:manager, :culture], :no))),
     )
 
     expect release_next(olga) fails e and e.message.contains("needs 5 replies")
+    send_reply(bo, reply_of())
+    change_reply(bo, reply_of(), reply_of([:work]))
   })
 }
 
@@ -47,18 +50,51 @@ test "an officer who has enough replies learns nothing of them without releasing
   )
 }
 
+test "nobody else can tell which department a waiting reply names, even by closing it" {
+  set_time_limit(5m)
+  two_worlds.run(
+    play,
+    worlds => {
+      configure(minimum: 3)
+      (admin, olga, ann) = (add_departments(), officer("olga"), leaver("ann"))
+      (terms, others) = (terms_shown(ann), replied(["b", "c"], reply_of(department: sales)))
+      _ = worlds.secretly_either(
+        owner: ann,
+        outsiders: [olga, admin, others[0]],
+        () => ann.post_call(Server.replies.send(terms, reply_of(department: sales))),
+        () => ann.post_call(Server.replies.send(terms, reply_of(department: legal))),
+      )
+
+      admin.send(Server.departments.set_open(legal, false))
+      expect change_reply(
+        others[0],
+        reply_of(department: sales),
+        reply_of(department: legal),
+      ) fails e and e.message.contains("Pick again")
+      change_reply(others[0], reply_of(department: sales), reply_of())
+      admin.send(Server.people.invite("Di", "di@example.com", :leaver))
+      for person in admin.send(Server.people.list()).filter(it => it.is_invited) {
+        admin.send(Server.people.send_new_link(person.id))
+      }
+    },
+    except: ["POST /_calls/batches/release"],
+  )
+}
+
 test "nobody else can tell that there's a reply before its date" {
   set_time_limit(5m)
   two_worlds.run(play, worlds => {
-    (olga, ann) = (officer("olga"), leaver("ann"))
+    (olga, ann, bo) = (officer("olga"), leaver("ann"), leaver("bo"))
     terms = terms_shown(ann)
     _ = worlds.secretly(
       owner: ann,
-      outsiders: [olga, signed_in("admin"), leaver("bo")],
+      outsiders: [olga, signed_in("admin"), bo],
       () => ann.post_call(Server.replies.send(terms, reply_of(day: 20))),
     )
 
     expect release_next(olga) fails e and e.message.contains("needs 5 replies")
+    send_reply(bo, reply_of())
+    change_reply(bo, reply_of(), reply_of([:work]))
   })
 }
 
@@ -87,7 +123,9 @@ test "an admin can't tell who replied by trying to disable or remove them" {
   two_worlds.run(play, worlds => {
     (admin, (ann, ann_id)) = (signed_in("admin"), invited("ann"))
     sending = Server.replies.send(terms_shown(ann), reply_of())
-    _ = worlds.secretly(owner: ann, outsiders: [admin], () => ann.post_call(sending))
+    bo = copy replied(["bo"])[0]
+    _ = worlds.secretly(owner: ann, outsiders: [admin, bo], () => ann.post_call(sending))
+    change_reply(bo, reply_of(), reply_of([:work]))
     for (is_disabled, status) in [(true, 400), (false, 200)] {
       expect admin.post_call(Server.people.set_disabled(ann_id, is_disabled)).status() == status
       _ = admin.send(Server.people.list())

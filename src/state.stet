@@ -27,7 +27,8 @@ pub type DepartmentName = Text where 1 <= it.char_count() <= 40
 
 pub data Department { name: DepartmentName, is_open: Bool }
 
-pub data Answers { reasons: Reasons, would_return: WouldReturn }
+// The department is none for someone who'd rather not say, or who wasn't asked.
+pub data Answers { reasons: Reasons, would_return: WouldReturn, department: Int? = none }
 
 pub data Envelope {
   earliest_date: Date,
