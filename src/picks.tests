@@ -1,10 +1,11 @@
 // The department that a leaver picks.
-import server/scenarios { TestClient }
+import test_tabs { css }
+import server/scenarios { TestClient, wait }
 import ./batches { release_next, replied }
 import ./departments { add_departments, engineering, legal, sales }
 import ./main { play }
 import ./people { leaver, officer }
-import ./replies { Reply, change_reply, progress, reply_of, send_reply }
+import ./replies { Reply, change_reply, fill_in, progress, reply_of, send_reply }
 
 with scenarios
 
@@ -72,5 +73,87 @@ test "a release deletes a reply's department with its other answers" {
     admin.send(Server.departments.set_open(legal, false))
     _ = release_next(officer("olga"))
     expect scenarios.stored_rows("answers").is_empty() and not offered_to(authors[0]).has("Legal")
+  })
+}
+
+// ## Through the page
+
+const choices = "fieldset[name=department] label"
+
+test "a leaver picks a department, with none preselected, and changes it" with test_tabs {
+  play(() => {
+    _ = add_departments()
+    tab = leaver("ann").open_tab("/")
+    expect tab.texts(css(choices)) == ["Sales", "Engineering", "Legal", "Rather not say"]
+    for label in tab.texts(css(choices)) { expect not tab.is_checked(label) }
+    expect tab.has_text(css("hgroup"), "Four questions")
+    expect tab.has_text(css("form"), "never one that's smaller than you were promised")
+    fill_in(tab)
+    tab.click("Seal my reply")
+    expect tab.count(css("fieldset[name=department] .field-error")) == 1
+
+    for choice in ["Sales", "Legal", "Seal my reply"] { tab.click(choice) }
+    expect tab.texts(css(".answer")) == ["My manager", "Workload", "Maybe", "Legal"]
+    tab.click("Change my reply")
+    expect tab.is_checked("Legal") and not tab.is_checked("Sales")
+    for choice in ["Rather not say", "Save changes"] { tab.click(choice) }
+    expect tab.texts(css(".answer")).last() == "Rather not say"
+  })
+}
+
+test "someone whose department closes as they reply picks again, and keeps the rest"
+    with test_tabs {
+  play(() => {
+    (admin, bo) = (add_departments(), leaver("bo"))
+    tab = bo.open_tab("/")
+    fill_in(tab)
+    tab.click("Legal")
+    admin.send(Server.departments.set_open(legal, false))
+    wait(each(0s, 5s))
+    tab.click("Seal my reply")
+    wait(5s)
+    expect tab.is_visible("That department is no longer on the list. Pick again.")
+    expect progress(bo) is :unsent and tab.count(css("{choices} :checked")) == 0
+    expect tab.texts(css(choices)) == ["Sales", "Engineering", "Rather not say"]
+    for choice in ["Sales", "Seal my reply"] { tab.click(choice) }
+    expect tab.texts(css(".answer")) == ["My manager", "Workload", "Maybe", "Sales"]
+    expect tab.is_visible("Until April 1, 2027")
+  })
+}
+
+test "the question comes with the first department, and goes with the last" with test_tabs {
+  play(() => {
+    ann = leaver("ann")
+    tab = ann.open_tab("/")
+    expect tab.count(css(choices)) == 0 and tab.has_text(css("hgroup"), "Three questions")
+    fill_in(tab)
+    is_change = each(false, true)
+    if is_change {
+      for choice in ["Seal my reply", "Change my reply"] { tab.click(choice) }
+    }
+
+    admin = add_departments(["Sales"])
+    wait(5s)
+    expect tab.is_checked("Rather not say") == is_change
+    tab.click("Sales")
+    admin.send(Server.departments.set_open(sales, false))
+    wait(5s)
+    expect tab.count(css(choices)) == 0
+    tab.click(if is_change { "Save changes" } else { "Seal my reply" })
+    expect tab.texts(css(".answer")) == ["My manager", "Workload", "Maybe"]
+    expect progress(ann) is :held(reply, _) and reply.department is some(:rather_not_say)
+  })
+}
+
+test "a closed department can be kept or given up, even if none is open" with test_tabs {
+  play(() => {
+    admin = add_departments(["Sales"])
+    ann = copy replied(["ann"], reply_of(department: sales))[0]
+    admin.send(Server.departments.set_open(sales, false))
+    tab = ann.open_tab("/")
+    for choice in ["Change my reply", "Workload", "Save changes"] { tab.click(choice) }
+    expect tab.texts(css(".answer")) == ["Pay and benefits", "Workload", "Yes", "Sales"]
+    for choice in ["Change my reply", "Rather not say", "Save changes"] { tab.click(choice) }
+    expect progress(ann) == :held(reply_of([:pay, :workload]), true)
   })
 }

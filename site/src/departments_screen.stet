@@ -41,6 +41,7 @@ view DepartmentTable(listed: [Department]) {
     department,
     status: if department.is_open { "Open" } else { "Closed" },
   })
+
   live columns = [
     data_table.column("department.name", "Name"),
     data_table.column("status", "Status"),
@@ -74,5 +75,8 @@ view CloseOrReopen(department: Department) {
 
 fn set_open(department: Department, is_open: Bool) {
   await Server.departments.set_open(department.number, is_open)
-  toasts.show("{department.name} has been {if is_open { "reopened" } else { "closed" }}.", kind: :success)
+  toasts.show(
+    "{department.name} has been {if is_open { "reopened" } else { "closed" }}.",
+    kind: :success,
+  )
 }

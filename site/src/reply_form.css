@@ -22,5 +22,5 @@ input[type=date] { width: auto }
 .choice:hover { border-color: var(--primary) }
 .choice:has(:checked) { border-color: var(--primary); background: var(--tint) }
 .choice :global(svg) { flex: none; width: 1.2rem; height: 1.2rem; color: var(--primary-text) }
-.choice span { flex: 1; font-weight: 600 }
+.choice span { flex: 1; font-weight: 600; overflow-wrap: anywhere }
 .choice small { display: block; color: var(--muted-foreground); font-weight: 400 }

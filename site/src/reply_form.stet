@@ -4,10 +4,11 @@ import calls
 import editing { Draft }
 import icons { Drawing, Icon }
 import time { Date }
-import ../../share/questions { Reason, WouldReturn }
-import ../../src/replies { Reply, Terms }
+import ../../share/questions { Reason, WouldReturn, rather_not_say }
+import ../../src/departments { Department }
+import ../../src/replies { Pick, Reply, Terms }
 
-pub view NewReplyForm(terms: Terms, today: Date) {
+pub view NewReplyForm(terms: Terms, today: Date, offered: [Department]) {
   live agreed = calls.deciding_on(terms)
   var draft = Draft<Reply>.blank()
 
@@ -17,12 +18,12 @@ pub view NewReplyForm(terms: Terms, today: Date) {
     data-never-store=""
     on.submit={await Server.replies.send(@agreed.seen, form)}
   >
-    <Questions draft={edit @draft} today={today}/>
+    <Questions draft={edit @draft} today={today} offered={offered} unasked={none}/>
     <footer><button class="primary"><Icon name={icons.lock}/>"Seal my reply"</button></footer>
   </form>
 }
 
-pub view ChangeReplyForm(reply: Reply, terms: Terms, today: Date, on.close) {
+pub view ChangeReplyForm(reply: Reply, terms: Terms, today: Date, offered: [Department], on.close) {
   live agreed = calls.deciding_on(terms)
   var draft = Draft.of(reply)
 
@@ -35,7 +36,7 @@ pub view ChangeReplyForm(reply: Reply, terms: Terms, today: Date, on.close) {
       on.close()
     }
   >
-    <Questions draft={edit @draft} today={today}/>
+    <Questions draft={edit @draft} today={today} offered={offered} unasked={reply.department}/>
     <footer>
       <button type="button" on.click={on.close()}>"Cancel"</button>
       <button class="primary">"Save changes"</button>
@@ -43,7 +44,15 @@ pub view ChangeReplyForm(reply: Reply, terms: Terms, today: Date, on.close) {
   </form>
 }
 
-view Questions(edit draft: Draft<Reply>, today: Date) {
+// `unasked` is the department to send if there are none to pick from.
+view Questions(edit draft: Draft<Reply>, today: Date, offered: [Department], unasked: Pick?) {
+  // If the last department closes, a pick that stayed would be refused, and couldn't be changed.
+  task drop_pick {
+    run while offered.is_empty()
+
+    @draft.department.set(unasked)
+  }
+
   <fieldset name="reasons">
     <legend><h2>"Why are you leaving?"</h2></legend>
     <p class="muted">"Choose all that played a part."</p>
@@ -73,7 +82,41 @@ view Questions(edit draft: Draft<Reply>, today: Date) {
       }
     </div>
   </fieldset>
+  if not offered.is_empty() {
+    <DepartmentQuestion pick={edit @draft.department} offered={offered}/>
+  }
   <DateQuestion date={edit @draft.earliest_date} today={today}/>
+}
+
+view DepartmentQuestion(edit pick: Draft<Pick?>, offered: [Department]) {
+  <fieldset name="department">
+    <legend><h2>"Which department are you leaving?"</h2></legend>
+    <p class="muted">
+      "If you name one, you may be counted in a smaller group than your whole batch, though never one that's smaller than you were promised. Personnel knows who has left each department."
+    </p>
+    <div class="choices">
+      for department in offered {
+        <PickChoice picked={edit @pick} pick={:named(department.number)} label={department.name}>
+          if not department.is_open { <small>"It has closed, but you can keep it"</small> }
+        </PickChoice>
+      }
+      <PickChoice picked={edit @pick} pick={:rather_not_say} label={rather_not_say}/>
+    </div>
+  </fieldset>
+}
+
+view PickChoice(edit picked: Draft<Pick?>, pick: Pick, label: Str, children: view()) {
+  <label class="choice">
+    <span>{label} children()</span>
+    <input
+      type="radio"
+      name="department"
+      aria-label={label}
+      form-part={edit @picked}
+      checked={@picked.value() == some(pick)}
+      on.change={@picked.set(pick)}
+    />
+  </label>
 }
 
 table Delay | label: Str    | months: Int {

@@ -17,7 +17,7 @@ aside {
 
 .summary { display: grid; grid-template-columns: 1fr; gap: 0.5rem }
 .summary dd + dt { margin-top: 1rem }
-.answer { display: inline-flex; align-items: center; gap: 0.5rem; padding: 0.4rem 0.9rem; border-radius: 2rem; background: var(--tint); font-weight: 600 }
+.answer { display: inline-flex; align-items: center; gap: 0.5rem; padding: 0.4rem 0.9rem; border-radius: 2rem; background: var(--tint); font-weight: 600; overflow-wrap: anywhere }
 
 .thanks { align-items: center; justify-items: center; max-width: 32rem; margin: 12vh auto 0; text-align: center }
 .thanks :global(svg) { width: 5rem; height: 5rem; padding: 1.2rem; border-radius: 50%; background: var(--tint); color: var(--primary-text) }

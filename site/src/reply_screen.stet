@@ -4,7 +4,8 @@ import locale
 import time { Date }
 import widgets/dialog
 import widgets/toasts
-import ../../share/questions { Reason }
+import ../../share/questions { Reason, rather_not_say }
+import ../../src/departments { Department }
 import ../../src/replies { Reply, Standing, Terms }
 import ./layout { Shell }
 import ./reply_form { ChangeReplyForm, NewReplyForm, icon_for }
@@ -23,11 +24,16 @@ view ReplyScreen() at "/reply" in Shell {
             <hgroup>
               <h1>"Before you go"</h1>
               <p>
-                "Three questions. Personnel will only see your answers added up with those of at least {@standing.terms.minimum - 1} other people."
+                if @standing.departments.is_empty() { "Three" } else { "Four" }
+                " questions. Personnel will only see your answers added up with those of at least {@standing.terms.minimum - 1} other people."
               </p>
               <p>{sign_out_advice}</p>
             </hgroup>
-            <NewReplyForm terms={@standing.terms} today={@standing.today}/>
+            <NewReplyForm
+              terms={@standing.terms}
+              today={@standing.today}
+              offered={@standing.departments}
+            />
           }
           :held(reply, is_ready) => <Held reply={reply} is_ready={is_ready} standing={@standing}/>
           :included(batch, released_on) => <Included batch={batch} released_on={released_on}/>
@@ -47,6 +53,7 @@ view Held(reply: Reply, is_ready: Bool, standing: Standing) {
       reply={reply}
       terms={standing.terms}
       today={standing.today}
+      offered={standing.departments}
       on.close={@is_changing = false}
     />
   } else {
@@ -55,7 +62,7 @@ view Held(reply: Reply, is_ready: Bool, standing: Standing) {
       <p>"Thank you. {sign_out_advice}"</p>
     </hgroup>
     <Journey date={reply.earliest_date} is_ready={is_ready} minimum={standing.terms.minimum}/>
-    <Summary reply={reply}/>
+    <Summary reply={reply} offered={standing.departments}/>
     <div class="row">
       <button on.click={@is_changing = true}><Icon name={icons.pencil}/>"Change my reply"</button>
       <button on.click={await withdraw()}><Icon name={icons.undo_2}/>"Withdraw my reply"</button>
@@ -90,7 +97,7 @@ view Journey(date: Date, is_ready: Bool, minimum: Int) {
   </ol>
 }
 
-view Summary(reply: Reply) {
+view Summary(reply: Reply, offered: [Department]) {
   <dl class="card summary">
     <dt>"Why you're leaving"</dt>
     <dd class="row">
@@ -100,6 +107,11 @@ view Summary(reply: Reply) {
     </dd>
     <dt>"Would you work here again?"</dt>
     <dd class="row"><span class="answer">{reply.would_return.label}</span></dd>
+    if not offered.is_empty() {
+      named = offered.first_where(it => reply.department == some(:named(it.number)))
+      <dt>"Your department"</dt>
+      <dd class="row"><span class="answer">{named?.name else rather_not_say}</span></dd>
+    }
   </dl>
 }
 
