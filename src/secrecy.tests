@@ -123,9 +123,9 @@ test "an admin can't tell who replied by trying to disable or remove them" {
   two_worlds.run(play, worlds => {
     (admin, (ann, ann_id)) = (signed_in("admin"), invited("ann"))
     sending = Server.replies.send(terms_shown(ann), reply_of())
-    bo = copy replied(["bo"])[0]
-    _ = worlds.secretly(owner: ann, outsiders: [admin, bo], () => ann.post_call(sending))
-    change_reply(bo, reply_of(), reply_of([:work]))
+    changing = Server.replies.change(terms_shown(ann), calls.Edit.of(reply_of(), reply_of([:work])))
+    _ = worlds.secretly(owner: ann, outsiders: [admin], () => ann.post_call(sending))
+    expect admin.send(changing) fails e and e.kind is :forbidden
     for (is_disabled, status) in [(true, 400), (false, 200)] {
       expect admin.post_call(Server.people.set_disabled(ann_id, is_disabled)).status() == status
       _ = admin.send(Server.people.list())
