@@ -3,7 +3,7 @@ import calls { Seen }
 import time { Date }
 import server/backend { Now, Tx, User }
 import server/private_rows
-import ../share/questions { Reason, WouldReturn }
+import ../share/questions { Reason, WouldReturn, everyone_else }
 import ../share/totals { Totals }
 import ./access
 import ./company_time
@@ -11,10 +11,14 @@ import ./readiness
 import ./recount
 import ./roles { Role }
 import ./selection
+import ./split { Member }
 import ./state { Answers, Envelope, State }
 import ./tally
 
-pub data Batch { key number: Int, released_on: Date, totals: Totals }
+// The department is none for "Everyone else".
+pub data Part { department: Int?, name: Text, totals: Totals }
+
+pub data Batch { key number: Int, released_on: Date, totals: Totals, parts: List<Part> }
 
 pub data NextBatch {
   number: Int,
@@ -45,6 +49,7 @@ export query released(user: User, db: State) -> List<Batch> {
     number,
     released_on: saved.released_on,
     totals: saved.totals,
+    parts: named_parts(db, saved),
   })
 }
 
@@ -102,6 +107,23 @@ export mutation release(user: User, edit db: State, edit tx: Tx, seen: Seen<Next
   include(edit db, authors, batch.number, company_time.today(db, tx.now))
   proof readiness.none_is_left_to_join(authors, old db, db, tx.now)
   batch.number
+}
+
+fn named_parts(db: State, saved: state.Batch) -> List<Part> {
+  if saved.parts.is_empty() {
+    return [Part { department: none, name: everyone_else, totals: saved.totals }]
+  }
+
+  saved.parts.map(it => Part {
+    department: it.department,
+    name: name_of(db, it.department),
+    totals: it.totals,
+  })
+}
+
+fn name_of(db: State, department: Int?) -> Text {
+  number = department else return everyone_else
+  db.departments.get(number)?.name else panic("a department is never removed")
 }
 
 fn too_few(batch: NextBatch) -> Text {
@@ -165,8 +187,8 @@ fn needed_for(db: State, authors: [Text]) -> Int {
   max(db.minimum, promised.max() else db.minimum)
 }
 
-// Saves the totals of these replies, and deletes their answers. It returns nothing, so no answer
-// can reach its caller.
+// Saves the totals and the parts of these replies, and deletes their answers. It returns nothing,
+// so no answer can reach its caller.
 pub fn include(edit db: State, authors: [Text], number: Int, today: Date) {
   proved require authors.all_distinct(it => it)
   claim every author: Text {
@@ -187,7 +209,8 @@ pub fn include(edit db: State, authors: [Text], number: Int, today: Date) {
 
   totals = totals_of(db, authors)
   spec counted = totals
-  db.batches.insert(number, state.Batch { released_on: today, totals })
+  parts = parts_of(db, authors)
+  db.batches.insert(number, state.Batch { released_on: today, totals, parts })
   for done, author in authors {
     invariant db.envelopes.sum_change(old db.envelopes, state.times_included) == some(done)
 
@@ -206,6 +229,20 @@ pub fn include(edit db: State, authors: [Text], number: Int, today: Date) {
   } by {
     recount.order_is_ignored(counted, old db, authors, found)
   }
+}
+
+fn parts_of(db: State, authors: [Text]) -> List<state.Part> {
+  shown = split.into_parts(authors.map(author => member(db, author)), db.minimum)
+  shown.map(department => {
+    counted =
+      authors.filter(author => split.part_for(unseal(db, author).department, shown) == department)
+    state.Part { department, totals: totals_of(db, counted) }
+  })
+}
+
+fn member(db: State, author: Str) -> Member {
+  envelope = db.envelopes.get(author) else panic("a reply that's ready has an envelope")
+  Member { department: unseal(db, author).department, promised: envelope.promised_minimum }
 }
 
 fn totals_of(db: State, authors: [Text]) -> Totals {

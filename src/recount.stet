@@ -1,9 +1,9 @@
-// The rule for a batch's totals. It counts the saved answers for itself, so as not to share a
-// mistake with tally.stet or batches.stet.
+// The rules for a batch's totals and its parts. They count the saved answers for themselves, so as
+// not to share a mistake with tally.stet, split.stet or batches.stet.
 import server/private_rows
 import ../share/questions { Reason, WouldReturn }
 import ../share/totals { Totals }
-import ./state { Answers, State }
+import ./state { Answers, Part, State }
 
 // Whether a new batch's totals count each of its replies once, as they were before the release.
 pub fn agrees(before: State, after: State, number: Int) -> Bool {
@@ -13,6 +13,40 @@ pub fn agrees(before: State, after: State, number: Int) -> Bool {
   authors = after.envelopes.all_with_key(it => it.batch, number).keys()
   prove are_in_batch(after, number, authors)
   counts_each(batch.totals, before, authors)
+}
+
+// The same for its parts.
+pub fn parts_agree(before: State, after: State, number: Int) -> Bool {
+  batch = after.batches.get(number) else return false
+  authors = after.envelopes.all_with_key(it => it.batch, number).keys()
+  parts_count_each(batch.parts, before, authors)
+}
+
+// Whether each reply belongs in just one of the parts, and each part counts those that belong in
+// it.
+pub fn parts_count_each(parts: [Part], saved: State, authors: [Text]) -> Bool {
+  shown = parts.map(it => it.department)
+  shown.all(place => shown.count(it => it == place) == 1)
+    and authors.all(author => shown.has(place_of(saved, author, shown)))
+    and parts.all(
+      it => counts_each(it.totals, saved, placed_in(saved, authors, shown, it.department))
+    )
+}
+
+pub fn placed_in(saved: State, authors: [Text], shown: [Int?], place: Int?) -> List<Text> {
+  authors.filter(author => place_of(saved, author, shown) == place)
+}
+
+// A reply belongs in its own department's part if that's shown, and otherwise in "Everyone else".
+pub fn place_of(saved: State, author: Str, shown: [Int?]) -> Int? {
+  own = answers_of(saved, author)?.department
+  if shown.has(own) { own } else { none }
+}
+
+pub fn add_up_to(whole: Totals, parts: [Part]) -> Bool {
+  parts.sum(it => it.totals.replies) == whole.replies
+    and Reason.all.all(reason => parts.sum(it => it.totals.chose(reason)) == whole.chose(reason))
+    and WouldReturn.all.all(answer => parts.sum(it => it.totals.said(answer)) == whole.said(answer))
 }
 
 pub fn counts_each(totals: Totals, saved: State, authors: [Text]) -> Bool {

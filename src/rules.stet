@@ -106,6 +106,21 @@ pub State is saved_state.Stored {
       proved require if before.is_valid() { are_totals_right }
     }
 
+    kept_part_sizes = tx.keeps_rule(
+      "a part meets the minimum, and the promise of each reply in it",
+      parts_are_large_enough(before, after),
+    )
+    proved require kept_part_sizes
+
+    kept_sums = tx.keeps_rule("a batch's parts add up to it", parts_add_up(before, after))
+    proved require kept_sums
+
+    are_parts_right = parts_are_right(before, after)
+    tx.guard_rule("a reply is counted in one part, its own or everyone else's", are_parts_right)
+    if not tx.skips_proof {
+      proved require if before.is_valid() { are_parts_right }
+    }
+
     kept_everyone = tx.keeps_rule(
       "a batch takes every reply that the promises allow",
       none_is_left_out(before, after, tx.now),
@@ -372,4 +387,33 @@ fn size_is_true(before: State, after: State) -> Bool {
 
 fn totals_add_up(before: State, after: State) -> Bool {
   after.batches.all_changes(before.batches, (number, _, _) => recount.agrees(before, after, number))
+}
+
+fn parts_are_large_enough(before: State, after: State) -> Bool {
+  meet_minimum = after.batches.all_changes(before.batches, (_, _, new_row) => {
+    new_row is some(batch) and batch.parts.all(it => it.totals.replies >= before.minimum)
+  })
+
+  meet_promises = after.envelopes.all_changes(before.envelopes, (author, old_row, new_row) => {
+    number = new_row?.batch else return true
+    (some(waiting), some(batch)) = (old_row, after.batches.get(number)) else return false
+    place = recount.place_of(before, author, batch.parts.map(it => it.department))
+    batch.parts.all(it => it.department != place or it.totals.replies >= waiting.promised_minimum)
+  })
+
+  meet_minimum and meet_promises
+}
+
+// So subtracting parts from their batch only ever leaves other whole parts.
+fn parts_add_up(before: State, after: State) -> Bool {
+  after.batches.all_changes(before.batches, (_, _, new_row) => {
+    new_row is some(batch) and recount.add_up_to(batch.totals, batch.parts)
+  })
+}
+
+fn parts_are_right(before: State, after: State) -> Bool {
+  after.batches.all_changes(
+    before.batches,
+    (number, _, _) => recount.parts_agree(before, after, number),
+  )
 }

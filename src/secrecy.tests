@@ -13,6 +13,14 @@ import ./replies { change_reply, reply_of, send_reply, terms_shown }
 
 with scenarios
 
+// `two_worlds` can't find arguments for this route by itself.
+fn send_a_new_link(admin: scenarios.TestClient) {
+  admin.send(Server.people.invite("Di", "di@example.com", :leaver))
+  for person in admin.send(Server.people.list()).filter(it => it.is_invited) {
+    admin.send(Server.people.send_new_link(person.id))
+  }
+}
+
 test "nobody else can tell what a waiting reply says" {
   set_time_limit(5m)
   two_worlds.run(play, worlds => {
@@ -72,13 +80,34 @@ test "nobody else can tell which department a waiting reply names, even by closi
         reply_of(department: legal),
       ) fails e and e.message.contains("Pick again")
       change_reply(others[0], reply_of(department: sales), reply_of())
-      admin.send(Server.people.invite("Di", "di@example.com", :leaver))
-      for person in admin.send(Server.people.list()).filter(it => it.is_invited) {
-        admin.send(Server.people.send_new_link(person.id))
-      }
+      send_a_new_link(admin)
     },
     except: ["POST /_calls/batches/release"],
   )
+}
+
+test "a batch's parts don't tell which department a reply that stayed behind names" {
+  set_time_limit(5m)
+  two_worlds.run(play, worlds => {
+    (admin, olga, ann) = (add_departments(), officer("olga"), copy replied(["ann"])[0])
+    configure(minimum: 3)
+    _ = replied(["b", "c", "d"], reply_of(department: sales))
+    (terms, others) = (terms_shown(ann), replied(["e"], reply_of(day: 9)))
+    _ = worlds.secretly_either(
+      owner: ann,
+      outsiders: [olga, admin, others[0]],
+      () => ann.post_call(
+        Server.replies.change(terms, calls.Edit.of(reply_of(), reply_of(department: sales)))
+      ),
+      () => ann.post_call(
+        Server.replies.change(terms, calls.Edit.of(reply_of(), reply_of(department: legal)))
+      ),
+    )
+
+    expect release_next(olga) == 1 and shown(olga).ready == 1
+    change_reply(others[0], reply_of(day: 9), reply_of(department: legal))
+    send_a_new_link(admin)
+  })
 }
 
 test "nobody else can tell that there's a reply before its date" {

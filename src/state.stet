@@ -53,7 +53,11 @@ pub EnvelopeIndexes is store.Indexes<Text, Envelope> {
   }
 }
 
-pub data Batch { released_on: Date, totals: Totals }
+// The department is none for "Everyone else".
+pub data Part { department: Int?, totals: Totals }
+
+// A batch from before there were departments has no saved parts, and is all "Everyone else".
+pub data Batch { released_on: Date, totals: Totals, parts: List<Part> = [] }
 
 pub type State {
   pub minimum: Minimum = 5,

@@ -38,8 +38,11 @@ fn force_batch(edit db: State, authors: [Str], number: Int = 2) {
   }
 }
 
-fn batch_of(size: Size, answers: Answers) -> Batch {
-  Batch { released_on: today, totals: tally.add_up(List.filled(size, answers)) }
+fn batch_of(size: Size, answers: Answers) -> Batch { unsplit(List.filled(size, answers)) }
+
+fn unsplit(replies: [Answers]) -> Batch {
+  totals = tally.add_up(replies)
+  Batch { released_on: today, totals, parts: [Part { department: none, totals }] }
 }
 
 // Returns the name of the first rule that the edit breaks, or "" if it's allowed.
@@ -242,10 +245,7 @@ test "a batch can't count one reply twice, in place of another" {
   for (second, is_right) in [(for_pay, true), (for_growth, false)] {
     rule = broken_by("officer", mixed, db => {
       force_batch(edit db, ["ann", "bo", "cy"])
-      db.batches.put(2, Batch {
-        released_on: today,
-        totals: tally.add_up([for_pay, second, for_growth]),
-      })
+      db.batches.put(2, unsplit([for_pay, second, for_growth]))
     })
 
     expect if is_right { rule == "" } else { rule.contains("totals") }
@@ -271,4 +271,68 @@ test "only an admin can disable someone, whose reply then isn't included" {
   without_cy.disabled_since.put("cy", since)
   expect broken_by("officer", without_cy, db => force_batch(edit db, ["ann", "bo", "cy"]))
     .contains("is disabled")
+}
+
+// ## Parts
+
+fn part_of(department: Int?, pay: Size, growth: Size = 0) -> Part {
+  Part {
+    department,
+    totals: tally.add_up(List.filled(pay, for_pay) + List.filled(growth, for_growth)),
+  }
+}
+
+// Releases nine replies with these parts. Three name no department and three the first, and all of
+// those are for pay. Three in the second are for growth, and were promised `promise`.
+fn broken_by_parts(parts: [Part], promise: Minimum = 3, minimum: Minimum = 3) -> Text {
+  var waiting = State { ..sample_state(), minimum }
+  for author in ["f", "g", "h"] {
+    force_reply(edit waiting, author)
+    waiting.answers.put(author, Private(author, Answers { ..for_pay, department: 1 }))
+  }
+
+  for author in ["i", "j", "k"] {
+    force_reply(edit waiting, author, promised_minimum: promise)
+    waiting.answers.put(author, Private(author, Answers { ..for_growth, department: 2 }))
+  }
+
+  broken_by("officer", waiting, db => {
+    force_batch(edit db, ["ann", "bo", "cy", "f", "g", "h", "i", "j", "k"])
+    db.batches.put(2, Batch {
+      released_on: today,
+      totals: part_of(none, 6, growth: 3).totals,
+      parts,
+    })
+  })
+}
+
+test "a part meets today's minimum, and the promise of each reply in it" {
+  apart = [part_of(1, 3), part_of(2, 0, growth: 3), part_of(none, 3)]
+  expect broken_by_parts(apart) == ""
+  expect broken_by_parts(apart, minimum: 4).contains("a part meets")
+  expect broken_by_parts(apart, promise: 4).contains("a part meets")
+
+  joined = [part_of(1, 3), part_of(none, 3, growth: 3)]
+  expect broken_by_parts(joined, promise: 6) == ""
+  expect broken_by_parts(joined, promise: 7).contains("a part meets")
+}
+
+test "a new batch's parts leave nothing over, and count nothing twice" {
+  expect broken_by_parts([]).contains("add up")
+  expect broken_by_parts([part_of(1, 3), part_of(2, 0, growth: 3)]).contains("add up")
+  expect broken_by_parts([part_of(1, 3), part_of(none, 6, growth: 3)]).contains("add up")
+  expect broken_by_parts([part_of(1, 3), part_of(none, 6)]).contains("add up")
+}
+
+test "a reply is counted in its own department's part if there is one, and in no other's" {
+  expect broken_by_parts([part_of(2, 3), part_of(none, 3, growth: 3)]).contains("in one part")
+  expect broken_by_parts([part_of(1, 6), part_of(2, 0, growth: 3)]).contains("in one part")
+  expect broken_by_parts([part_of(1, 3), part_of(1, 3), part_of(2, 0, growth: 3)])
+    .contains("in one part")
+}
+
+test "a batch can't be split again" {
+  expect broken_by("officer", db => {
+    _ = db.batches.update(1, batch => { batch.parts = [part_of(1, 3)] })
+  }).contains("never changes")
 }

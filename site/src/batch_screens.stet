@@ -22,7 +22,7 @@ pub data BatchRow {
 pub BatchRow is fields.Fields
 
 fn BatchRow.new(batch: Batch) -> BatchRow {
-  Batch { number, released_on, totals } = batch
+  Batch { number, released_on, totals, parts: _ } = batch
   BatchRow {
     number,
     released_on,

@@ -18,7 +18,7 @@ fn headings() -> List<Text> {
 }
 
 fn cells(batch: Batch) -> List<Text> {
-  Batch { number, released_on, totals } = batch
+  Batch { number, released_on, totals, parts: _ } = batch
   about: List<Text> = ["{number}", "{released_on}", "{totals.replies}"]
   about
     + Reason.all.map(reason => "{totals.chose(reason)}")
