@@ -33,7 +33,7 @@ pub fn three_batches() -> TestClient {
   olga
 }
 
-fn has_size(tab: BrowserTab, selector: Str, percent: Int) -> Bool {
+pub fn has_size(tab: BrowserTab, selector: Str, percent: Int) -> Bool {
   style = tab.attribute(css(selector), "style") else ""
   style.replace(" ", "").contains(":{percent}%")
 }

@@ -39,6 +39,7 @@ pub view NextBatchCard(next: NextBatch) {
           "The minimum is now {next.minimum}, but it was {next.needed} when someone here replied."
         </p>
       }
+      <p>"A larger batch can show more departments."</p>
     </div>
     <button class="primary" disabled={next.missing > 0} on.click={await release()}>
       <Icon name={if next.missing > 0 { icons.lock } else { icons.lock_open }}/>

@@ -121,7 +121,7 @@ view Included(batch: Int, released_on: Date) {
     <h1>"Your reply has been counted"</h1>
     <p>"It went into batch {batch} on {locale.date(released_on, :long)}."</p>
     <p class="muted">
-      "The app has deleted your own answers and kept only the batch's totals, so your reply can no longer be changed or withdrawn. Thank you, and good luck with what comes next."
+      "The app has deleted your own answers and kept only totals, so your reply can no longer be changed or withdrawn. Thank you, and good luck with what comes next."
     </p>
     <p class="muted">{sign_out_advice}</p>
   </div>
@@ -154,7 +154,7 @@ view Promises(terms: Terms) {
         <div>
           "It's counted with at least {terms.minimum - 1} others"
           <small>
-            "Personnel sees only the totals. If all of you give the same answer, the totals will show it."
+            "Personnel sees only totals, for your batch and for any large enough part of it, such as a department. If everyone in either gives the same answer, the totals will show it."
           </small>
         </div>
       </li>

@@ -2,6 +2,8 @@
 hgroup p { max-width: none }
 .stats { grid-template-columns: repeat(4, 1fr) }
 .top-reason { grid-column: span 2 }
+.sizes { display: grid; gap: 0.55rem; margin: 0; padding: 1rem; break-inside: avoid }
+.sizes h3 { font-size: 1em }
 
 @media (width < 56rem) {
   .stats { grid-template-columns: repeat(2, 1fr) }

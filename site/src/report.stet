@@ -1,6 +1,7 @@
 // A batch's totals beside those of the batches before it. Later ones are left out, so a report
 // reads the same whenever it's opened.
 import ../../src/batches { Batch }
+import ./bars { AnswerCards, Bar }
 import ./charts { Change, ReasonChart, ReturnChart }
 import ./figures { percent }
 
@@ -43,4 +44,35 @@ pub view Report(batch: Batch, released: [Batch]) {
     <h2>"Would they work here again?"</h2>
     <ReturnChart batch={batch} charted={@charted}/>
   </section>
+  <section class="parts"><Parts batch={batch}/></section>
+}
+
+view Parts(batch: Batch) {
+  live is_split = batch.parts.any(it => it.department is not none)
+
+  <hgroup>
+    <h2>"By department"</h2>
+    if @is_split {
+      <p>
+        "A department is only shown if no small group is left over. Percentages for an answer are of each part's own replies."
+      </p>
+    } else {
+      <p>"No department could be shown separately in this batch."</p>
+    }
+  </hgroup>
+  if @is_split {
+    <figure class="card sizes">
+      <figcaption><h3>"Replies"</h3></figcaption>
+      for part in batch.parts key part.name {
+        <Bar label={part.name} count={part.totals.replies} whole={batch.totals.replies}/>
+      }
+    </figure>
+    <AnswerCards ranked_by={batch.totals}>
+      view chart(answer) {
+        for part in batch.parts key part.name {
+          <Bar label={part.name} count={answer.count_in(part.totals)} whole={part.totals.replies}/>
+        }
+      }
+    </AnswerCards>
+  }
 }

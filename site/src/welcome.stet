@@ -16,7 +16,8 @@ pub view Welcome() {
         <li>
           <Icon name={icons.layers}/>
           <div>
-            "It waits for others" <small>"Personnel sees only the totals of a whole batch."</small>
+            "It waits for others"
+            <small>"Personnel sees only totals, and never for a small group."</small>
           </div>
         </li>
         <li>
