@@ -3,7 +3,7 @@
 import test_tabs { BrowserTab, css }
 import server/scenarios
 import ./batches { release_next }
-import ./departments { add_departments, legal, sales }
+import ./departments { add_departments, engineering, legal, sales }
 import ./main { play }
 import ./parts { mixed_batch, several }
 import ./people { officer }
@@ -45,5 +45,48 @@ test "there's no preview, and a report says so if no department could be shown" 
     tab.visit("/batches/1")
     expect tab.is_visible("No department could be shown separately in this batch.")
     expect tab.count(css(".parts figure")) == 0 and not tab.screen().contains("Sales")
+    tab.click(css("nav a", text: "By department"))
+    expect tab.has_text(css("main"), "No department has been shown separately yet.")
+  })
+}
+
+// After `mixed_batch`, this releases five in Engineering, and then five in Sales.
+fn three_split_batches() -> scenarios.TestClient {
+  olga = mixed_batch()
+  _ = (several(5, "f", reply_of([:growth], :yes, department: engineering)), release_next(olga))
+  _ = several(3, "g", reply_of([:manager], :no, department: sales))
+  _ = (several(2, "h", reply_of([:workload], :yes, department: sales)), release_next(olga))
+  olga
+}
+
+fn headline(tab: BrowserTab, answer: Str) -> List<Text> {
+  tab.texts(css("[data-answer={answer}] .headline > *"))
+}
+
+test "a department is charted across the batches, and isn't zero where it wasn't a part" {
+  set_time_limit(2m)
+  play(() => {
+    olga = three_split_batches()
+    tab = olga.open_tab("/by-department")
+    expect tab.texts(css("option")) == ["Sales", "Engineering"]
+    tab.type("Department", "Engineering")
+    expect headline(tab, "manager")
+      == ["0% in batch 2", "Down 100 points from 100%", "5 of 10 in all (50%)"]
+    expect lines(tab, "manager")
+      == ["Batch 3 Not shown separately", "Batch 2 0% 0 of 5", "Batch 1 100% 5 of 5"]
+
+    tab.type("Department", "Sales")
+    expect tab.has_text(css("main"), "in 2 batches, with 11 replies in all")
+    expect headline(tab, "manager")
+      == ["60% in batch 3", "Up 27 points from 33%", "5 of 11 in all (45%)"]
+    expect lines(tab, "manager")
+      == ["Batch 3 60% 3 of 5", "Batch 2 Not shown separately", "Batch 1 33% 2 of 6"]
+    expect headline(tab, "yes")
+      == ["40% in batch 3", "Down 60 points from 100%", "8 of 11 in all (73%)"]
+
+    _ = (several(5, "i", reply_of([:manager], department: sales)), release_next(olga))
+    tab.reload()
+    expect headline(tab, "manager")
+      == ["100% in batch 4", "Up 55 points from 45%", "10 of 16 in all (63%)"]
   })
 }

@@ -11,6 +11,7 @@ import ./people_screen
 import ./reply_screen
 import ./reset_screens
 import ./settings_screen
+import ./trend_screen
 import ./welcome { Welcome }
 
 // The page's settings, which an ordinary app leaves as they are.

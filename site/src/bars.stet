@@ -42,3 +42,11 @@ pub view Bar(label: Str, count: Int, whole: Int) {
     <div class="track"><div class="fill" style.width="{share}%"></div></div>
   </div>
 }
+
+// This has no track, since an empty one would look like zero.
+pub view NoBar(label: Str) {
+  <div class="line unchosen">
+    <span class="label">{label}</span>
+    <span class="figure">" Not shown separately"</span>
+  </div>
+}

@@ -70,6 +70,9 @@ view Navigation(role: Role) {
         <Icon name={icons.chart_column}/>"Overview"
       </a>
       <a href="/batches" aria-current={current("batches")}><Icon name={icons.layers}/>"Batches"</a>
+      <a href="/by-department" aria-current={current("by-department")}>
+        <Icon name={icons.network}/>"By department"
+      </a>
     </nav>
     :admin => <nav>
       <a href="/people" aria-current={current("people")}><Icon name={icons.users}/>"People"</a>
