@@ -90,3 +90,20 @@ test "a department is charted across the batches, and isn't zero where it wasn't
       == ["100% in batch 4", "Up 55 points from 45%", "10 of 16 in all (63%)"]
   })
 }
+
+test "the second spreadsheet has a row for each part, and the first still has one for each batch" {
+  set_time_limit(2m)
+  play(() => {
+    tab = three_split_batches().open_tab("/batches")
+    for button in ["Download totals", "Download by department"] { tab.click(button) }
+    [whole, split] = tab.downloads().map(it => it.text()) else panic("there are two files")
+    expect whole.lines().size == 4 and split.lines()[0].ends_with("Part,{whole.lines()[0]}")
+    expect split.lines()[1..] == [
+      "Sales,1,2027-03-01,6,6,0,2,0,0,0,0,0,0,0,0,0,6,0,0",
+      "Engineering,1,2027-03-01,5,0,0,5,0,0,0,0,0,0,0,0,0,0,0,5",
+      "Everyone else,1,2027-03-01,5,0,0,0,5,0,0,0,0,0,0,0,0,0,5,0",
+      "Engineering,2,2027-03-01,5,0,5,0,0,0,0,0,0,0,0,0,0,5,0,0",
+      "Sales,3,2027-03-01,5,0,0,3,2,0,0,0,0,0,0,0,0,2,0,3",
+    ]
+  })
+}

@@ -48,6 +48,10 @@ view BatchList() at "/batches" in Shell {
     Files.download(File([spreadsheet.of_batches(@released)], "exit-batches.csv"))
   }
 
+  fn download_parts() {
+    Files.download(File([spreadsheet.of_parts(@released)], "exit-departments.csv"))
+  }
+
   <title>"Batches"</title>
   <main class="flow">
     <header>
@@ -59,6 +63,9 @@ view BatchList() at "/batches" in Shell {
       </hgroup>
       <button disabled={@rows.is_empty()} on.click={download()}>
         <Icon name={icons.download}/>"Download totals"
+      </button>
+      <button disabled={@rows.is_empty()} on.click={download_parts()}>
+        <Icon name={icons.download}/>"Download by department"
       </button>
     </header>
     <data_table.Table table={@table} label="Batches" empty="No batch has been released yet.">
