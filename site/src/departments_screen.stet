@@ -45,7 +45,7 @@ view DepartmentTable(listed: [Department]) {
   live columns = [
     data_table.column("department.name", "Name"),
     data_table.column("status", "Status"),
-    data_table.actions_column("Actions"),
+    data_table.actions_column("Actions", width: 100),
   ]
   live table = data_table.table(@rows, row => "{row.department.number}", @columns)
 
