@@ -9,7 +9,9 @@ import server/scenarios { Call, set_disk_fault, stored_rows, wait }
 import ./account { signed_in }
 import ./batches { replied, shown }
 import ./company { Settings, configure }
+import ./departments { add_departments, legal, sales }
 import ./main { play }
+import ./parts { parts_seen }
 import ./people { leaver, officer }
 import ./replies { reply_of, terms_shown }
 
@@ -89,5 +91,23 @@ test "a release and a rival call end as if one had come before the other" {
         else => expect batches.is_empty()
       }
     }
+  })
+}
+
+test "a change of department that races a release is counted just if it's accepted" {
+  set_time_limit(5m)
+  delay = each(delays)
+  play(() => {
+    configure(minimum: 3)
+    (_, olga) = (add_departments(), officer("olga"))
+    ann = copy replied(["ann", "b", "c"], reply_of(department: sales))[0]
+    moved = Edit.of(reply_of(department: sales), reply_of(department: legal))
+    racing = [
+      olga.new_call(Server.batches.release(Seen.of(shown(olga)))),
+      ann.new_call(Server.replies.change(terms_shown(ann), moved)),
+    ]
+
+    worked = race(racing, delay).map(it => it.status() < 300)
+    expect parts_seen(olga) == [if worked[1] { "Everyone else 3" } else { "Sales 3" }]
   })
 }

@@ -1,5 +1,5 @@
 #!/usr/bin/env python3
-"""Fills a batch at the largest minimum on the built server, and reads it back after a kill."""
+"""Splits a batch at the largest minimum on the built server, and reads it back after a kill."""
 import http.cookiejar
 import json
 import os
@@ -10,6 +10,7 @@ import urllib.request
 from concurrent.futures import ThreadPoolExecutor
 
 MINIMUM = 50
+DEPARTMENTS = ["é" * 40, "ü" * 40]
 PASSWORD = "a-long-test-password"
 SETTINGS = {"ADMIN_EMAIL": "admin@example.com", "ADMIN_PASSWORD": PASSWORD, "SMTP": "log"}
 
@@ -58,10 +59,10 @@ def invited(admin, number, role):
     return signed_in(email)
 
 
-def send_reply(leaver):
+def send_reply(leaver, department):
     shown = leaver.call("replies/mine")
     reply = {"reasons": ["pay"], "would_return": "yes", "earliest_date": shown["today"]}
-    leaver.call("replies/send", terms=shown["terms"], reply=reply)
+    leaver.call("replies/send", terms=shown["terms"], reply=reply | {"department": department})
 
 
 server = start()
@@ -71,13 +72,18 @@ try:
     was = admin.call("company/settings")
     admin.call("company/change_settings", edited={"was": was, "now": was | {"minimum": MINIMUM}})
     officer = invited(admin, 1, "officer")
-    leavers = [invited(admin, 2 + i, "leaver") for i in range(MINIMUM)]
+    for name in DEPARTMENTS:
+        admin.call("departments/add", name=name)
+    picks = [{"named": 1}, {"named": 2}] * MINIMUM + ["rather_not_say"]
+    leavers = [invited(admin, 2 + i, "leaver") for i in range(len(picks))]
     with ThreadPoolExecutor(8) as pool:
-        list(pool.map(send_reply, leavers))
+        list(pool.map(send_reply, leavers, picks))
 
     officer.call("batches/release", seen=officer.call("batches/next"))
     released = officer.call("batches/released")
-    assert [batch["totals"]["replies"] for batch in released] == [MINIMUM], released
+    assert [batch["totals"]["replies"] for batch in released] == [len(picks)], released
+    parts = [(part["name"], part["totals"]["replies"]) for part in released[0]["parts"]]
+    assert parts == [(DEPARTMENTS[0], MINIMUM), ("Everyone else", MINIMUM + 1)], parts
 
     server.kill()
     server.wait()

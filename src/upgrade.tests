@@ -1,0 +1,92 @@
+// Starts the server on a store that was saved with the types from before there were departments.
+import test_tabs { css }
+import time { Date }
+import server/private_rows { Private }
+import server/rules
+import server/saved_state
+import server/scenarios
+import server/store
+import ../share/questions { Reason, Reasons, WouldReturn }
+import ../share/totals { Totals }
+import ./batches { release_next }
+import ./departments { add_departments, sales }
+import ./main
+import ./parts { parts_seen, several }
+import ./people { leaver, officer }
+import ./replies { march, reply_of }
+import ./state { Envelope }
+
+data OldAnswers { reasons: Reasons, would_return: WouldReturn }
+data OldBatch { released_on: Date, totals: Totals }
+
+type OldState {
+  envelopes: store.Table<Text, Envelope> = store.Table(),
+  answers: store.Table<Text, Private<OldAnswers>> = store.Table(),
+  batches: store.Table<Int, OldBatch> = store.Table(),
+}
+
+OldState is store.Tables
+
+OldState is saved_state.Stored {
+  fn rules(_before: OldState, _after: OldState, edit _tx: saved_state.Tx) {}
+}
+
+const old_database = saved_state.Database<OldState>.new()
+
+fn old_totals() -> Totals {
+  Totals {
+    replies: 5,
+    reasons: Map.of([Reason.growth], it => (it, 5)),
+    returns: Map.of([WouldReturn.no], it => (it, 5)),
+  }
+}
+
+// Five replies are in batch 1, and five are waiting.
+fn add_old_rows(edit db: OldState) {
+  sealed = Envelope {
+    earliest_date: march(1),
+    time_zone: "UTC",
+    opens_at: march(1).start_of_day(),
+    promised_minimum: 5,
+  }
+
+  db.batches.put(1, OldBatch { released_on: march(1), totals: old_totals() })
+  for i in 0..5 {
+    db.envelopes.put("gone{i}", Envelope { ..sealed, batch: 1 })
+    db.envelopes.put("held{i}", sealed)
+    db.answers.put("held{i}", Private("held{i}", OldAnswers {
+      reasons: [:work],
+      would_return: :no,
+    }))
+  }
+}
+
+fn save_old_store() {
+  with saved_state.Store = old_database.open(saved_state.Options {}) {
+    old_database.change(rules.no_caller(), (db, _) => add_old_rows(edit db))
+  }
+}
+
+fn main_on_old_rows() -> u8 {
+  save_old_store() catch _ { panic("the old rows couldn't be saved") }
+  main.main()
+}
+
+test "an old batch is all everyone else, and so are old replies" with scenarios, test_tabs {
+  scenarios.run(main_on_old_rows, settings: main.scene_settings(), () => {
+    olga = officer("olga")
+    expect olga.send(Server.batches.released())[0].totals == old_totals()
+    expect leaver("ann").open_tab("/").count(css("fieldset")) == 3
+    _ = add_departments(["Sales"])
+    _ = (several(5, "a", reply_of(department: sales)), release_next(olga))
+    expect parts_seen(olga) == ["Everyone else 5", "Sales 5, Everyone else 5"]
+
+    tab = olga.open_tab("/batches")
+    tab.click("Download by department")
+    expect tab.downloads()[0].text().lines()[1..] == [
+      "Everyone else,1,2027-03-01,5,0,5,0,0,0,0,0,0,0,0,0,0,0,0,5",
+      "Sales,2,2027-03-01,5,5,0,0,0,0,0,0,0,0,0,0,0,5,0,0",
+      "Everyone else,2,2027-03-01,5,0,0,0,0,0,0,0,0,5,0,0,0,0,0,5",
+    ]
+  })
+}
