@@ -37,6 +37,7 @@ export query released(user: User, db: State) -> List<Batch> {
       db.batches.row(shown.number) is some(saved)
         and identical(shown.totals, saved.totals)
         and shown.released_on == saved.released_on
+        and are_parts_of(shown.parts, saved, db)
     }
   }
 
@@ -110,6 +111,8 @@ export mutation release(user: User, edit db: State, edit tx: Tx, seen: Seen<Next
 }
 
 fn named_parts(db: State, saved: state.Batch) -> List<Part> {
+  claim are_parts_of(result, saved, db)
+
   if saved.parts.is_empty() {
     return [Part { department: none, name: everyone_else, totals: saved.totals }]
   }
@@ -205,11 +208,18 @@ pub fn include(edit db: State, authors: [Text], number: Int, today: Date) {
   claim db.batches.row(number) is some(saved)
     and saved.released_on == today
     and saved.totals.replies == authors.size
+    and recount.add_up_to(saved.totals, saved.parts)
+    and if readiness.are_enough(authors, 0, old db) {
+      recount.are_large_enough(saved.parts, old db, authors)
+    }
+
   claim if (old db).is_valid() { recount.agrees_in_any_order(old db, db, number) }
 
   totals = totals_of(db, authors)
   spec counted = totals
   parts = parts_of(db, authors)
+  spec split_into = parts
+  proof recount.parts_add_up(totals, parts, db, authors)
   db.batches.insert(number, state.Batch { released_on: today, totals, parts })
   for done, author in authors {
     invariant db.envelopes.sum_change(old db.envelopes, state.times_included) == some(done)
@@ -225,19 +235,72 @@ pub fn include(edit db: State, authors: [Text], number: Int, today: Date) {
   prove every found: List<Text> {
     if (old db).is_valid() and recount.are_in_batch(db, number, found) {
       recount.counts_each(counted, old db, found)
+        and recount.parts_count_each(split_into, old db, found)
     }
   } by {
     recount.order_is_ignored(counted, old db, authors, found)
+    recount.parts_ignore_order(split_into, old db, authors, found)
   }
 }
 
 fn parts_of(db: State, authors: [Text]) -> List<state.Part> {
-  shown = split.into_parts(authors.map(author => member(db, author)), db.minimum)
-  shown.map(department => {
-    counted =
-      authors.filter(author => split.part_for(unseal(db, author).department, shown) == department)
-    state.Part { department, totals: totals_of(db, counted) }
-  })
+  claim recount.parts_count_each(result, db, authors)
+  claim if readiness.are_enough(authors, 0, db) { recount.are_large_enough(result, db, authors) }
+
+  shown = choose_parts(db, authors)
+  parts = shown.map(department => count_part(db, authors, shown, department))
+  prove identical(parts.map(it => it.department), shown)
+  parts
+}
+
+fn choose_parts(db: State, authors: [Text]) -> List<Int?> {
+  claim result.all_distinct(it => it)
+  claim every author in authors { result.has(recount.place_of(db, author, result)) }
+  claim every place in result {
+    if readiness.are_enough(authors, 0, db) {
+      readiness.are_enough(recount.placed_in(db, authors, result, place), 0, db)
+    }
+  }
+
+  members = authors.map(author => member(db, author))
+  shown = split.into_parts(members, db.minimum)
+
+  // What split.stet claims of the members is also true of their authors.
+  prove every i, author in authors {
+    split.part_for(members[i].department, shown) == recount.place_of(db, author, shown)
+      and members[i].promised == readiness.promised(db, author)
+  }
+
+  prove if readiness.are_enough(authors, 0, db) { split.is_large_enough(members, db.minimum) }
+  prove every place in shown {
+    if readiness.are_enough(authors, 0, db) {
+      readiness.are_enough(recount.placed_in(db, authors, shown, place), 0, db)
+    }
+  } by {
+    spec group = split.in_part(members, shown, place)
+    spec size = recount.placed_in(db, authors, shown, place).size
+    prove split.is_large_enough(group, db.minimum)
+    prove members.count(it => split.part_for(it.department, shown) == place)
+      == authors.count(it => recount.place_of(db, it, shown) == place)
+    prove group.size == size
+    prove every i, author in authors {
+      if recount.place_of(db, author, shown) == place {
+        group.has(members[i]) and size >= readiness.promised(db, author)
+      }
+    }
+  }
+
+  shown
+}
+
+fn count_part(db: State, authors: [Text], shown: [Int?], department: Int?) -> state.Part {
+  claim result.department == department
+  claim recount.counts_each(result.totals, db, recount.placed_in(db, authors, shown, department))
+
+  counted =
+    authors.filter(author => split.part_for(unseal(db, author).department, shown) == department)
+  prove identical(counted, recount.placed_in(db, authors, shown, department))
+  state.Part { department, totals: totals_of(db, counted) }
 }
 
 fn member(db: State, author: Str) -> Member {
@@ -264,4 +327,22 @@ fn totals_of(db: State, authors: [Text]) -> Totals {
 fn unseal(db: State, author: Str) -> Answers {
   stored = db.answers.get(author) else panic("a waiting reply has answers")
   stored.read(private_rows.read_as(author)) else panic("answers belong to their author")
+}
+
+// ## What the claims mean
+
+spec fn are_parts_of(shown: [Part], saved: state.Batch, db: State) -> Bool {
+  if saved.parts.is_empty() {
+    shown.size == 1 and shows(shown[0], none, saved.totals, db)
+  } else {
+    shown.size == saved.parts.size
+      and every i, part in saved.parts { shows(shown[i], part.department, part.totals, db) }
+  }
+}
+
+spec fn shows(part: Part, department: Int?, totals: Totals, db: State) -> Bool {
+  part.department == department and identical(part.totals, totals) and match department {
+    some(number) => db.departments.row(number)?.name == part.name
+    none => part.name == everyone_else
+  }
 }

@@ -41,4 +41,8 @@ pub fn all(db: State) -> List<Department> {
     .map(((number, saved)) => Department { number, name: saved.name, is_open: saved.is_open })
 }
 
-pub fn is_any_open(db: State) -> Bool { all(db).any(it => it.is_open) }
+pub fn is_any_open(db: State) -> Bool {
+  claim result == any number: Int { db.departments.row(number)?.is_open == true }
+
+  db.departments.all().to_map().any((_, saved) => saved.is_open)
+}

@@ -37,6 +37,7 @@ export query mine(user: User, db: State, now: Now) -> Standing {
     match result.progress {
       :unsent => db.envelopes.row(user.id) is none and result.terms == company_terms(db)
       :held(reply, is_ready) => is_held(db, user.id, reply)
+        and reply.department is not none
         and is_ready == db.is_due(user.id, now)
         and is_promised(db, user.id, result.terms)
       :included(number, _) => db.envelopes.row(user.id)?.batch == number
@@ -56,6 +57,8 @@ export mutation send(user: User, edit db: State, edit tx: Tx, terms: Seen<Terms>
   spec is_acceptable = (old db).envelopes.row(user.id) is none
     and reply.earliest_date >= company_time.today(old db, old tx.now)
     and terms.value == company_terms(old db)
+    and (is_on_offer(old db, reply.department)
+      or (reply.department is none and none_is_open(old db)))
   claim if user.role == Role.leaver.rank() { succeeds == is_acceptable }
   claim if succeeds {
     is_held(db, user.id, reply) and is_promised(db, user.id, terms.value)
@@ -82,6 +85,12 @@ export mutation change(
 ) -> Reply {
   claim if succeeds {
     is_held(db, user.id, result) and is_promised(db, user.id, terms.value)
+  }
+
+  claim if succeeds {
+    is_on_offer(old db, result.department)
+      or recount.answers_of(db, user.id)?.department
+        == recount.answers_of(old db, user.id)?.department
   }
 
   claim every was: Reply {
@@ -207,6 +216,21 @@ spec fn is_held(db: State, author: Str, reply: Reply) -> Bool {
     and recount.answers_of(db, author) is some(saved)
     and saved.reasons == reply.reasons
     and saved.would_return == reply.would_return
+    and every number: Int {
+      (saved.department == number) == (reply.department == some(:named(number)))
+    }
+}
+
+spec fn is_on_offer(db: State, pick: Pick?) -> Bool {
+  match pick {
+    some(:named(number)) => db.departments.row(number)?.is_open == true
+    some(:rather_not_say) => true
+    none => false
+  }
+}
+
+spec fn none_is_open(db: State) -> Bool {
+  every number: Int { db.departments.row(number)?.is_open != true }
 }
 
 spec fn is_promised(db: State, author: Str, terms: Terms) -> Bool {
@@ -217,8 +241,8 @@ spec fn is_promised(db: State, author: Str, terms: Terms) -> Bool {
 
 spec fn company_terms(db: State) -> Terms { Terms { minimum: db.minimum, time_zone: db.time_zone } }
 
-// Whether a leaver's screen is up to date, and they kept their date or chose one that hasn't
-// passed.
+// Whether a leaver's screen is up to date, they kept their date or chose one that hasn't passed,
+// and they kept their department or picked one that's on offer.
 spec fn is_fair_change(
   db: State,
   user: User,
@@ -230,6 +254,8 @@ spec fn is_fair_change(
   user.role == Role.leaver.rank()
     and is_held(db, user.id, was)
     and is_promised(db, user.id, terms)
+    and was.department is not none
+    and (typed.department == was.department or is_on_offer(db, typed.department))
     and (typed.earliest_date == was.earliest_date
       or typed.earliest_date >= company_time.today(db, now))
 }

@@ -1,14 +1,16 @@
 // Proofs that the exports give nothing away, even by a count or a refusal. Nothing calls these.
 import calls { CallError, Edit, Seen }
 import error { Error }
-import server/backend { Now, Tx, User }
+import server/backend { Now, Staff, Tx, User }
 import server/private_rows { Private }
 import ./batches { NextBatch }
+import ./departments { Department }
 import ./readiness
 import ./replies { Reply, Terms }
 import ./state { Answers, State }
 
-// Whatever a leaver has answered, everyone else gets the same from each query about replies.
+// Whatever a leaver has answered, and whichever department they've named, everyone else gets the
+// same from each query about replies.
 pub fn answers_are_hidden(
   edit db: State,
   user: User,
@@ -113,7 +115,8 @@ pub fn release_tells_no_more(
   proof_only(if look_alike { identical(told_here, told_there) })
 }
 
-// The answer to a leaver's call, even a refusal, depends only on the settings and their own reply.
+// The answer to a leaver's call, even a refusal, depends only on the settings, the list of
+// departments and their own reply.
 pub fn own_call_tells_no_more(
   edit here: State,
   edit there: State,
@@ -125,11 +128,39 @@ pub fn own_call_tells_no_more(
 
   spec look_alike = here.minimum == there.minimum
     and here.time_zone == there.time_zone
+    and identical(here.departments, there.departments)
     and identical(here.envelopes.row(user.id), there.envelopes.row(user.id))
     and identical(here.answers.row(user.id), there.answers.row(user.id))
   told_here = outcome(() => make_call(edit here, edit tx, user, call))
   told_there = outcome(() => make_call(edit there, edit tx, user, call))
   proof_only(if look_alike { identical(told_here, told_there) })
+}
+
+pub type AdminCall = list | add(Text) | set_open(Int, Bool)
+
+// What an admin is told about departments, even by a refusal, depends only on their list.
+pub fn list_tells_no_more(
+  edit here: State,
+  edit there: State,
+  admin: Staff,
+  call: AdminCall,
+) -> ProofOnly<Bool> fails nothing {
+  claim result
+
+  spec look_alike = identical(here.departments, there.departments)
+  told_here = outcome(() => list_after(edit here, admin, call))
+  told_there = outcome(() => list_after(edit there, admin, call))
+  proof_only(if look_alike { identical(told_here, told_there) })
+}
+
+fn list_after(edit db: State, admin: Staff, call: AdminCall) -> List<Department> {
+  match call {
+    :list => {}
+    :add(name) => departments.add(admin, edit db, name)
+    :set_open(number, is_open) => departments.set_open(admin, edit db, number, is_open)
+  }
+
+  departments.list(admin, db)
 }
 
 fn make_call(edit db: State, edit tx: Tx, author: User, call: LeaverCall) -> Reply? {
