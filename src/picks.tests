@@ -145,6 +145,22 @@ test "the question comes with the first department, and goes with the last" with
   })
 }
 
+test "if the last department closes as a reply is on its way, it can be sent again" with test_tabs {
+  play(() => {
+    (admin, tab) = (add_departments(["Sales"]), leaver("ann").open_tab("/"))
+    fill_in(tab)
+    tab.click("Sales")
+    tab.set_network(:late_request(5s))
+    tab.click("Seal my reply")
+    admin.send(Server.departments.set_open(sales, false))
+    wait(20s)
+    tab.set_network(:ok)
+    expect tab.has_text(css("form"), "no longer on the list") and tab.count(css(choices)) == 0
+    tab.click("Seal my reply")
+    expect tab.texts(css(".answer")) == ["My manager", "Workload", "Maybe"]
+  })
+}
+
 test "a closed department can be kept or given up, even if none is open" with test_tabs {
   play(() => {
     admin = add_departments(["Sales"])
