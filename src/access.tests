@@ -4,7 +4,7 @@ import server/two_worlds
 import ./account { signed_in }
 import ./main { play }
 import ./people { invited, leaver, officer }
-import ./replies { reply_of, send_reply }
+import ./replies { change_reply, reply_of, send_reply }
 
 // This fails if a user can see or change what's another's, or use what's only for another role. It
 // finds each export by itself.
@@ -26,6 +26,8 @@ test "only an admin can tell what a leaver's email address is" with scenarios {
       () => admin.post_call(Server.people.invite("Ann", "amy@example.com", :leaver)),
     )
 
+    send_reply(bo, reply_of())
+    change_reply(bo, reply_of(), reply_of([:work]))
     for person in admin.send(Server.people.list()) {
       expect bo.send(Server.people.send_new_link(person.id)) fails e and e.kind is :forbidden
       expect anonymous().send(Server.people.send_new_link(person.id)) fails e
@@ -47,6 +49,9 @@ fn set_up_users(name: Str) -> Customer {
   expect signed_out.post("/_calls/sign_out", "").status() == 204
   (clerk, (former, former_id)) = (officer("clerk-{name}"), invited("left-{name}", :admin))
   send_reply(user, reply_of())
+
+  // The test can't make up a change that has a pick. The date tells the two leavers' replies apart.
+  change_reply(user, reply_of(), reply_of([:pay, :work], :no, day: 10 + Int(name[0]) % 20))
   Customer {
     people: [user],
     staff: [copy admin, copy clerk],
