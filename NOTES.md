@@ -1,20 +1,21 @@
 # Notes
 
 ## Open questions
-- **With no department open, may someone whose reply names a closed one still change it?** The question isn't asked then, but a leaver can change any answer. For now they're asked, and can keep it or pick "Rather not say".
+- **Should a rename reach batches that are already released?** The ticket has the officer see the new name from then on, but a batch never changes (rules 8 and 16), and swapping two names would put one department's released totals under the other's. For now a batch's report and its rows in the spreadsheet keep the names that it was released with, even a misspelled one. "By department" has the present name, and says which batches used another.
 
 The owner has settled these:
 - **Totals are exact,** even when everyone in a batch agrees. Leavers are warned that the totals then show their answer.
 - **The list of reasons is fixed.**
 - **An admin invites people and sets the minimum, with no second approver,** since one admin could invite that approver too. An admin is trusted, as whoever runs the server is. Leavers are warned that an admin could work out their answers.
 - **A leaver can't be disabled.** An invitation can be canceled until it's accepted. If a stranger accepts it, their one reply counts.
+- **With no department open, someone whose reply names a closed one is still asked,** and can keep it or pick "Rather not say".
 
 ## Rules that always hold
 | Who | May | May not |
 |-|-|-|
 | A leaver | Send one reply, and read, change or withdraw it until it's in a batch | See anyone else's reply, any count or any totals |
 | A personnel officer | See how many replies are ready, release them, and see the totals of each batch and its parts | See a reply or who sent one, manage accounts or departments, or change the minimum |
-| An admin | Invite people, disable officers and admins, set the minimum and the time zone, and add, close and reopen departments | See a reply, who sent one, any count or any totals, or shut a leaver out |
+| An admin | Invite people, disable officers and admins, set the minimum and the time zone, and add, rename, close and reopen departments | See a reply, who sent one, any count or any totals, or shut a leaver out |
 
 1. Nobody sees my answers but me, and my department is one of them. The officer sees only the totals of a batch and of its parts.
 2. Nobody but me can send, change or withdraw my reply.
@@ -23,7 +24,7 @@ The owner has settled these:
 5. No batch is smaller than the minimum, or than the minimum that I was shown when I replied.
 6. My reply is in at most one batch.
 7. A batch's totals count just the replies that went into it, each once.
-8. A batch never changes, and is never removed.
+8. A batch never changes, not even the names of its parts, and is never removed.
 9. Only a personnel officer can release a batch.
 10. A batch takes as many ready replies as their promises and the minimum allow, so the officer can't choose who is in it.
 11. My answers are kept as I gave them while my reply waits, and are deleted when it's withdrawn or released.
@@ -34,6 +35,8 @@ The owner has settled these:
 16. Each reply in a batch is counted in exactly one part, its own department's or "Everyone else". The parts add up to the batch's totals, and never change.
 17. While my reply waits, nobody else can learn which department it names. Nothing that an officer or an admin is shown or refused depends on that.
 18. Nothing says which departments are in "Everyone else".
+19. Only an admin can rename a department.
+20. No two departments on the list ever have the same name, ignoring case.
 
 ## Other rules
 - Nobody can join without an invitation. Admins see who has accepted theirs, and so know that the rest haven't replied.
@@ -50,7 +53,10 @@ The owner has settled these:
 - Inviting an address again before it has accepted sends a new link, and is refused if the role differs.
 
 ### Departments
-- A name has 1 to 40 characters after trimming. Ignoring case, it differs from every other, open or closed, and from "Everyone else" and "Rather not say". A department is never renamed or removed.
+- A name has 1 to 40 characters after trimming. Ignoring case, it differs from every other, open or closed, and from "Everyone else" and "Rather not say". A department is never removed.
+- Any department can be renamed, open or closed, any number of times. It keeps its status, its place in the order and its replies, and its old name is free for another. A change of case alone is allowed, and saving the same name changes nothing.
+- Leavers see a new name at once, even in a reply that's waiting. A batch has the names that its departments had at its release.
+- A rename is refused if the department has been renamed since its dialog was opened, even back to the same name. The admin is then shown the present name, keeps what they typed, and can save again. Closing or reopening it meanwhile doesn't matter.
 - While any is open, a new reply has to pick an open one or "Rather not say", and nothing is preselected. A reply that was sent without the question counts as "Rather not say", and has that picked when its author changes it.
 - A reply keeps a department that closes, and is counted under it. Once it's saved with another, it can't go back.
 - If the department that's picked on an unsent form closes, the reply is refused until its author picks again. If that leaves none to pick, the question goes instead.
