@@ -38,6 +38,10 @@ pub State is saved_state.Stored {
       tx.keeps_rule("a department is never renamed or removed", departments_stay(before, after))
     proved require kept_departments
 
+    kept_distinct =
+      tx.keeps_rule("no two departments have the same name", names_differ(before, after))
+    proved require kept_distinct
+
     kept_author = tx.keeps_rule(
       "only its author can send, change or withdraw a reply",
       is_by_author(before, after, tx.user_id),
@@ -238,6 +242,18 @@ fn settings_are_unchanged(before: State, after: State) -> Bool {
 fn departments_stay(before: State, after: State) -> Bool {
   after.departments.all_changes(before.departments, (_, old_row, new_row) => {
     old_row is none or new_row?.name == old_row?.name
+  })
+}
+
+// This doesn't call departments.stet, so as not to share its mistakes.
+fn names_differ(before: State, after: State) -> Bool {
+  after.departments.all_changes(before.departments, (number, old_row, new_row) => {
+    named = new_row else return true
+    if old_row?.name == named.name { return true }
+    wanted = unicode.name_key(named.name)
+    after.departments.all()
+      .to_map()
+      .all((other, saved) => other == number or unicode.name_key(saved.name) != wanted)
   })
 }
 

@@ -6,6 +6,7 @@ part rules
 
 import time { Date }
 import tzdata
+import unicode
 import server/members
 import server/private_rows { Private }
 import server/saved_state { Tx }

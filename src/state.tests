@@ -67,7 +67,8 @@ test "only an admin can add or close a department, and nobody can rename or remo
   sales = Department { name: "Sales", is_open: true }
   var listed = sample_state()
   listed.departments.put(1, sales)
-  (number, closed) = (each(1, 2), Department { ..sales, is_open: false })
+  (number, name) = each((1, "Sales"), (2, "Legal"))
+  closed = Department { name, is_open: false }
   expect broken_by("admin", listed, db => db.departments.put(number, closed)) == ""
   expect broken_by(each("officer", "ann"), listed, db => db.departments.put(number, closed))
     .contains("only an admin")
@@ -76,6 +77,16 @@ test "only an admin can add or close a department, and nobody can rename or remo
     ..sales,
     name: "Legal",
   })).contains("never renamed")
+}
+
+test "no change gives two departments one name, in any case, open or closed" {
+  var listed = sample_state()
+  listed.departments.put(1, Department { name: "Études", is_open: each(true, false) })
+  twin = Department { name: each("Études", "éTUDES", "E\u{301}tudes"), is_open: true }
+  expect broken_by("admin", listed, db => db.departments.put(2, twin)).contains("same name")
+  expect broken_by("admin", db => {
+    for number in [1, 2] { db.departments.put(number, twin) }
+  }).contains("same name")
 }
 
 test "only its author can send, change or withdraw a reply" {
