@@ -119,14 +119,15 @@ fn named_parts(db: State, saved: state.Batch) -> List<Part> {
 
   saved.parts.map(it => Part {
     department: it.department,
-    name: name_of(db, it.department),
+    name: name_at_release(db, it),
     totals: it.totals,
   })
 }
 
-fn name_of(db: State, department: Int?) -> Text {
-  number = department else return everyone_else
-  db.departments.get(number)?.name else panic("a department is never removed")
+fn name_at_release(db: State, part: state.Part) -> Text {
+  number = part.department else return everyone_else
+  if part.name is some(name) { return name }
+  db.departments.get(number)?.first_name() else panic("a department is never removed")
 }
 
 fn too_few(batch: NextBatch) -> Text {
@@ -300,7 +301,8 @@ fn count_part(db: State, authors: [Text], shown: [Int?], department: Int?) -> st
   counted =
     authors.filter(author => split.part_for(unseal(db, author).department, shown) == department)
   prove identical(counted, recount.placed_in(db, authors, shown, department))
-  state.Part { department, totals: totals_of(db, counted) }
+  name = if department is some(number) { db.departments.get(number)?.name } else { none }
+  state.Part { department, totals: totals_of(db, counted), name }
 }
 
 fn member(db: State, author: Str) -> Member {
@@ -333,16 +335,18 @@ fn unseal(db: State, author: Str) -> Answers {
 
 spec fn are_parts_of(shown: [Part], saved: state.Batch, db: State) -> Bool {
   if saved.parts.is_empty() {
-    shown.size == 1 and shows(shown[0], none, saved.totals, db)
+    shown.size == 1 and shows(shown[0], state.Part { department: none, totals: saved.totals }, db)
   } else {
-    shown.size == saved.parts.size
-      and every i, part in saved.parts { shows(shown[i], part.department, part.totals, db) }
+    shown.size == saved.parts.size and every i, part in saved.parts { shows(shown[i], part, db) }
   }
 }
 
-spec fn shows(part: Part, department: Int?, totals: Totals, db: State) -> Bool {
-  part.department == department and identical(part.totals, totals) and match department {
-    some(number) => db.departments.row(number)?.name == part.name
-    none => part.name == everyone_else
-  }
+spec fn shows(part: Part, saved: state.Part, db: State) -> Bool {
+  part.department == saved.department
+    and identical(part.totals, saved.totals)
+    and match saved.department {
+      some(_) if saved.name is not none => saved.name == part.name
+      some(number) => db.departments.row(number)?.first_name() == part.name
+      none => part.name == everyone_else
+    }
 }

@@ -1,30 +1,42 @@
 // The list of departments, which admins keep. Nothing here looks at a reply, so nothing that an
 // admin is told can depend on who has named one.
-import calls
+import calls { Seen }
 import unicode
 import server/backend { Staff }
 import ../share/questions { everyone_else, rather_not_say }
 import ./state { DepartmentName, State }
 
-pub data Department { key number: Int, name: Text, is_open: Bool }
+pub data Department { key number: Int, name: Text, is_open: Bool, times_renamed: Int }
+
+// What a rename begins from. It has a count in place of the name, which may have been changed back.
+pub data Naming { number: Int, times_renamed: Int }
 
 export query list(_: Staff, db: State) -> List<Department> { all(db) }
 
 export mutation add(_: Staff, edit db: State, name: Text) {
-  trimmed = DepartmentName.of(unicode.trim(name))
-    else fail calls.invalid("Enter a name of 1 to 40 characters.", field: "name")
-  wanted = unicode.name_key(trimmed)
-  if wanted == unicode.name_key(everyone_else) or wanted == unicode.name_key(rather_not_say) {
-    fail calls.invalid("The app uses that name itself. Choose another.", field: "name")
-  }
-
-  if all(db).any(other => unicode.name_key(other.name) == wanted) {
-    fail calls.invalid("There's already a department with that name.", field: "name")
-  }
-
+  checked = free_name(db, name)
   db.departments.insert(db.departments.size() + 1, state.Department {
-    name: trimmed,
+    name: checked,
     is_open: true,
+  })
+}
+
+// Batches that have been released keep the name that it had then.
+export mutation rename(_: Staff, edit db: State, seen: Seen<Naming>, name: Text) {
+  number = seen.value.number
+  saved = db.departments.get(number) else fail calls.not_found("There's no such department.")
+  seen.check_unchanged(
+    Naming { number, times_renamed: saved.times_renamed },
+    message: "Someone else has renamed it, and it's now “{saved.name}”.",
+  )
+
+  checked = free_name(db, name, own_number: number)
+  if checked == saved.name { return }
+  db.departments.put(number, state.Department {
+    ..saved,
+    name: checked,
+    times_renamed: saved.times_renamed + 1,
+    added_as: saved.first_name(),
   })
 }
 
@@ -36,13 +48,35 @@ export mutation set_open(_: Staff, edit db: State, number: Int, is_open: Bool) {
 
 // Gives them in the order that they were added.
 pub fn all(db: State) -> List<Department> {
-  db.departments.all()
-    .to_list()
-    .map(((number, saved)) => Department { number, name: saved.name, is_open: saved.is_open })
+  db.departments.all().to_list().map(((number, saved)) => Department {
+    number,
+    name: saved.name,
+    is_open: saved.is_open,
+    times_renamed: saved.times_renamed,
+  })
 }
 
 pub fn is_any_open(db: State) -> Bool {
   claim result == any number: Int { db.departments.row(number)?.is_open == true }
 
   db.departments.all().to_map().any((_, saved) => saved.is_open)
+}
+
+// Returns the name trimmed, and fails unless it's one that no other department has.
+fn free_name(db: State, name: Str, own_number: Int? = none) -> DepartmentName {
+  trimmed = DepartmentName.of(unicode.trim(name))
+    else fail calls.invalid("Enter a name of 1 to 40 characters.", field: "name")
+  wanted = unicode.name_key(trimmed)
+  if wanted == unicode.name_key(everyone_else) or wanted == unicode.name_key(rather_not_say) {
+    fail calls.invalid("The app uses that name itself. Choose another.", field: "name")
+  }
+
+  is_taken = db.departments.all()
+    .to_map()
+    .any((number, other) => number != own_number and unicode.name_key(other.name) == wanted)
+  if is_taken {
+    fail calls.invalid("There's already a department with that name.", field: "name")
+  }
+
+  trimmed
 }

@@ -19,6 +19,15 @@ pub fn add_departments(names: [Str] = ["Sales", "Engineering", "Legal"]) -> scen
   admin
 }
 
+pub fn naming_shown(admin: scenarios.TestClient, number: Int) -> Seen<Naming> {
+  listed = admin.send(Server.departments.list())
+  Seen.of(Naming { number, times_renamed: listed[number - 1].times_renamed })
+}
+
+pub fn rename_to(admin: scenarios.TestClient, number: Int, name: Str) {
+  admin.send(Server.departments.rename(naming_shown(admin, number), name))
+}
+
 test "a name is trimmed, and has 1 to 40 characters" {
   play(() => {
     admin = add_departments([" X\u{a0}", "  {"é".repeat(40)}  "])

@@ -11,7 +11,7 @@ with scenarios
 
 fn without_a_pick() -> Reply { Reply { ..reply_of(), department: none } }
 
-fn offered_to(author: TestClient) -> List<Text> {
+pub fn offered_to(author: TestClient) -> List<Text> {
   author.send(Server.replies.mine()).departments.map(it => it.name)
 }
 

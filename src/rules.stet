@@ -34,8 +34,10 @@ pub State is saved_state.Stored {
     )
     proved require kept_list
 
-    kept_departments =
-      tx.keeps_rule("a department is never renamed or removed", departments_stay(before, after))
+    kept_departments = tx.keeps_rule(
+      "a department is never removed, nor its first name",
+      departments_stay(before, after),
+    )
     proved require kept_departments
 
     kept_distinct =
@@ -238,10 +240,10 @@ fn settings_are_unchanged(before: State, after: State) -> Bool {
   after.minimum == before.minimum and after.time_zone == before.time_zone
 }
 
-// Replies and batches refer to them by number.
+// Replies and batches refer to them by number, and an older batch shows their first names.
 fn departments_stay(before: State, after: State) -> Bool {
   after.departments.all_changes(before.departments, (_, old_row, new_row) => {
-    old_row is none or new_row?.name == old_row?.name
+    old_row is none or new_row?.first_name() == old_row?.first_name()
   })
 }
 

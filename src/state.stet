@@ -26,7 +26,14 @@ pub type Minimum = Int where 3 <= it <= 50, "Choose a number from 3 to 50."
 
 pub type DepartmentName = Text where 1 <= it.char_count() <= 40
 
-pub data Department { name: DepartmentName, is_open: Bool }
+pub data Department {
+  name: DepartmentName,
+  is_open: Bool,
+  times_renamed: Int = 0,
+  added_as: DepartmentName? = none,  // This is none until it's renamed.
+}
+
+pub fn Department.first_name(self) -> DepartmentName { @added_as else @name }
 
 // The department is none for someone who'd rather not say, or who wasn't asked.
 pub data Answers { reasons: Reasons, would_return: WouldReturn, department: Int? = none }
@@ -54,8 +61,9 @@ pub EnvelopeIndexes is store.Indexes<Text, Envelope> {
   }
 }
 
-// The department is none for "Everyone else".
-pub data Part { department: Int?, totals: Totals }
+// The department is none for "Everyone else". The name is the department's at the release, and
+// is none in a batch from before they could be renamed, when each still had its first name.
+pub data Part { department: Int?, totals: Totals, name: DepartmentName? = none }
 
 // A batch from before there were departments has no saved parts, and is all "Everyone else".
 pub data Batch { released_on: Date, totals: Totals, parts: List<Part> = [] }

@@ -63,7 +63,7 @@ test "only an admin can set someone else's name, or change the settings" {
   expect broken_by(other, db => { db.time_zone = "Asia/Tokyo" }).contains("settings")
 }
 
-test "only an admin can add or close a department, and nobody can rename or remove one" {
+test "only an admin can add or close a department, and nobody can remove one" {
   sales = Department { name: "Sales", is_open: true }
   var listed = sample_state()
   listed.departments.put(1, sales)
@@ -72,11 +72,30 @@ test "only an admin can add or close a department, and nobody can rename or remo
   expect broken_by("admin", listed, db => db.departments.put(number, closed)) == ""
   expect broken_by(each("officer", "ann"), listed, db => db.departments.put(number, closed))
     .contains("only an admin")
-  expect broken_by("admin", listed, db => db.departments.remove(1)).contains("or removed")
-  expect broken_by("admin", listed, db => db.departments.put(1, Department {
-    ..sales,
-    name: "Legal",
-  })).contains("never renamed")
+  expect broken_by("admin", listed, db => db.departments.remove(1)).contains("never removed")
+}
+
+test "only an admin can rename a department, which keeps its first name and takes no other's" {
+  var listed = sample_state()
+  listed.departments.put(
+    1,
+    each(
+      Department { name: "Slaes", is_open: true },
+      Department { name: "Retail", is_open: true, added_as: "Slaes" },
+    ),
+  )
+  listed.departments.put(2, Department { name: "Legal", is_open: false })
+  sales = Department { name: "Sales", is_open: true, added_as: "Slaes" }
+  expect broken_by("admin", listed, db => db.departments.put(1, sales)) == ""
+  expect broken_by(each("officer", "ann"), listed, db => db.departments.put(1, sales))
+    .contains("only an admin")
+  for (renamed, rule) in [
+    (Department { ..sales, added_as: none }, "first name"),
+    (Department { ..sales, added_as: "Retail" }, "first name"),
+    (Department { ..sales, name: "LEGAL" }, "same name"),
+  ] {
+    expect broken_by("admin", listed, db => db.departments.put(1, renamed)).contains(rule)
+  }
 }
 
 test "no change gives two departments one name, in any case, open or closed" {

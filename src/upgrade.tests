@@ -1,4 +1,5 @@
-// Starts the server on a store that was saved with the types from before there were departments.
+// Starts the server on stores that were saved with earlier types, first those from before there
+// were departments.
 import test_tabs { css }
 import time { Date }
 import server/private_rows { Private }
@@ -8,8 +9,9 @@ import server/scenarios
 import server/store
 import ../share/questions { Reason, Reasons, WouldReturn }
 import ../share/totals { Totals }
+import ./account { signed_in }
 import ./batches { release_next }
-import ./departments { add_departments, sales }
+import ./departments { add_departments, rename_to, sales }
 import ./main
 import ./parts { parts_seen, several }
 import ./people { leaver, officer }
@@ -41,15 +43,18 @@ fn old_totals() -> Totals {
   }
 }
 
-// Five replies are in batch 1, and five are waiting.
-fn add_old_rows(edit db: OldState) {
-  sealed = Envelope {
+fn old_envelope() -> Envelope {
+  Envelope {
     earliest_date: march(1),
     time_zone: "UTC",
     opens_at: march(1).start_of_day(),
     promised_minimum: 5,
   }
+}
 
+// Five replies are in batch 1, and five are waiting.
+fn add_old_rows(edit db: OldState) {
+  sealed = old_envelope()
   db.batches.put(1, OldBatch { released_on: march(1), totals: old_totals() })
   for i in 0..5 {
     db.envelopes.put("gone{i}", Envelope { ..sealed, batch: 1 })
@@ -88,5 +93,56 @@ test "an old batch is all everyone else, and so are old replies" with scenarios,
       "Sales,2,2027-03-01,5,5,0,0,0,0,0,0,0,0,0,0,0,5,0,0",
       "Everyone else,2,2027-03-01,5,0,0,0,0,0,0,0,0,5,0,0,0,0,0,5",
     ]
+  })
+}
+
+// ## From before a department could be renamed
+
+data FixedDepartment { name: Text, is_open: Bool }
+data NamelessPart { department: Int?, totals: Totals }
+data SplitBatch { released_on: Date, totals: Totals, parts: List<NamelessPart> }
+
+type SplitState {
+  envelopes: store.Table<Text, Envelope> = store.Table(),
+  batches: store.Table<Int, SplitBatch> = store.Table(),
+  departments: store.Table<Int, FixedDepartment> = store.Table(),
+}
+
+SplitState is store.Tables
+
+SplitState is saved_state.Stored {
+  fn rules(_before: SplitState, _after: SplitState, edit _tx: saved_state.Tx) {}
+}
+
+const split_database = saved_state.Database<SplitState>.new()
+
+// Five replies in Slaes are in batch 1.
+fn add_split_rows(edit db: SplitState) {
+  db.departments.put(sales, FixedDepartment { name: "Slaes", is_open: true })
+  parts: List<NamelessPart> = [NamelessPart { department: sales, totals: old_totals() }]
+  db.batches.put(1, SplitBatch { released_on: march(1), totals: old_totals(), parts })
+  for i in 0..5 {
+    db.envelopes.put("gone{i}", Envelope { ..old_envelope(), batch: 1 })
+  }
+}
+
+fn save_split_store() {
+  with saved_state.Store = split_database.open(saved_state.Options {}) {
+    split_database.change(rules.no_caller(), (db, _) => add_split_rows(edit db))
+  }
+}
+
+fn main_on_split_rows() -> u8 {
+  save_split_store() catch _ { panic("the old rows couldn't be saved") }
+  main.main()
+}
+
+test "a part that was saved without a name keeps the one that it was shown with" with scenarios {
+  scenarios.run(main_on_split_rows, settings: main.scene_settings(), () => {
+    (admin, olga) = (signed_in("admin"), officer("olga"))
+    expect parts_seen(olga) == ["Slaes 5"]
+    for name in ["Retail", "Sales"] { rename_to(admin, sales, name) }
+    _ = (several(5, "a", reply_of(department: sales)), release_next(olga))
+    expect parts_seen(olga) == ["Slaes 5", "Sales 5"]
   })
 }
