@@ -15,10 +15,13 @@ import ./split { Member }
 import ./state { Answers, Envelope, State }
 import ./tally
 
-// The department is none for "Everyone else".
+// The department is none for "Everyone else". The name is the one that it had at the release.
 pub data Part { department: Int?, name: Text, totals: Totals }
 
 pub data Batch { key number: Int, released_on: Date, totals: Totals, parts: List<Part> }
+
+// A department that has been one of a batch's parts, under its present name.
+pub data Followed { key number: Int, name: Text }
 
 pub data NextBatch {
   number: Int,
@@ -52,6 +55,20 @@ export query released(user: User, db: State) -> List<Batch> {
     totals: saved.totals,
     parts: named_parts(db, saved),
   })
+}
+
+// Gives them in the order added. Naming any other would say who may be in "Everyone else".
+export query followed(user: User, db: State) -> List<Followed> {
+  access.permit(user, :see_totals)
+  var numbers = Set<Int?>()
+  for batch in db.batches.all().values() {
+    for part in batch.parts { numbers.add(part.department) }
+  }
+
+  db.departments.all()
+    .to_list()
+    .filter(((number, _)) => numbers.has(number))
+    .map(((number, saved)) => Followed { number, name: saved.name })
 }
 
 export query next(user: User, db: State, now: Now) -> NextBatch {

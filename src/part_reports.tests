@@ -2,8 +2,9 @@
 // hand.
 import test_tabs { BrowserTab, css }
 import server/scenarios
+import ./account { signed_in }
 import ./batches { release_next }
-import ./departments { add_departments, engineering, legal, sales }
+import ./departments { add_departments, engineering, legal, rename_to, sales }
 import ./main { play }
 import ./parts { mixed_batch, several }
 import ./people { officer }
@@ -88,6 +89,33 @@ test "a department is charted across the batches, and isn't zero where it wasn't
     tab.reload()
     expect headline(tab, "manager")
       == ["100% in batch 4", "Up 55 points from 45%", "10 of 16 in all (63%)"]
+  })
+}
+
+test "a renamed department is followed as one, under its present name" {
+  set_time_limit(2m)
+  play(() => {
+    (olga, admin) = (three_split_batches(), signed_in("admin"))
+    tab = olga.open_tab("/by-department")
+    expect tab.count(css(".other-name")) == 0
+    for (number, name) in [(sales, "Retail"), (engineering, "Sales"), (legal, "Compliance")] {
+      rename_to(admin, number, name)
+    }
+
+    _ = (several(5, "i", reply_of([:manager], department: sales)), release_next(olga))
+    rename_to(admin, sales, "Shops")
+    scenarios.wait(5s)
+    expect tab.texts(css("option")) == ["Shops", "Sales"]
+    expect tab.texts(css(".other-name"))
+      == ["It was called “Sales” in batches 1, 3.", "It was called “Retail” in batch 4."]
+    expect headline(tab, "manager")
+      == ["100% in batch 4", "Up 55 points from 45%", "10 of 16 in all (63%)"]
+
+    tab.type("Department", "Sales")
+    expect tab.texts(css(".other-name")) == ["It was called “Engineering” in batches 1, 2."]
+    expect headline(tab, "manager")
+      == ["0% in batch 2", "Down 100 points from 100%", "5 of 10 in all (50%)"]
+    expect not olga.post_call(Server.batches.followed()).contains("Compliance")
   })
 }
 

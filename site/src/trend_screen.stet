@@ -2,7 +2,7 @@
 // parts, and is never sent the admins' list.
 import icons { Icon }
 import ../../share/totals { Totals }
-import ../../src/batches { Batch }
+import ../../src/batches { Batch, Followed }
 import ./bars { Answer, AnswerCards, Bar, NoBar }
 import ./charts { Change }
 import ./figures { percent }
@@ -10,13 +10,8 @@ import ./layout { Shell }
 
 view TrendScreen(edit department: Int? = none) at "/by-department" in Shell {
   live released = await Server.batches.released()
-  live names = department_names(@released)
-  live numbers = @names.keys().sorted()
-  live picked = if @department is some(asked) and @names.has(asked) {
-    @department
-  } else {
-    @numbers.first()
-  }
+  live followed = await Server.batches.followed()
+  live picked = @followed.first_where(it => it.number == @department) else @followed.first()
 
   <title>"By department"</title>
   <main class="flow">
@@ -24,11 +19,12 @@ view TrendScreen(edit department: Int? = none) at "/by-department" in Shell {
     if @picked is some(picked) {
       <label>
         "Department"
-        <select aria-label="Department" value={picked} on.change={@department = value}>
-          for number in @numbers { <option value={number}>{@names[number]}</option> }
+        <select aria-label="Department" value={picked.number} on.change={@department = value}>
+          for choice in @followed { <option value={choice.number}>{choice.name}</option> }
         </select>
       </label>
-      <Trend department={picked} released={@released}/>
+      <OtherNames department={picked} released={@released}/>
+      <Trend department={picked.number} released={@released}/>
     } else {
       <div class="empty">
         <Icon name={icons.network}/>
@@ -40,12 +36,21 @@ view TrendScreen(edit department: Int? = none) at "/by-department" in Shell {
   </main>
 }
 
-fn department_names(released: [Batch]) -> Map<Int, Text> {
-  var names = Map<Int, Text>()
+// Tells the officer what to look for in the reports from before a rename.
+view OtherNames(department: Followed, released: [Batch]) {
+  for name, numbers in other_names(department, released) {
+    <p class="muted other-name">
+      "It was called “{name}” in {if numbers.size == 1 { "batch" } else { "batches" }} {numbers.join(", ")}."
+    </p>
+  }
+}
+
+// Gives the numbers of the batches that have each name.
+fn other_names(department: Followed, released: [Batch]) -> Map<Text, List<Text>> {
+  var names = Map<Text, List<Text>>()
   for batch in released {
-    for part in batch.parts {
-      if part.department is some(number) { names[number] = part.name }
-    }
+    part = batch.parts.first_where(it => it.department == department.number) else continue
+    if part.name != department.name { names.get_or_insert(part.name, []).push("{batch.number}") }
   }
 
   names
