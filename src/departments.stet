@@ -3,6 +3,7 @@
 import calls { Seen }
 import unicode
 import server/backend { Staff }
+import ../share/messages { renamed_elsewhere }
 import ../share/questions { everyone_else, rather_not_say }
 import ./state { DepartmentName, State }
 
@@ -27,7 +28,7 @@ export mutation rename(_: Staff, edit db: State, seen: Seen<Naming>, name: Text)
   saved = db.departments.get(number) else fail calls.not_found("There's no such department.")
   seen.check_unchanged(
     Naming { number, times_renamed: saved.times_renamed },
-    message: "Someone else has renamed it, and it's now “{saved.name}”.",
+    message: renamed_elsewhere(saved.name),
   )
 
   checked = free_name(db, name, own_number: number)

@@ -91,8 +91,8 @@ test "an admin adds departments, closes one and reopens it" with test_tabs {
     expect tab.is_visible("There's already a department with that name.")
     tab.click("Close Sales")
     expect tab.is_visible("Sales has been closed.")
-    expect tab.texts(css("tbody tr")) == ["Sales Closed Reopen", "Legal Open Close"]
+    expect tab.texts(css("tbody tr")) == ["Sales Closed Rename Reopen", "Legal Open Rename Close"]
     tab.click("Reopen Sales")
-    expect tab.texts(css("tbody tr")) == ["Sales Open Close", "Legal Open Close"]
+    expect tab.texts(css("tbody tr")) == ["Sales Open Rename Close", "Legal Open Rename Close"]
   })
 }

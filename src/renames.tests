@@ -1,7 +1,7 @@
 // Renaming a department. The minimum is five.
 import calls { Seen }
-import test_tabs { css }
-import server/scenarios { TestClient, anonymous, kill, start }
+import test_tabs { BrowserTab, css }
+import server/scenarios { TestClient, anonymous, kill, start, wait }
 import ./batches { release_next, replied }
 import ./departments { Naming, add_departments, engineering, legal, naming_shown, rename_to, sales }
 import ./main { play }
@@ -14,9 +14,9 @@ import ./account { signed_in }
 
 with scenarios
 
-pub fn with_a_typo() -> TestClient { add_departments(["Slaes", "Engineering", "Legal"]) }
+fn with_a_typo() -> TestClient { add_departments(["Slaes", "Engineering", "Legal"]) }
 
-pub fn names_listed(admin: TestClient) -> List<Text> {
+fn names_listed(admin: TestClient) -> List<Text> {
   admin.send(Server.departments.list()).map(it => it.name)
 }
 
@@ -183,5 +183,106 @@ test "only an admin can rename, and only a department that exists" {
     }
 
     expect admin.send(Server.departments.list()) == before
+  })
+}
+
+// ## Through the page
+
+fn save_name(tab: BrowserTab, name: Str) {
+  tab.type("Name", name)
+  tab.click("Save")
+}
+
+fn beside_the_field(tab: BrowserTab) -> List<Text> { tab.texts(css("dialog label + .field-error")) }
+
+test "a refusal is shown beside the field, which keeps what was typed" with test_tabs {
+  play(() => {
+    admin = with_a_typo()
+    admin.send(Server.departments.set_open(legal, false))
+    tab = admin.open_tab("/departments")
+    expect tab.is_visible("It can be renamed or closed later, but not removed.")
+    tab.click("Rename Engineering")
+    for (name, why) in [
+      (Text(" legal "), "already a department"),
+      ("everyone else", "app uses"),
+      ("RATHER NOT SAY", "app uses"),
+      ("", "1 to 40"),
+      ("  ", "1 to 40"),
+      ("x".repeat(41), "1 to 40"),
+    ] {
+      save_name(tab, name)
+      expect beside_the_field(tab) is [shown] and shown.contains(why)
+      expect tab.value("Name") == name
+    }
+
+    tab.click("Cancel")
+    var present = "Engineering"
+    for name in [Text("Engineering"), "ENGINEERING", "é".repeat(40)] {
+      tab.click("Rename {present}")
+      expect tab.value("Name") == present
+      save_name(tab, name)
+      expect tab.count(css("dialog form")) == 0
+      expect tab.texts(css("tbody tr"))
+        == ["Slaes Open Rename Close", "{name} Open Rename Close", "Legal Closed Rename Reopen"]
+      present = name
+    }
+
+    tab.click("Rename Legal")
+    save_name(tab, "Compliance")
+    expect tab.texts(css("tbody tr")).last() == "Compliance Closed Rename Reopen"
+  })
+}
+
+test "the second of two admins is shown the present name, and tries again" with test_tabs {
+  set_time_limit(2m)
+  play(() => {
+    (admin, (bea, _)) = (with_a_typo(), invited("bea", :admin))
+    (first, second) = (admin.open_tab("/departments"), bea.open_tab("/departments"))
+    for tab in [first, second] { tab.click("Rename Slaes") }
+
+    // Her page may not have heard yet, or may have heard long ago.
+    (types_early, pause) = each((true, 0s), (false, 0s), (true, 5s), (false, 5s), (false, 11m))
+    if types_early { second.type("Name", "Retail") }
+    save_name(first, "Sales")
+    wait(pause)
+    if not types_early { second.type("Name", "Retail") }
+    second.click("Save")
+    wait(5s)
+    expect beside_the_field(second) is [shown] and shown.contains("now “Sales”")
+    expect second.value("Name") == "Retail" and names_listed(admin)[0] == "Sales"
+
+    second.click("Save")
+    expect second.count(css("dialog form")) == 0 and names_listed(admin)[0] == "Retail"
+  })
+}
+
+test "a rename that's overtaken on its way is refused, and can be saved again" with test_tabs {
+  play(() => {
+    admin = with_a_typo()
+    tab = invited("bea", :admin).0.open_tab("/departments")
+    tab.click("Rename Slaes")
+    tab.set_network(:late_request(5s))
+    save_name(tab, "Retail")
+    rename_to(admin, sales, "Sales")
+    wait(20s)
+    tab.set_network(:ok)
+    expect beside_the_field(tab) is [shown] and shown.contains("now “Sales”")
+    tab.click("Save")
+    expect names_listed(admin)[0] == "Retail"
+  })
+}
+
+test "neither a lost reply nor a close meanwhile makes a rename fail" with test_tabs {
+  play(() => {
+    admin = with_a_typo()
+    tab = admin.open_tab("/departments")
+    tab.click("Rename Slaes")
+    admin.send(Server.departments.set_open(sales, false))
+    wait(5s)
+    tab.set_network(:lost_reply(1))
+    save_name(tab, "Sales")
+    wait(1m)
+    expect tab.count(css("dialog form")) == 0
+    expect tab.texts(css("tbody tr"))[0] == "Sales Closed Rename Reopen"
   })
 }

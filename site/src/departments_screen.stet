@@ -1,10 +1,11 @@
-// Where an admin adds, closes and reopens departments.
+// Where an admin adds, renames, closes and reopens departments.
 import fields
 import icons { Icon }
 import extra/data_table
 import widgets/toasts
 import ../../src/departments { Department }
 import ./layout { Field, Shell }
+import ./rename_dialog { RenameDialog }
 
 pub data DepartmentRow { department: Department, status: Text }
 
@@ -12,6 +13,7 @@ pub DepartmentRow is fields.Fields
 
 view DepartmentsScreen() at "/departments" in Shell {
   live listed = await Server.departments.list()
+  var renaming: Int? = none
 
   <title>"Departments"</title>
   <main class="flow narrow">
@@ -29,14 +31,17 @@ view DepartmentsScreen() at "/departments" in Shell {
       }
     >
       <Field label="New department" name="name" required autocomplete="off"/>
-      <small class="muted">"It can be closed later, but not renamed or removed."</small>
+      <small class="muted">"It can be renamed or closed later, but not removed."</small>
       <footer><button class="primary"><Icon name={icons.plus}/>"Add"</button></footer>
     </form>
-    <DepartmentTable listed={@listed}/>
+    <DepartmentTable listed={@listed} on.rename={@renaming = value}/>
   </main>
+  if @listed.first_where(it => it.number == @renaming) is some(department) {
+    <RenameDialog key={department.number} department={department} on.close={@renaming = none}/>
+  }
 }
 
-view DepartmentTable(listed: [Department]) {
+view DepartmentTable(listed: [Department], on.rename: Int) {
   live rows = listed.map(department => DepartmentRow {
     department,
     status: if department.is_open { "Open" } else { "Closed" },
@@ -45,15 +50,25 @@ view DepartmentTable(listed: [Department]) {
   live columns = [
     data_table.column("department.name", "Name"),
     data_table.column("status", "Status"),
-    data_table.actions_column("Actions", width: 100),
+    data_table.actions_column("Actions", width: 190),
   ]
   live table = data_table.table(@rows, row => "{row.department.number}", @columns)
 
   <data_table.Table table={@table} label="Departments" empty="There are no departments yet.">
     view cell(row, field) {
       match field {
+        "department.name" => <span class="name">{row.department.name}</span>
         "status" => <span class="status" class.success={row.department.is_open}>{row.status}</span>
-        "actions" => <CloseOrReopen department={row.department}/>
+        "actions" => <div class="row">
+          <button
+            class="small"
+            aria-label="Rename {row.department.name}"
+            on.click={on.rename(row.department.number)}
+          >
+            "Rename"
+          </button>
+          <CloseOrReopen department={row.department}/>
+        </div>
         else => "{@table.cell_text(row, field)}"
       }
     }

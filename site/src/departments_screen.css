@@ -1,0 +1,2 @@
+.row { flex-wrap: nowrap }
+.name { white-space: normal; overflow-wrap: anywhere }
