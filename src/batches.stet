@@ -59,12 +59,15 @@ export query released(user: User, db: State) -> List<Batch> {
 
 // Gives them in the order added. Naming any other would say who may be in "Everyone else".
 export query followed(user: User, db: State) -> List<Followed> {
-  access.permit(user, :see_totals)
-  var numbers = Set<Int?>()
-  for batch in db.batches.all().values() {
-    for part in batch.parts { numbers.add(part.department) }
+  claim succeeds == (user.role == Role.officer.rank())
+  claim if succeeds {
+    every shown in result {
+      has_been_a_part(db, shown.number) and db.departments.row(shown.number)?.name == shown.name
+    }
   }
 
+  access.permit(user, :see_totals)
+  numbers = Set.of(places_shown(db))
   db.departments.all()
     .to_list()
     .filter(((number, _)) => numbers.has(number))
@@ -107,6 +110,10 @@ export mutation release(user: User, edit db: State, edit tx: Tx, seen: Seen<Next
     db.batches.row(result)?.released_on == company_time.today(old db, old tx.now)
   }
 
+  claim if succeeds {
+    db.batches.row(result) is some(saved) and have_present_names(saved.parts, old db)
+  }
+
   access.permit(user, :release)
   if db.batches.has(seen.value.number) {
     fail calls.invalid("Batch {seen.value.number} has already been released.")
@@ -125,6 +132,21 @@ export mutation release(user: User, edit db: State, edit tx: Tx, seen: Seen<Next
   include(edit db, authors, batch.number, company_time.today(db, tx.now))
   proof readiness.none_is_left_to_join(authors, old db, db, tx.now)
   batch.number
+}
+
+// Gives the department of every part of every batch.
+fn places_shown(db: State) -> List<Int?> {
+  claim every place in result { has_been_a_part(db, place) }
+
+  var places = List<Int?>()
+  for (number, batch) in db.batches.all().to_list() {
+    invariant every place in places { has_been_a_part(db, place) }
+
+    prove db.batches.row(number) is some(saved) and identical(saved, batch)
+    places.append(batch.parts.map(it => it.department))
+  }
+
+  places
 }
 
 fn named_parts(db: State, saved: state.Batch) -> List<Part> {
@@ -231,6 +253,7 @@ pub fn include(edit db: State, authors: [Text], number: Int, today: Date) {
       recount.are_large_enough(saved.parts, old db, authors)
     }
 
+  claim db.batches.row(number) is some(saved) and have_present_names(saved.parts, old db)
   claim if (old db).is_valid() { recount.agrees_in_any_order(old db, db, number) }
 
   totals = totals_of(db, authors)
@@ -263,6 +286,7 @@ pub fn include(edit db: State, authors: [Text], number: Int, today: Date) {
 
 fn parts_of(db: State, authors: [Text]) -> List<state.Part> {
   claim recount.parts_count_each(result, db, authors)
+  claim have_present_names(result, db)
   claim if readiness.are_enough(authors, 0, db) { recount.are_large_enough(result, db, authors) }
 
   shown = choose_parts(db, authors)
@@ -313,6 +337,7 @@ fn choose_parts(db: State, authors: [Text]) -> List<Int?> {
 
 fn count_part(db: State, authors: [Text], shown: [Int?], department: Int?) -> state.Part {
   claim result.department == department
+  claim if department is some(number) { result.name == db.departments.row(number)?.name }
   claim recount.counts_each(result.totals, db, recount.placed_in(db, authors, shown, department))
 
   counted =
@@ -349,6 +374,18 @@ fn unseal(db: State, author: Str) -> Answers {
 }
 
 // ## What the claims mean
+
+spec fn have_present_names(parts: [state.Part], db: State) -> Bool {
+  every part in parts {
+    if part.department is some(number) { part.name == db.departments.row(number)?.name }
+  }
+}
+
+spec fn has_been_a_part(db: State, department: Int?) -> Bool {
+  any number: Int {
+    db.batches.row(number) is some(batch) and batch.parts.any(it => it.department == department)
+  }
+}
 
 spec fn are_parts_of(shown: [Part], saved: state.Batch, db: State) -> Bool {
   if saved.parts.is_empty() {

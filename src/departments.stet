@@ -24,6 +24,24 @@ export mutation add(_: Staff, edit db: State, name: Text) {
 
 // Batches that have been released keep the name that it had then.
 export mutation rename(_: Staff, edit db: State, seen: Seen<Naming>, name: Text) {
+  spec was = (old db).departments.row(seen.value.number)
+  claim succeeds
+    == (was?.times_renamed == seen.value.times_renamed
+      and may_be_named(old db, seen.value.number, unicode.trim(name)))
+  claim db.departments.differs_only_at((old db).departments, seen.value.number)
+    and identical(db, State { ..old db, departments: db.departments })
+  claim if succeeds {
+    was is some(earlier)
+      and db.departments.row(seen.value.number) is some(later)
+      and later.name == unicode.trim(name)
+      and later.is_open == earlier.is_open
+      and if later.name == earlier.name {
+        later == earlier
+      } else {
+        later.times_renamed > earlier.times_renamed
+      }
+  }
+
   number = seen.value.number
   saved = db.departments.get(number) else fail calls.not_found("There's no such department.")
   seen.check_unchanged(
@@ -80,4 +98,17 @@ fn free_name(db: State, name: Str, own_number: Int? = none) -> DepartmentName {
   }
 
   trimmed
+}
+
+// ## What the claims mean
+
+spec fn may_be_named(db: State, number: Int, name: Str) -> Bool {
+  1 <= name.char_count() <= 40
+    and unicode.name_key(name) != unicode.name_key(everyone_else)
+    and unicode.name_key(name) != unicode.name_key(rather_not_say)
+    and every other: Int {
+      if other != number and db.departments.row(other) is some(saved) {
+        unicode.name_key(saved.name) != unicode.name_key(name)
+      }
+    }
 }

@@ -4,7 +4,7 @@ import error { Error }
 import server/backend { Now, Staff, Tx, User }
 import server/private_rows { Private }
 import ./batches { NextBatch }
-import ./departments { Department }
+import ./departments { Department, Naming }
 import ./readiness
 import ./replies { Reply, Terms }
 import ./state { Answers, State }
@@ -136,7 +136,7 @@ pub fn own_call_tells_no_more(
   proof_only(if look_alike { identical(told_here, told_there) })
 }
 
-pub type AdminCall = list | add(Text) | set_open(Int, Bool)
+pub type AdminCall = list | add(Text) | rename(Seen<Naming>, Text) | set_open(Int, Bool)
 
 // What an admin is told about departments, even by a refusal, depends only on their list.
 pub fn list_tells_no_more(
@@ -153,10 +153,27 @@ pub fn list_tells_no_more(
   proof_only(if look_alike { identical(told_here, told_there) })
 }
 
+// The released batches read just the same after a rename, so they don't even tell of one.
+pub fn rename_changes_no_batch(
+  edit db: State,
+  admin: Staff,
+  seen: Seen<Naming>,
+  name: Text,
+  user: User,
+) -> ProofOnly<Bool> fails nothing {
+  claim result
+
+  before = outcome(() => batches.released(user, db))
+  departments.rename(admin, edit db, seen, name) catch _ { return proof_only(true) }
+  after = outcome(() => batches.released(user, db))
+  proof_only(identical(before, after))
+}
+
 fn list_after(edit db: State, admin: Staff, call: AdminCall) -> List<Department> {
   match call {
     :list => {}
     :add(name) => departments.add(admin, edit db, name)
+    :rename(seen, name) => departments.rename(admin, edit db, seen, name)
     :set_open(number, is_open) => departments.set_open(admin, edit db, number, is_open)
   }
 
@@ -193,6 +210,7 @@ data AllShown {
   own_reply: Outcome<replies.Standing>,
   next: Outcome<NextBatch>,
   released: Outcome<List<batches.Batch>>,
+  followed: Outcome<List<batches.Followed>>,
 }
 
 fn all_shown(db: State, user: User, now: Now) -> AllShown {
@@ -200,6 +218,7 @@ fn all_shown(db: State, user: User, now: Now) -> AllShown {
     own_reply: outcome(() => replies.mine(user, db, now)),
     next: outcome(() => batches.next(user, db, now)),
     released: outcome(() => batches.released(user, db)),
+    followed: outcome(() => batches.followed(user, db)),
   }
 }
 

@@ -15,7 +15,9 @@ pub view RenameDialog(department: Department, on.close) {
     <form
       data-never-store=""
       on.submit={
-        await Server.departments.rename(@decision.seen, form) catch e { fail explained(e, department.name) }
+        await Server.departments.rename(@decision.seen, form) catch e {
+          fail explained(e, department.name)
+        }
         toasts.show("The name has been saved.", kind: :success)
         on.close()
       }
