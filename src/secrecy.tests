@@ -6,7 +6,7 @@ import server/two_worlds
 import ./account { signed_in }
 import ./batches { release_next, replied, shown }
 import ./company { configure }
-import ./departments { add_departments, legal, sales }
+import ./departments { add_departments, legal, rename_to, sales }
 import ./main { play }
 import ./people { invited, leaver, officer }
 import ./replies { change_reply, reply_of, send_reply, terms_shown }
@@ -58,7 +58,7 @@ test "an officer who has enough replies learns nothing of them without releasing
   )
 }
 
-test "nobody else can tell which department a waiting reply names, even by closing it" {
+test "nobody else can tell which department a waiting reply names, even by renaming or closing it" {
   set_time_limit(5m)
   two_worlds.run(
     play,
@@ -73,6 +73,7 @@ test "nobody else can tell which department a waiting reply names, even by closi
         () => ann.post_call(Server.replies.send(terms, reply_of(department: legal))),
       )
 
+      rename_to(admin, legal, "Compliance")
       admin.send(Server.departments.set_open(legal, false))
       expect change_reply(
         others[0],

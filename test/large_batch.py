@@ -1,5 +1,5 @@
 #!/usr/bin/env python3
-"""Splits a batch at the largest minimum on the built server, and reads it back after a kill."""
+"""Splits a batch at the largest minimum on the built server, and reads it back after a rename and a kill."""
 import http.cookiejar
 import json
 import os
@@ -11,6 +11,7 @@ from concurrent.futures import ThreadPoolExecutor
 
 MINIMUM = 50
 DEPARTMENTS = ["é" * 40, "ü" * 40]
+NEW_NAME = "😀" * 40
 PASSWORD = "a-long-test-password"
 SETTINGS = {"ADMIN_EMAIL": "admin@example.com", "ADMIN_PASSWORD": PASSWORD, "SMTP": "log"}
 
@@ -85,11 +86,13 @@ try:
     parts = [(part["name"], part["totals"]["replies"]) for part in released[0]["parts"]]
     assert parts == [(DEPARTMENTS[0], MINIMUM), ("Everyone else", MINIMUM + 1)], parts
 
+    admin.call("departments/rename", seen={"number": 1, "times_renamed": 0}, name=NEW_NAME)
     server.kill()
     server.wait()
     server = start()
     logged("listening on", 1)
     assert officer.call("batches/released") == released
+    assert officer.call("batches/followed") == [{"number": 1, "name": NEW_NAME}]
     assert officer.call("batches/next")["ready"] == 0
 finally:
     server.kill()
