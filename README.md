@@ -3,8 +3,8 @@
 An exit questionnaire that holds each leaver's answers until enough others can be released with them.
 
 - **A leaver** chooses their reasons, says whether they'd return, may name their department, and picks the earliest date for their answers to be used. They can change or withdraw their reply until it's in a batch.
-- **A personnel officer** sees how many replies are ready, releases as many as are enough for what each was promised, and sees each batch's totals charted beside earlier ones, or as a spreadsheet. Each batch is also split into parts by department, as far as leaves no small group, and a department can be followed across batches.
-- **An admin** invites both, sets the minimum batch size and the time zone, and keeps the list of departments. Admins see no replies or totals, and can demote or disable each other.
+- **A personnel officer** sees how many replies are ready, releases as many as are enough for what each was promised, and sees each batch's totals charted beside earlier ones, or as a spreadsheet. Each batch is also split into parts by department, as far as leaves no small group, and a department can be followed across batches, even if it's renamed. A released batch keeps the names that it had.
+- **An admin** invites both, sets the minimum batch size and the time zone, and adds, renames and closes departments. Admins see no replies or totals, and can demote or disable each other.
 
 NOTES.md has the rules and the owner's decisions.
 
@@ -21,7 +21,7 @@ Start reading at src/state.stet and src/rules.stet, which have the data and how 
 
 ## What's proved, and what's tested
 Proved for every change that the server can make, including any that's added later (src/rules.stet). Each is also checked as the change is saved.
-- Only an officer can release a batch. Only an admin can change the settings or the departments, mark someone as disabled, or set someone else's name. A department is never renamed or removed.
+- Only an officer can release a batch. Only an admin can change the settings or the departments, mark someone as disabled, or set someone else's name. A department is never removed, and is never given a name that another has, ignoring case.
 - A batch has at least the minimum number of replies, and at least as many as each of their authors was promised. That promise is the minimum when the reply was sent, and stays the same if the reply is changed.
 - No reply goes into a batch before its date begins, in the time zone that the company had when it was sent. Nor is a batch dated before any of its replies.
 - A batch takes as many ready replies as the promises allow: none that it leaves could have joined it, alone or with others. A waiting reply is ready once its date has come, unless an earlier release disabled its author, when no batch takes it.
@@ -35,21 +35,24 @@ Proved for every change that the server can make, including any that's added lat
 Proved of today's queries and mutations. A new one needs its own claims.
 - A leaver's reply or change is accepted if their screen is up to date, the date hasn't passed, and they pick an open department, "Rather not say" or the one that the reply already has. No other department is accepted, and a new reply can go without a pick just when none is open. Its answers and date are saved as given, under the terms that were shown, and are read back the same, with those terms. A reply that was sent without a pick is read back as "Rather not say".
 - A leaver who is signed in can always withdraw a reply that isn't in a batch.
-- An officer, and nobody else, is given the true number of ready replies, how many would go, the size that would take them all, the fewest more that would make a batch possible, and each batch's saved totals, date and parts, under their departments' names.
+- An officer, and nobody else, is given the true number of ready replies, how many would go, the size that would take them all, the fewest more that would make a batch possible, and each batch's saved totals, date and parts. A part is saved with its department's name at the release, and is given under that. One from before renaming was possible has the name that its department was added with.
+- A rename succeeds just when the department exists, hasn't been renamed since the admin began, and the trimmed name has 1 to 40 characters and is neither another department's nor one of the app's own. It changes only that department's name, and saving the same name changes nothing. The released batches read just the same afterward.
+- The departments that an officer can follow have each been a part, and have their present names. That none is missing is only tested.
 - An officer's release succeeds just when their screen is up to date, and some group of ready replies is enough for the minimum and for its own promises. The batch takes every such group, has the size that was shown, and gets that day's date at the company.
 - No admin can disable a leaver. No other code can disable anyone, remove an account that's in use, or replace its password or address for an admin (src/main.stet).
 
-Proved of the three queries about replies, which give your own reply, the next batch and the released ones (src/secrecy.stet):
+Proved of the four queries about replies, which give your own reply, the next batch, the released ones and the departments to follow (src/secrecy.stet):
 - They tell nobody else what a waiting reply says, which department it names, or that there is one before its date.
 - They don't tell which of two leavers sent a waiting reply, unless an earlier release disabled just one of the two.
 - The answers to sending, changing, withdrawing and releasing tell nothing more about other people's replies, even when they're refusals.
-- What an admin is told on listing, adding, closing or reopening departments depends only on that list.
+- What an admin is told on listing, adding, renaming, closing or reopening departments depends only on that list.
 
 Where the proofs stop:
 - They're about calls that end with an answer or a refusal. They don't rule out a panic, which saves nothing, and they say nothing of how long a call takes.
 - The compiler keeps other code from reading answers, and from trying a release on a copy of the state (src/main.stet). It wouldn't stop a new mutation in src/batches.stet from doing the second, or a new query from listing who has replied.
 - They trust Stet's store and sign-in, and the server's clock.
 - They take the start of a day, and today's date, from Stet's time zones, which is only tested. A reply's moment is fixed when it's saved, so it doesn't follow a country that later changes its clocks.
+- They take trimming, and what counts as the same name, from Stet's Unicode tables.
 - Rows that another release saved are only checked at a start: for answers that are missing or left over, and for batches' numbers and sizes.
 
 Checked on every change, but not proved: a second count of the replies in each batch, against its size.
@@ -57,12 +60,12 @@ Checked on every change, but not proved: a second count of the replies in each b
 Only tested:
 - Which departments become parts, and their order. The proofs would allow a release that showed fewer, so the split is compared with a plain version on generated batches.
 - That a batch's parts don't depend on a reply that stays behind.
-- The rules for departments' names, and which departments a leaver is offered.
-- That a store from before there were departments still opens. That was also checked by hand, with the earlier build.
+- The other rules for a new department's name, the order of the list, and which departments a leaver is offered.
+- That a store from before there were departments, or from before they could be renamed, still opens. Each was also checked by hand, with the earlier build.
 - That the other routes give no reply away, and that nothing tells who is in a released batch, apart from what its parts suggest (below).
 - That a sign-in ends after an hour, however it's used, and that a page that's left open is then cleared, even offline or in a hidden tab. That the hour covers an earlier release's sign-ins was checked by hand.
 - Invitations, roles and passwords, and that only admins can see people and settings.
-- Races between a release and each call that could change it, lost replies and crashes.
+- Races between a release and each call that could change it, races for a department's name, lost replies and crashes.
 - Everything on the page, including the charts' percentages.
 
 ## What it doesn't protect against
@@ -73,6 +76,7 @@ Only tested:
 - **An officer who watches the count** sees when a reply becomes ready, and may guess whose it is from who is leaving then. After the minimum is lowered, the numbers that would go and stay, the number missing and the size that would take them all also show that some ready replies were sent before that, which may point to one person.
 - **Totals can tell on people** if everyone in a batch agrees, or if the rest reveal their own answers.
 - **A department's totals can tell on people just as a batch's can, and personnel knows who left it.** If five left Sales and its part has five, the officer can guess that they all replied. They can also guess who is in "Everyone else". Nothing checks that a leaver names their real department.
+- **An admin can give a department a name that means something else,** and the replies that are waiting in it are then released under that name. Refusing would tell the admin that there are some.
 
 ## Parts of the page
 The tables, dialogs, menus, toasts, tooltips, icons and time zone picker are Stet's. It has no part for charts, so those are drawn in site/src/charts.stet and site/src/bars.stet. The reasons are checkboxes and not a `MultiSelect`, so that a leaver sees them all with their hints. A department is picked by radio buttons or a plain select, and not a `combobox`, since the list is short and "Rather not say" should be in sight. The navigation has links and not `tabs`, since each screen has an address.
@@ -80,7 +84,7 @@ The tables, dialogs, menus, toasts, tooltips, icons and time zone picker are Ste
 ## Putting it online
 Stet's pages are experimental, and `stet doc KNOWN.pages` lists their known bugs.
 
-A release from before departments won't start on the data once one has been added or another batch released, so back up before upgrading. A leaver whose page was opened before the upgrade may have to reload it to send or change a reply.
+A release from before departments won't start on the data once one has been added or another batch released, so back up before upgrading. A leaver whose page was opened before that upgrade may have to reload it to send or change a reply. Likewise, a release from before renaming won't start once a department has been renamed, or has been a part of a new batch.
 
 For a hosting service, run `stet release --verify --target x86_64-linux-gnu` and then `stet deploy docker`, which adds a Dockerfile and out/backup. Ship everything in out/, and give it these settings. `stet doc DEPLOY BACKUPS` has the rest.
 - HOST=0.0.0.0 serves other machines, and PORT is 8080 by default. HOSTS lists the names that people call it by, separated by commas, such as notes.example.com or a router's nas.lan or nas.fritz.box. The server refuses any other, apart from an address or a local name such as localhost.
