@@ -20,60 +20,69 @@ Choose admins who are outside personnel and manage no leavers. An admin is trust
 Start reading at src/state.stet and src/rules.stet, which have the data and how it may change. src/replies.stet is for leavers, src/batches.stet is for officers, src/selection.stet picks a batch's replies, src/split.stet picks its parts, and site/src/ is the page. src/recount.stet and src/readiness.stet say what the right totals and counts are.
 
 ## What's proved, and what's tested
+A reply is *waiting* until it's in a batch, and *ready* once its date has come. Its *promise* is the minimum batch size when it was sent. A batch's *parts* are the departments that are shown separately, and "Everyone else".
+
 Proved for every change that the server can make, including any that's added later (src/rules.stet). Each is also checked as the change is saved.
-- Only an officer can release a batch. Only an admin can change the settings or the departments, mark someone as disabled, or set someone else's name. A department is never removed, and is never given a name that another has, ignoring case.
-- A batch has at least the minimum number of replies, and at least as many as each of their authors was promised. That promise is the minimum when the reply was sent, and stays the same if the reply is changed.
+- Only an officer can release a batch. Only an admin can change the settings or the departments, mark someone as disabled, or set someone else's name.
+- Nobody else can send, change or withdraw your reply, and no officer or admin can send one of their own.
+- A batch has at least the minimum number of replies, and at least as many as each was promised. Changing a reply doesn't change its promise.
 - No reply goes into a batch before its date begins, in the time zone that the company had when it was sent. Nor is a batch dated before any of its replies.
-- A batch takes as many ready replies as the promises allow: none that it leaves could have joined it, alone or with others. A waiting reply is ready once its date has come, unless an earlier release disabled its author, when no batch takes it.
+- A batch takes as many ready replies as the promises allow: none that it leaves could have joined it, alone or with others.
 - A batch's totals count each of its replies once, and no others.
 - Each of those replies is counted in exactly one part: its own department's if that's shown, and otherwise "Everyone else". The parts add up to the batch's totals, so subtracting some leaves only other whole parts.
 - Every part, including "Everyone else", has at least the minimum at its release, and at least as many replies as anyone in it was promised.
 - A reply that's in a batch never moves to another, and a batch and its parts never change.
-- Nobody else can send, change or withdraw your reply, and no officer or admin can send one of their own.
-- A waiting reply has its answers, of which its department is one. A reply that's withdrawn or released leaves none in the app's table.
+- A reply's answers, including its department, are kept while it waits. They're deleted from the app's table when it's withdrawn or released.
+- A department is never removed, and is never given a name that another has, ignoring case. Two names can still look the same (see "Where the proofs stop").
 
-Proved of today's queries and mutations. A new one needs its own claims.
-- A leaver's reply or change is accepted if their screen is up to date, the date hasn't passed, and they pick an open department, "Rather not say" or the one that the reply already has. No other department is accepted, and a new reply can go without a pick just when none is open. Its answers and date are saved as given, under the terms that were shown, and are read back the same, with those terms. A reply that was sent without a pick is read back as "Rather not say".
+Proved of the calls that the server has today. A new one needs its own claims.
+- A leaver's reply or change is accepted if their screen is up to date, the date hasn't passed, and their department is allowed.
+- They can pick only an open department, "Rather not say" or the one that their reply already has. A new reply needs no pick just when none is open, and is then read back as "Rather not say".
+- A reply's answers and date are saved as given, with the minimum and time zone that were shown, and its author reads back the same.
 - A leaver who is signed in can always withdraw a reply that isn't in a batch.
-- An officer, and nobody else, is given the true number of ready replies, how many would go, the size that would take them all, the fewest more that would make a batch possible, and each batch's saved totals, date and parts. A part is saved with its department's name at the release, and is given under that. One from before renaming was possible has the name that its department was added with.
-- A rename succeeds just when the department exists, hasn't been renamed since the admin began, and the trimmed name has 1 to 40 characters and is neither another department's nor one of the app's own. It changes only that department's name, and saving the same name changes nothing. The released batches read just the same afterward.
+- Only an officer is given the counts, and they're right: how many replies are ready, how many would go, the size that would take them all, and how many more a batch needs.
+- An officer's release succeeds just when the counts that they saw are still right, and some group of ready replies meets the minimum and its own promises. The batch has the size that was shown, and that day's date at the company.
+- Only an officer is given the batches, each with its saved totals, date and parts. A part has the name that its department had at the release.
 - The departments that an officer can follow have each been a part, and have their present names. That none is missing is only tested.
-- An officer's release succeeds just when their screen is up to date, and some group of ready replies is enough for the minimum and for its own promises. The batch takes every such group, has the size that was shown, and gets that day's date at the company.
-- No admin can disable a leaver. No other code can disable anyone, remove an account that's in use, or replace its password or address for an admin (src/main.stet).
+- A rename succeeds just when the department exists, nobody has renamed it meanwhile, and the trimmed name has 1 to 40 characters and isn't another department's, "Everyone else" or "Rather not say". That "meanwhile" starts when the dialog opens is only tested.
+- A rename changes only that department's name, and saving the same name changes nothing. The released batches read just the same afterward.
+- No admin can disable a leaver. Nothing else in the app disables anyone, removes an account that's in use, or lets an admin replace its password or address (src/main.stet).
 
-Proved of the four queries about replies, which give your own reply, the next batch, the released ones and the departments to follow (src/secrecy.stet):
+Proved to stay secret (src/secrecy.stet). The first two cover the four queries about replies: your own reply, the next batch's counts, the released batches and the departments to follow.
 - They tell nobody else what a waiting reply says, which department it names, or that there is one before its date.
-- They don't tell which of two leavers sent a waiting reply, unless an earlier release disabled just one of the two.
-- The answers to sending, changing, withdrawing and releasing tell nothing more about other people's replies, even when they're refusals.
+- They look the same to everyone else whichever of two leavers sends a reply, if it's sent at the same moment and for the same date. The moment and the date do show in the officer's count, and can give its author away (below).
+- Sending, changing, withdrawing and releasing tell the caller nothing more about other people's replies, even by a refusal.
 - What an admin is told on listing, adding, renaming, closing or reopening departments depends only on that list.
 
 Where the proofs stop:
-- They're about calls that end with an answer or a refusal. They don't rule out a panic, which saves nothing, and they say nothing of how long a call takes.
+- They're about calls that succeed or are refused. They don't rule out a panic, which saves nothing, and they say nothing of how long a call takes.
 - The compiler keeps other code from reading answers, and from trying a release on a copy of the state (src/main.stet). It wouldn't stop a new mutation in src/batches.stet from doing the second, or a new query from listing who has replied.
 - They trust Stet's store and sign-in, and the server's clock.
-- They take the start of a day, and today's date, from Stet's time zones, which is only tested. A reply's moment is fixed when it's saved, so it doesn't follow a country that later changes its clocks.
-- They take trimming, and what counts as the same name, from Stet's Unicode tables.
-- Rows that another release saved are only checked at a start: for answers that are missing or left over, and for batches' numbers and sizes.
+- They take the start of a day, and today's date, from Stet's time zones, which is only tested. The moment when a reply's date begins is fixed as it's saved, so it doesn't follow a country that later changes its clocks.
+- They take trimming, and what counts as the same name, from Stet's Unicode tables. Names count as different if one has a doubled space or an invisible character, though they look the same on the page. So do "Satış" and "SATIŞ", since Turkish capitals aren't matched.
+- An earlier version of the app could disable a leaver. While they stay disabled, their reply isn't ready and no batch takes it, so the counts could show whose it is.
+- Data that another version saved is only checked when the server starts: for answers that are missing or left over, and for batches' numbers and sizes.
 
 Checked on every change, but not proved: a second count of the replies in each batch, against its size.
 
 Only tested:
 - Which departments become parts, and their order. The proofs would allow a release that showed fewer, so the split is compared with a plain version on generated batches.
 - That a batch's parts don't depend on a reply that stays behind.
-- The other rules for a new department's name, the order of the list, and which departments a leaver is offered.
-- That a store from before there were departments, or from before they could be renamed, still opens. Each was also checked by hand, with the earlier build.
+- That the minimum and the time zone are saved as an admin chose them. The proofs go by the saved ones.
+- Adding, closing and reopening a department, including the other rules for a new name. Also the order of the list, and the departments and names that a leaver is offered.
+- That data from before there were departments, or from before they could be renamed, still opens. Each was also checked by hand, with the earlier version.
 - That the other routes give no reply away, and that nothing tells who is in a released batch, apart from what its parts suggest (below).
-- That a sign-in ends after an hour, however it's used, and that a page that's left open is then cleared, even offline or in a hidden tab. That the hour covers an earlier release's sign-ins was checked by hand.
+- That a sign-in ends after an hour, however it's used, and that a page that's left open is then cleared, even offline or in a hidden tab. That the hour covers an earlier version's sign-ins was checked by hand.
 - Invitations, roles and passwords, and that only admins can see people and settings.
-- Races between a release and each call that could change it, races for a department's name, lost replies and crashes.
-- Everything on the page, including the charts' percentages.
+- Races between a release and each call that could change it, races for a department's name, dropped connections and crashes.
+- Everything on the page, including the charts' percentages and the spreadsheets.
 
 ## What it doesn't protect against
 - **Whoever runs the server** can read replies in its files, which aren't encrypted, and its log says which accounts replied. Deleted answers stay in those files for a day or two, and in backups. So the officer shouldn't run it.
 - **Whoever can read a leaver's mail** can reset their password. Invite leavers at a private address.
-- **Whoever has a device that a leaver left signed in** can read and change their reply until an hour after they signed in. Leavers are told of that, and advised to sign out. The hour is no help if the browser has saved their password. A page that has been open since a release without the hour only hides its screen, and only once it reaches the server.
+- **Whoever has a device that a leaver left signed in** can read and change their reply until an hour after they signed in. Leavers are told of that, and advised to sign out. The hour is no help if the browser has saved their password. A page that has been open since a version without the hour only hides its screen, and only once it reaches the server.
 - **An admin who works with an officer,** or invites themselves as one, can learn what a leaver said, by filling the rest of a batch with made-up leavers and subtracting their answers. Leavers are warned of this.
-- **An officer who watches the count** sees when a reply becomes ready, and may guess whose it is from who is leaving then. After the minimum is lowered, the numbers that would go and stay, the number missing and the size that would take them all also show that some ready replies were sent before that, which may point to one person.
+- **An officer who watches the count** sees when a reply becomes ready, or a ready one is withdrawn, and may guess whose it is from who is leaving then. After the minimum is lowered, the numbers that would go and stay, the number missing and the size that would take them all also show that some ready replies were sent before that, which may point to one person.
 - **Totals can tell on people** if everyone in a batch agrees, or if the rest reveal their own answers.
 - **A department's totals can tell on people just as a batch's can, and personnel knows who left it.** If five left Sales and its part has five, the officer can guess that they all replied. They can also guess who is in "Everyone else". Nothing checks that a leaver names their real department.
 - **An admin can give a department a name that means something else,** and the replies that are waiting in it are then released under that name. Refusing would tell the admin that there are some.
@@ -84,7 +93,7 @@ The tables, dialogs, menus, toasts, tooltips, icons and time zone picker are Ste
 ## Putting it online
 Stet's pages are experimental, and `stet doc KNOWN.pages` lists their known bugs.
 
-A release from before departments won't start on the data once one has been added or another batch released, so back up before upgrading. A leaver whose page was opened before that upgrade may have to reload it to send or change a reply. Likewise, a release from before renaming won't start once a department has been renamed, or has been a part of a new batch.
+A version from before departments won't start on the data once one has been added or another batch released, so back up before upgrading. A leaver whose page was opened before that upgrade may have to reload it to send or change a reply. Likewise, a version from before renaming won't start once a department has been renamed, or has been a part of a new batch.
 
 For a hosting service, run `stet release --verify --target x86_64-linux-gnu` and then `stet deploy docker`, which adds a Dockerfile and out/backup. Ship everything in out/, and give it these settings. `stet doc DEPLOY BACKUPS` has the rest.
 - HOST=0.0.0.0 serves other machines, and PORT is 8080 by default. HOSTS lists the names that people call it by, separated by commas, such as notes.example.com or a router's nas.lan or nas.fritz.box. The server refuses any other, apart from an address or a local name such as localhost.
