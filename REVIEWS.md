@@ -29,3 +29,40 @@ README.md or NOTES.md names each of these, so I don't count them as bugs. I saw 
 6. **Ignoring case doesn't cover Turkish.** `Satış` and `SATIŞ` are both accepted, since the comparison follows Unicode's default rules.
 
 Also, a store file that was cut in half still starts, without its later changes, and only the log says so. That's the store's way of recovering from a crash, and a reason to use `out/backup` as README.md says.
+
+## 2027-01-08, a second review, at c4cd5e3
+Three bugs, each of which leaves a leaver's answers on their laptop. The first happens in ordinary use, and the other two are minor. I found no wrong total or lost reply, and I didn't try the first review's bug again.
+
+### What I tried
+- **A laptop that's handed back:** Chromium's files after a reply, a change and a sign-out. Also ten pages left for a real 66 minutes, among them ones that were offline, frozen, half loaded, or had a change of password.
+- **Mail, through a relay on this machine:** odd addresses, five forms of SITE_URL, a relay that refuses, defers or hangs, and kills. With 29 invitations deferred at a kill, all arrived within six minutes, and a canceled one didn't.
+- **Earlier versions:** data made by the builds of 5dbb4f3 and 077dc1d, with batches, waiting replies, invitations and a disabled leaver. It opened with its batches unchanged, also after renames. Going back was refused, as README.md says.
+- **Scenes:** a full disk and then a power cut, and the server's clock jumping ahead and back. The copy of a changed reply that the server keeps for repeats left its files within two days of a withdrawal or a release, even on an idle server.
+- **The page:** typed and impossible dates, far time zones, terms that change under an open form, Back after signing out, narrow screens, and odd names in the charts and the spreadsheet. Stepping through eight batches and eight departments matched fresh pages.
+- **Strangers:** a page on the same site couldn't frame the app, read a reply or withdraw one. Another person's idempotency key gave nothing away. An officer's and an admin's open pages heard nothing as a reply was sent for a later date.
+
+I didn't try other browsers, a relay with TLS or a login, or `out/backup`, which this copy of Stet can't write.
+
+### Bugs
+**1. A leaver's answers stay in the browser's files after they sign out.**
+- **Input:** in Chromium 156 with an ordinary profile, not a private one, a leaver picks "My manager", "Team and culture", "No" and a department, a second or two apart, and then a date. They seal the reply, sign out and quit the browser. Someone with the laptop then reads `Default/Sessions/Session_*` in the profile.
+- **Right answer:** nothing of the answers is there. Nobody else sees them (NOTES.md, rule 1), and the app expects the laptop to go back to personnel. Leavers are told that signing out protects them, and README.md's only warning about the device ends with the hour.
+- **What it did:** the file has every checkbox and radio button as `on` or `off`, in the form's order, as UTF-16 text after `[department department ]`. From that alone I read back the exact reasons, department and "would return" of three leavers out of three, with no password. They were still there after the browser had been started and closed once more, and gone after a second time.
+- A change to a reply is kept in the same way, and so is a form that was never sent. The page's own storage had no answers.
+
+**2. A page that loses its connection as it loads still shows the answers after the hour.** (Minor.)
+- **Input:** a leaver who has replied opens /reply, with its scripts not in the browser's cache. The connection drops after the HTML has come and before the scripts have, and the laptop stays offline.
+- **Right answer:** within five minutes of the hour's end it shows nothing of the reply (rule 14), "even offline" (README.md).
+- **What it did:** 66 minutes after the sign-in it still showed the leaver's name, "Your reply is sealed", "My manager" and "No", over "This page did not load fully". The account menu, which has "Sign out", was grayed out. It cleared once it was back online.
+
+**3. So does an offline page whose device's clock is set back.** (Minor.)
+- **Input:** a leaver leaves their sealed reply open and goes offline, and the clock is then put back an hour, as when a wrong one is corrected. I did that by shifting the page's `Date.now`, and not the machine's clock.
+- **Right answer:** as in bug 2. An hour has passed, whatever the clock says.
+- **What it did:** it still showed the answers at 66 minutes, when an offline page beside it had cleared.
+
+### Gaps for the owner to decide
+1. **Restoring a backup can undo a withdrawal, and show the officer that one reply.** I copied a stopped server's data while six replies waited. One leaver withdrew, and the other five were released as batch 1. With the copy put back, all six were ready, and went out as a different batch 1. Its totals less the first's were the withdrawn reply: "My manager", "Team and culture" and "No". README.md advises backups, and says only that deleted answers stay in them. Should releases wait after a restore, until leavers have been told?
+2. **Enabling a leaver whom an earlier version disabled points to their reply.** They couldn't sign in to withdraw. The officer's count went from 5 to 6 as they were enabled, and the reply was released at once. README.md and NOTES.md name this.
+3. **An invitation that the relay refuses looks like any other.** It succeeds, and the person stays "Invited". Only the log says that a mail was given up, and not whose. So a leaver with a mistyped address is never asked.
+
+Also, in a high-contrast (forced colors) mode the reasons' columns aren't drawn, so earlier batches can't be seen beside the latest.
