@@ -3,10 +3,11 @@
 import re
 import time
 from concurrent.futures import ThreadPoolExecutor
+from functools import partial
 from pathlib import Path
 
 from support.chromium import Chromium, skip_without_chromium
-from support.server import Server, invited, signed_in
+from support.server import Server, invited, send_reply, signed_in
 
 DEPARTMENTS = ["Sales", "Engineering", "Legal"]
 PICKS = ["My manager", "Team and culture", "No", "Engineering", "Today"]
@@ -88,6 +89,37 @@ def quits_without_sealing(name):
     assert not traces(name), traces(name)
 
 
+def uses_every_field(name, has_replied):
+    """Goes by what's on the screen, so it covers a question that's added later too.
+
+    Chromium saves a page as it's left, as well as now and then, so this leaves it in each way.
+    """
+    if has_replied:
+        send_reply(signed_in(name))
+    with Chromium(name) as browser:
+        browser.sign_in(name)
+        for leave in [follow_a_link, Chromium.reload, sign_out]:
+            if has_replied:
+                browser.click("Change my reply")
+            browser.wait_for("Why are you leaving?")
+            fields = 'document.querySelectorAll("input, select, textarea")'
+            for i in range(browser.run(f"{fields}.length")):
+                browser.run(f"{fields}[{i}].focus()")
+                for key in [" ", "ArrowUp"]:
+                    browser.press(key)
+            assert browser.run('document.querySelectorAll(":checked").length') > 10
+            browser.click("In a month")
+            leave(browser)
+    assert not traces(name), traces(name)
+
+
+def follow_a_link(browser):
+    browser.click("Account menu")
+    browser.click("Change password")
+    browser.wait_for("Your account")
+    browser.click("Exit Answers")
+
+
 def ticks_an_ordinary_box(name):
     """This fails if Chromium comes to save fields in a way that `traces` can't see."""
     with Chromium(name) as browser:
@@ -105,7 +137,13 @@ with Server():
     admin = signed_in("admin")
     for department in DEPARTMENTS:
         admin.call("departments/add", name=department)
-    visits = {"ann": seals_and_changes, "bo": quits_without_sealing, "cy": ticks_an_ordinary_box}
+    visits = {
+        "ann": seals_and_changes,
+        "bo": quits_without_sealing,
+        "cy": ticks_an_ordinary_box,
+        "di": partial(uses_every_field, has_replied=False),
+        "ed": partial(uses_every_field, has_replied=True),
+    }
     for name in visits:
         invited(admin, name)
     with ThreadPoolExecutor(3) as pool:

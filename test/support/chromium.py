@@ -92,6 +92,11 @@ class Chromium:
     def visit(self, path):
         self.send("Page.navigate", url=URL + path)
 
+    def reload(self):
+        self.run("window.isOld = true")
+        self.send("Page.reload")
+        wait_until("the page is replaced", lambda: self.run("!window.isOld"))
+
     def text(self):
         return self.run("document.body?.innerText") or ""
 
@@ -112,6 +117,11 @@ class Chromium:
         point = wait_until(f"{label} can be clicked", lambda: self.run(find))
         for kind in ["mousePressed", "mouseReleased"]:
             self.send("Input.dispatchMouseEvent", type=kind, button="left", clickCount=1, **point)
+
+    def press(self, key):
+        code = {" ": 32, "ArrowUp": 38}[key]
+        for kind in ["rawKeyDown", "keyUp"]:
+            self.send("Input.dispatchKeyEvent", type=kind, key=key, windowsVirtualKeyCode=code)
 
     def type(self, label, text):
         self.click(label)
