@@ -37,6 +37,7 @@ The owner has settled these:
 18. Nothing says which departments are in "Everyone else".
 19. Only an admin can rename a department.
 20. No two departments on the list ever have the same name, ignoring case.
+21. Nothing that I pick, including my date, is in my browser's saved files, whether or not I send it or sign out.
 
 ## Other rules
 - Nobody can join without an invitation. Admins see who has accepted theirs, and so know that the rest haven't replied.

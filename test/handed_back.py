@@ -125,8 +125,8 @@ def ticks_an_ordinary_box(name):
     with Chromium(name) as browser:
         browser.sign_in(name)
         browser.wait_for("Before you go")
-        box = "<form><input type=checkbox name=box aria-label=Box></form>"
-        browser.run(f"document.body.insertAdjacentHTML('beforeend', '{box}')")
+        browser.run("""document.body.appendChild(document.createElement("form")).append(Object.assign(
+            document.createElement("input"), { type: "checkbox", name: "box", ariaLabel: "Box" }))""")
         browser.click("Box")
         time.sleep(5)
     assert "[box ] #0" in [it for _, it in traces(name)], traces(name)

@@ -1,5 +1,6 @@
-// The questionnaire. Its forms say `data-never-store`, since a leaver may be on a company laptop
-// that they're about to hand back.
+// The questionnaire. A leaver may be on a company laptop that they're about to hand back. So its
+// forms say `data-never-store`, which keeps their fields out of the page's storage, and
+// `autocomplete="off"`, which keeps them out of the browser's own saved session.
 import calls
 import editing { Draft }
 import icons { Drawing, Icon }
@@ -16,6 +17,7 @@ pub view NewReplyForm(terms: Terms, today: Date, offered: [Department]) {
     edits={edit @draft}
     key={1}
     data-never-store=""
+    autocomplete="off"
     on.submit={await Server.replies.send(@agreed.seen, form)}
   >
     <Questions draft={edit @draft} today={today} offered={offered} unasked={none}/>
@@ -31,6 +33,7 @@ pub view ChangeReplyForm(reply: Reply, terms: Terms, today: Date, offered: [Depa
     edits={edit @draft}
     key={1}
     data-never-store=""
+    autocomplete="off"
     on.submit={
       await Server.replies.change(@agreed.seen, form)
       on.close()

@@ -30,6 +30,7 @@ class Chromium:
 
     def __enter__(self):
         flags = ["--headless", "--no-first-run", "--no-proxy-server", "--remote-debugging-pipe"]
+        flags += ["--disable-background-networking", "--disable-component-update"]
         if os.environ.get("STET_NO_BROWSER_SANDBOX"):
             flags.append("--no-sandbox")
 
