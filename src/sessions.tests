@@ -2,7 +2,7 @@
 import calls { Edit }
 import test_server { NetworkMode }
 import test_tabs { BrowserTab, css }
-import server/scenarios { TestClient, anonymous, checkpoint, kill, wait }
+import server/scenarios { TestClient, anonymous, checkpoint, kill, move_clock, wait }
 import ./account { mailed_code, sign_in_by_form, signed_in }
 import ./batches { release_next, replied, shown }
 import ./main { play }
@@ -194,15 +194,19 @@ fn all_held_by(tab: BrowserTab) -> (Text, Text, Int) {
   (tab.title(), tab.screen(), tab.count(css("main *")))
 }
 
+fn held_for_a_visitor() -> (Text, Text, Int) {
+  visitor = anonymous().open_tab("/reply")
+  held = all_held_by(visitor)
+  visitor.close()
+  held
+}
+
 test "whatever was left open, and wherever, it's a visitor's page soon after the hour"
     with test_tabs {
   set_time_limit(5m)
   (left, laptop) = (each(LeftOpen.all), each(Laptop.all))
   play(() => {
-    visitor = anonymous().open_tab("/reply")
-    for_anyone = all_held_by(visitor)
-    visitor.close()
-
+    for_anyone = held_for_a_visitor()
     tab = leave_open(left)
     walk_away(tab, laptop)
     expect all_held_by(tab) == for_anyone and tab.browser_messages().is_empty()
@@ -253,5 +257,42 @@ test "a leaver whose sign-in has ended can reset their password in that browser"
     for step in ["Set password", "Sign in with it"] { tab.click(step) }
     sign_in_by_form(tab, "ann", "another-password")
     expect tab.is_visible("My manager")
+  })
+}
+
+// ## A device's clock
+// `move_clock` sets the date without letting time pass. Forward, that's how a sleep looks too.
+
+fn left_offline(minutes_in: Int) -> BrowserTab {
+  ann = leaver("ann")
+  send_reply(ann, reply_of([:manager]))
+  wait(1m * minutes_in)
+  tab = ann.open_tab("/reply")
+  tab.set_network(:offline)
+  tab
+}
+
+test "an offline page clears after its hour, though the clock is put back" with test_tabs {
+  set_time_limit(5m)
+  play(() => {
+    for_anyone = held_for_a_visitor()
+    tab = left_offline(0)
+    wait(10m)
+    move_clock(-1h)
+    wait(40m)
+    expect tab.is_visible("My manager")
+    wait(16m)
+    expect all_held_by(tab) == for_anyone
+  })
+}
+
+test "an offline page clears as its laptop wakes from a long sleep" with test_tabs {
+  play(() => {
+    for_anyone = held_for_a_visitor()
+    tab = left_offline(0)
+    expect tab.is_visible("My manager")
+    move_clock(2h)
+    wait(2s)
+    expect all_held_by(tab) == for_anyone
   })
 }

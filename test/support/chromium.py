@@ -1,6 +1,6 @@
 """Drives a real Chromium with an ordinary profile, by its DevTools protocol.
 
-A scene's browser has no files of its own and no clock to set, and doesn't draw on the server.
+A scene's browser has no files of its own, and its server doesn't draw pages as the built one can.
 """
 import json
 import os
@@ -103,6 +103,12 @@ class Chromium:
 
     def wait_for(self, text):
         wait_until(f"the page shows {text}", lambda: text in self.text())
+
+    def pass_minutes(self, minutes):
+        """Runs the page's timers and both its clocks forward. They then stay stopped."""
+        self.send("Emulation.setVirtualTimePolicy", policy="advance", budget=minutes * 60_000)
+        while self.receive().get("method") != "Emulation.virtualTimeBudgetExpired":
+            pass
 
     def click(self, label):
         """Clicks with the mouse, since a browser treats a field differently once a person has."""
