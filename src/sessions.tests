@@ -296,3 +296,34 @@ test "an offline page clears as its laptop wakes from a long sleep" with test_ta
     expect all_held_by(tab) == for_anyone
   })
 }
+
+type Spell = awake | asleep | clock_put_back
+type Spells = List<(Spell, FewMinutes)> where 2 <= it.size <= 5
+type FewMinutes = Int where 2 <= it <= 9
+
+test "whatever an offline page's clock does, its hour ends once that or its running time says so" (
+  spells: Spells,
+) with test_tabs {
+  set_time_limit(5m)
+  play(() => {
+    tab = left_offline(55)
+    var by_clock = 55, by_running = 55, latest = 55
+    for (spell, minutes) in spells {
+      (on_the_clock, running) = match spell {
+        :awake => (minutes, minutes)
+        :asleep => (minutes, 0)
+        :clock_put_back => (-10 * minutes, 0)
+      }
+
+      move_clock(1m * (on_the_clock - running))
+      wait(1m * running + 2s)
+      by_clock += on_the_clock
+      by_running += running
+      latest = max(latest, max(by_clock, by_running))
+      if latest < 60 { expect tab.is_visible("My manager") }
+      if latest >= 65 {
+        expect tab.is_visible("Password") and not tab.is_visible("My manager")
+      }
+    }
+  })
+}
