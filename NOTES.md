@@ -30,7 +30,7 @@ The owner has settled these:
 11. My answers are kept as I gave them while my reply waits, and are deleted when it's withdrawn or released.
 12. Nobody is told that I replied, or that there's a reply before its date. The officer may still guess the first from the count, as README.md says.
 13. Nobody can fetch, change or withdraw my reply with a sign-in that's more than an hour old.
-14. Within five minutes of that hour's end, a page that I left open shows the sign-in screen, and nothing of my answers or of whether I replied.
+14. Within five minutes of that hour's end, a page that I left open shows the sign-in screen, and nothing of my answers or of whether I replied. The hour is over once either my device's clock or the time that the page has been running says so. A page whose scripts never came shows nothing of me at all.
 15. No totals that the officer can see, or get by subtracting some from others, cover fewer replies than the minimum at their release, or than anyone among them was promised.
 16. Each reply in a batch is counted in exactly one part, its own department's or "Everyone else". The parts add up to the batch's totals, and never change.
 17. While my reply waits, nobody else can learn which department it names. Nothing that an officer or an admin is shown or refused depends on that.

@@ -72,7 +72,7 @@ Only tested:
 - Adding, closing and reopening a department, including the other rules for a new name. Also the order of the list, and the departments and names that a leaver is offered.
 - That data from before there were departments, or from before they could be renamed, still opens. Each was also checked by hand, with the earlier version.
 - That the other routes give no reply away, and that nothing tells who is in a released batch, apart from what its parts suggest (below).
-- That a sign-in ends after an hour, however it's used, and that a page that's left open is then cleared, even offline or in a hidden tab. That the hour covers an earlier version's sign-ins was checked by hand.
+- That a sign-in ends after an hour, however it's used, and that a page that's left open is then cleared, even offline, in a hidden tab, after a sleep or with its clock put back. A page whose scripts never arrive shows nothing, since the server draws no screen. That the hour covers an earlier version's sign-ins was checked by hand.
 - That a browser's files keep nothing that a leaver picks, whether or not they seal it or sign out. test/handed_back.py searches a real profile. **Only Chromium 156 on Linux was checked,** and not Firefox, Safari or a phone's browser.
 - Invitations, roles and passwords, and that only admins can see people and settings.
 - Races between a release and each call that could change it, races for a department's name, dropped connections and crashes.
@@ -82,6 +82,7 @@ Only tested:
 - **Whoever runs the server** can read replies in its files, which aren't encrypted, and its log says which accounts replied. Deleted answers stay in those files for a day or two, and in backups. So the officer shouldn't run it.
 - **Whoever can read a leaver's mail** can reset their password. Invite leavers at a private address.
 - **Whoever has a device that a leaver left signed in** can read and change their reply until an hour after they signed in. Leavers are told of that, and advised to sign out. The hour is no help if the browser has saved their password. A page that has been open since a version without the hour only hides its screen, and only once it reaches the server.
+- **An offline page can't always tell that the hour is over.** It goes by the device's clock and by how long it has been running, which may leave out a sleep. If the clock is put back and the device also sleeps, the page stays until one of the two reaches the hour, or it reaches the server.
 - **A browser's files still show the visit:** its history, how far a page was scrolled, the address that signed in, and perhaps that a reply was sent. Picks that were made before the app kept them out stay in Chromium's files until it has been started twice more.
 - **An admin who works with an officer,** or invites themselves as one, can learn what a leaver said, by filling the rest of a batch with made-up leavers and subtracting their answers. Leavers are warned of this.
 - **An officer who watches the count** sees when a reply becomes ready, or a ready one is withdrawn, and may guess whose it is from who is leaving then. After the minimum is lowered, the numbers that would go and stay, the number missing and the size that would take them all also show that some ready replies were sent before that, which may point to one person.

@@ -9,11 +9,6 @@ from support.chromium import Chromium, skip_without_chromium
 from support.server import URL, Client, Server, invited, send_reply, signed_in
 
 
-def set_offline(browser, is_offline):
-    speed = {"latency": 0, "downloadThroughput": -1, "uploadThroughput": -1}
-    browser.send("Network.emulateNetworkConditions", offline=is_offline, **speed)
-
-
 def left_half_loaded(browser, name):
     """Returns what their page shows 66 minutes after it arrived without its scripts."""
     browser.sign_in(name)
@@ -22,7 +17,8 @@ def left_half_loaded(browser, name):
     browser.send("Network.setBlockedURLs", urls=["*.js"])
     browser.reload()
     time.sleep(1)
-    set_offline(browser, True)
+    speed = {"latency": 0, "downloadThroughput": -1, "uploadThroughput": -1}
+    browser.send("Network.emulateNetworkConditions", offline=True, **speed)
     browser.pass_minutes(66)
     return browser.run("document.title"), browser.text()
 
@@ -63,10 +59,8 @@ with Server():
         shown = left_half_loaded(browser, "ann")
         assert "My manager" not in shown[1] and shown == without_a_reply, (shown, without_a_reply)
 
-        # The server's hour hasn't passed, so this ends her sign-in for it.
-        browser.send("Network.clearBrowserCookies")
-        browser.send("Network.setBlockedURLs", urls=[])
-        set_offline(browser, False)
+    with Chromium("ann") as browser:
+        browser.send("Network.clearBrowserCookies")  # since the server's hour hasn't passed
         browser.sign_in("ann")
         browser.wait_for("Your reply is sealed")
         assert "My manager" in browser.text()

@@ -14,8 +14,9 @@ import ./settings_screen
 import ./trend_screen
 import ./welcome { Welcome }
 
-// The page's settings, which an ordinary app leaves as they are.
-const config = site.Config {}
+// Only the scripts can clear a page when its sign-in ends. So the server draws nothing, or a screen
+// whose scripts never came would stay for good.
+const config = site.Config { render: :in_browser }
 
 // This takes a screen's place if there's no such address, or if a query that the screen awaits is
 // refused.

@@ -2,18 +2,28 @@
 // from the server while it's offline or in a hidden tab.
 import notices
 
-var ends_at: Moment? = none  // by this device's clock, which may be wrong
+// The device's clock can be put back, and the page's running time may stop while a laptop sleeps.
+// So a sign-in is over once either says so.
+data Deadline { by_clock: Moment, by_running_time: MonotonicTime }
+
+fn Deadline.has_passed(self) -> Bool {
+  Clock.now() >= @by_clock or Clock.monotonic() >= @by_running_time
+}
+
+var deadline: Deadline? = none
 var has_run_out = false
 
 pub live has_ended = @has_run_out or Server.session_ended
 
-pub fn end_in(time: Duration) { @ends_at = Clock.now() + time }
+pub fn end_in(time: Duration) {
+  @deadline = Deadline { by_clock: Clock.now() + time, by_running_time: Clock.monotonic() + time }
+}
 
 // One long sleep wouldn't count the time for which a laptop's lid is shut.
 task watch_clock {
-  run while @ends_at is not none
+  run while @deadline is not none
 
-  while @ends_at is some(end) and Clock.now() < end { await sleep(1s) }
+  while @deadline is some(end) and not end.has_passed() { await sleep(1s) }
   @has_run_out = true
   Server.refresh()  // so that a hidden tab starts afresh too
 }
