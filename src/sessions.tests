@@ -297,6 +297,41 @@ test "an offline page clears as its laptop wakes from a long sleep" with test_ta
   })
 }
 
+// Forward shows a screen's last results again, including how long its sign-in had left then.
+test "going back and forward doesn't give an offline page more time" with test_tabs {
+  set_time_limit(5m)
+  play(() => {
+    ann = copy replied(["ann"], reply_of([:manager]))[0]
+    wait(50m)
+    tab = ann.open_tab("/forgot-password")
+    tab.click("Back")
+    tab.set_network(:offline)
+    for _ in 0..2 {
+      tab.back()
+      wait(4m)
+      tab.forward()
+      expect tab.is_visible("My manager")
+    }
+
+    wait(7m)
+    expect tab.is_visible("Password") and not tab.is_visible("My manager")
+  })
+}
+
+test "a page that's open as its password is changed stays for the new hour" with test_tabs {
+  set_time_limit(5m)
+  play(() => {
+    ann = copy replied(["ann"], reply_of([:manager]))[0]
+    wait(57m)
+    (tab, other) = (ann.open_tab("/reply"), ann.open_tab("/account"))
+    other.type("Current password", "a-password")
+    other.type("New password", "another-password")
+    other.click("Change password")
+    wait(8m)
+    expect tab.is_visible("My manager") and other.is_visible("Your account")
+  })
+}
+
 type Spell = awake | asleep | clock_put_back
 type Spells = List<(Spell, FewMinutes)> where 2 <= it.size <= 5
 type FewMinutes = Int where 2 <= it <= 9
