@@ -35,7 +35,7 @@ pub view Shell(children: view()) in Layout {
   task keep_time {
     restart on @minutes_left
 
-    session.end_in(1m * @minutes_left)
+    session.end_in(@minutes_left)
   }
 
   <div class="shell">

@@ -10,12 +10,17 @@ fn Deadline.has_passed(self) -> Bool {
   Clock.now() >= @by_clock or Clock.monotonic() >= @by_running_time
 }
 
+var minutes_heard: Int? = none
 var deadline: Deadline? = none
 var has_run_out = false
 
 pub live has_ended = @has_run_out or Server.session_ended
 
-pub fn end_in(time: Duration) {
+pub fn end_in(minutes: Int) {
+  // Back and Forward can bring the server's last answer again, which is older now.
+  if @minutes_heard == minutes { return }
+  @minutes_heard = minutes
+  time = 1m * minutes
   @deadline = Deadline { by_clock: Clock.now() + time, by_running_time: Clock.monotonic() + time }
 }
 
