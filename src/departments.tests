@@ -96,3 +96,39 @@ test "an admin adds departments, closes one and reopens it" with test_tabs {
     expect tab.texts(css("tbody tr")) == ["Sales Open Rename Close", "Legal Open Rename Close"]
   })
 }
+
+// ## Names that look alike
+
+test "a name that looks like another is refused beside its field, new or as a rename"
+    with test_tabs {
+  set_time_limit(2m)
+  play(() => {
+    admin = add_departments(["Sales", "Engineering", "Legal", "Customer Care"])
+    (adding, renaming) = (admin.open_tab("/departments"), admin.open_tab("/departments"))
+    renaming.click("Rename Legal")
+    for (name, why) in [
+      ("Customer  Care", "already a department"),
+      ("customer\u{a0}care", "already a department"),
+      ("customer\tcare", "already a department"),
+      ("Customer \u{200b} Care", "already a department"),
+      ("Sales\u{200b}", "already a department"),
+      ("S\u{ad}ales", "already a department"),
+      ("S\u{0}ales", "already a department"),
+      ("Everyone  else", "app uses"),
+      ("Rather\u{a0}not\u{a0}say", "app uses"),
+      ("\u{200b}", "1 to 40"),
+    ] {
+      for (tab, field, button) in [(adding, "New department", "Add"), (renaming, "Name", "Save")] {
+        tab.type(field, "")
+        tab.paste(field, name)
+        tab.click(button)
+        expect tab.texts(css("label + .field-error")) is [shown] and shown.contains(why)
+      }
+    }
+
+    for name in ["CustomerCare", "Re\u{200c}search"] { admin.send(Server.departments.add(name)) }
+    expect admin.send(Server.departments.add("Research")) fails e and e.message.contains("already")
+    expect admin.send(Server.departments.list()).map(it => it.name)
+      == ["Sales", "Engineering", "Legal", "Customer Care", "CustomerCare", "Re\u{200c}search"]
+  })
+}

@@ -15,8 +15,9 @@ import ./departments { add_departments, rename_to, sales }
 import ./main
 import ./parts { parts_seen, several }
 import ./people { leaver, officer }
-import ./replies { march, reply_of }
+import ./replies { march, progress, reply_of, send_reply }
 import ./state { Envelope }
+import ./tally
 
 data OldAnswers { reasons: Reasons, would_return: WouldReturn }
 data OldBatch { released_on: Date, totals: Totals }
@@ -144,5 +145,75 @@ test "a part that was saved without a name keeps the one that it was shown with"
     for name in ["Retail", "Sales"] { rename_to(admin, sales, name) }
     _ = (several(5, "a", reply_of(department: sales)), release_next(olga))
     expect parts_seen(olga) == ["Slaes 5", "Sales 5"]
+  })
+}
+
+// ## From before names that look alike were refused
+
+type LookalikeState {
+  envelopes: store.Table<Text, Envelope> = store.Table(),
+  batches: store.Table<Int, state.Batch> = store.Table(),
+  departments: store.Table<Int, state.Department> = store.Table(),
+}
+
+LookalikeState is store.Tables
+
+LookalikeState is saved_state.Stored {
+  fn rules(_before: LookalikeState, _after: LookalikeState, edit _tx: saved_state.Tx) {}
+}
+
+const lookalike_database = saved_state.Database<LookalikeState>.new()
+const lookalikes: List<Text> = ["Customer Care", "Customer  Care", "Everyone  else"]
+
+// Five replies in each are in batch 1.
+fn add_lookalike_rows(edit db: LookalikeState) {
+  var parts = List<state.Part>()
+  for i, name in lookalikes {
+    db.departments.put(i + 1, state.Department { name, is_open: true })
+    parts.push(state.Part { department: i + 1, totals: old_totals(), name })
+  }
+
+  totals = tally.add_up(List.filled(15, state.Answers { reasons: [:growth], would_return: :no }))
+  db.batches.put(1, state.Batch { released_on: march(1), totals, parts })
+  for i in 0..15 {
+    db.envelopes.put("gone{i}", Envelope { ..old_envelope(), batch: 1 })
+  }
+}
+
+fn save_lookalike_store() {
+  with saved_state.Store = lookalike_database.open(saved_state.Options {}) {
+    lookalike_database.change(rules.no_caller(), (db, _) => add_lookalike_rows(edit db))
+  }
+}
+
+fn main_on_lookalike_rows() -> u8 {
+  save_lookalike_store() catch _ { panic("the old rows couldn't be saved") }
+  main.main()
+}
+
+test "saved names that now clash stay usable, and their batch reads as it did" with scenarios {
+  scenarios.run(main_on_lookalike_rows, settings: main.scene_settings(), () => {
+    (admin, olga) = (signed_in("admin"), officer("olga"))
+    batch = olga.send(Server.batches.released())
+    expect parts_seen(olga) == ["Customer Care 5, Customer  Care 5, Everyone  else 5"]
+    listed = admin.send(Server.departments.list())
+    for department in listed {
+      (author, reply) = (leaver("a{department.number}"), reply_of(department: department.number))
+      send_reply(author, reply)
+      expect progress(author) == :held(reply, true)
+      for is_open in [false, true] {
+        admin.send(Server.departments.set_open(department.number, is_open))
+      }
+
+      rename_to(admin, department.number, department.name)
+    }
+
+    expect admin.send(Server.departments.list()) == listed
+    admin.send(Server.departments.add("Finance"))
+    expect rename_to(admin, 2, "customer care") fails e and e.message.contains("already")
+    rename_to(admin, 2, "Support")
+    expect admin.send(Server.departments.list()).map(it => it.name)
+      == ["Customer Care", "Support", "Everyone  else", "Finance"]
+    expect olga.send(Server.batches.released()) == batch
   })
 }
