@@ -132,3 +132,44 @@ test "a name that looks like another is refused beside its field, new or as a re
       == ["Sales", "Engineering", "Legal", "Customer Care", "CustomerCare", "Re\u{200c}search"]
   })
 }
+
+// A name is drawn as these, so what a reader would see is known without asking the code.
+table Piece        | typed: Str | seen: Str {
+  letter           | "a"        | "a"
+  capital          | "A"        | "a"
+  space            | " "        | " "
+  no_break_space   | "\u{a0}"   | " "
+  line_break       | "\n"       | " "
+  control          | "\u{1f}"   | ""
+  zero_width_space | "\u{200b}" | ""
+  byte_order_mark  | "\u{feff}" | ""
+}
+
+type Pieces = List<Piece> where it.size <= 5
+type Attempts = List<(Bool, Pieces)> where it.size <= 12
+
+test "a name is accepted just when it shows something that no other department's does" (
+  attempts: Attempts,
+) {
+  set_time_limit(5m)
+  play(() => {
+    admin = add_departments(["a a", "aa", "Legal"])
+    var shown: List<Text> = ["a a", "aa", "legal"]
+    for (is_new, pieces) in attempts {
+      typed = pieces.map(it => it.typed).join("")
+      seen = pieces.map(it => it.seen).join("").words().list().join(" ")
+      place = if is_new { shown.size } else { legal - 1 }
+      reply = if is_new {
+        admin.post_call(Server.departments.add(typed))
+      } else {
+        admin.post_call(Server.departments.rename(naming_shown(admin, legal), typed))
+      }
+
+      is_free = not seen.is_empty() and (shown.find(seen) else place) == place
+      expect reply.status() == if is_free { 200 } else { 400 }
+      if not is_free { continue }
+      if is_new { shown.push(seen) } else { shown[place] = seen }
+      expect admin.send(Server.departments.list())[place].name == unicode.trim(typed)
+    }
+  })
+}

@@ -41,8 +41,14 @@ pub State is saved_state.Stored {
     proved require kept_departments
 
     kept_distinct =
-      tx.keeps_rule("no two departments have the same name", names_differ(before, after))
+      tx.keeps_rule("no two departments are given the same name", names_differ(before, after))
     proved require kept_distinct
+
+    kept_reserved = tx.keeps_rule(
+      "no department is given a blank name, or one of the app's own",
+      after.departments.all_new_values(before.departments, it => it.name, is_for_a_department),
+    )
+    proved require kept_reserved
 
     kept_author = tx.keeps_rule(
       "only its author can send, change or withdraw a reply",
@@ -247,16 +253,24 @@ fn departments_stay(before: State, after: State) -> Bool {
   })
 }
 
-// This doesn't call departments.stet, so as not to share its mistakes.
+// This doesn't call departments.stet, so as not to share its mistakes. An earlier version may have
+// saved names that match, so it only looks at those that change.
 fn names_differ(before: State, after: State) -> Bool {
   after.departments.all_changes(before.departments, (number, old_row, new_row) => {
     named = new_row else return true
     if old_row?.name == named.name { return true }
-    wanted = unicode.name_key(named.name)
+    wanted = department_names.key(named.name)
     after.departments.all()
       .to_map()
-      .all((other, saved) => other == number or unicode.name_key(saved.name) != wanted)
+      .all((other, saved) => other == number or department_names.key(saved.name) != wanted)
   })
+}
+
+fn is_for_a_department(name: DepartmentName) -> Bool {
+  wanted = department_names.key(name)
+  not wanted.is_empty()
+    and wanted != department_names.key(everyone_else)
+    and wanted != department_names.key(rather_not_say)
 }
 
 // All that anyone else can do to a reply is put it in a batch, which deletes its answers.

@@ -6,14 +6,14 @@ part rules
 
 import time { Date }
 import tzdata
-import unicode
 import server/members
 import server/private_rows { Private }
 import server/saved_state { Tx }
 import server/store
-import ../share/questions { Reasons, WouldReturn }
+import ../share/questions { Reasons, WouldReturn, everyone_else, rather_not_say }
 import ../share/totals { Totals }
 import ./company_time
+import ./department_names
 import ./readiness
 import ./recount
 import ./roles { Role }

@@ -101,11 +101,25 @@ test "only an admin can rename a department, which keeps its first name and take
 test "no change gives two departments one name, in any case, open or closed" {
   var listed = sample_state()
   listed.departments.put(1, Department { name: "Études", is_open: each(true, false) })
-  twin = Department { name: each("Études", "éTUDES", "E\u{301}tudes"), is_open: true }
+  name = each("Études", "éTUDES", "E\u{301}tudes", "Étu\u{ad}des")
+  twin = Department { name, is_open: true }
   expect broken_by("admin", listed, db => db.departments.put(2, twin)).contains("same name")
   expect broken_by("admin", db => {
     for number in [1, 2] { db.departments.put(number, twin) }
   }).contains("same name")
+}
+
+test "no change gives a department a blank name or one of the app's, but it may keep one" {
+  name = each("\u{200b}", "Everyone  else", "rather\u{a0}not say")
+  var listed = sample_state()
+  listed.departments.put(1, Department { name: "Sales", is_open: true })
+  listed.departments.put(2, Department { name, is_open: true })
+  added = Department { name, is_open: false }
+  expect broken_by("admin", listed, db => db.departments.put(2, added)) == ""
+  expect broken_by("admin", db => db.departments.put(1, added)).contains("app's own")
+  listed.departments.remove(2)
+  renamed = Department { ..added, added_as: "Sales" }
+  expect broken_by("admin", listed, db => db.departments.put(1, renamed)).contains("app's own")
 }
 
 test "only its author can send, change or withdraw a reply" {
