@@ -36,7 +36,7 @@ The owner has settled these:
 17. While my reply waits, nobody else can learn which department it names. Nothing that an officer or an admin is shown or refused depends on that.
 18. Nothing says which departments are in "Everyone else".
 19. Only an admin can rename a department.
-20. No two departments on the list ever have the same name, ignoring case.
+20. No department is given a name that's blank, or that matches another's, open or closed, or "Everyone else" or "Rather not say".
 21. Nothing that I pick, including my date, is in my browser's saved files, whether or not I send it or sign out.
 
 ## Other rules
@@ -54,8 +54,10 @@ The owner has settled these:
 - Inviting an address again before it has accepted sends a new link, and is refused if the role differs.
 
 ### Departments
-- A name has 1 to 40 characters after trimming. Ignoring case, it differs from every other, open or closed, and from "Everyone else" and "Rather not say". A department is never removed.
-- Any department can be renamed, open or closed, any number of times. It keeps its status, its place in the order and its replies, and its old name is free for another. A change of case alone is allowed, and saving the same name changes nothing.
+- A name is saved as typed, apart from trimming, and then has 1 to 40 characters. A department is never removed.
+- To compare names, case is ignored, white space of any kind is a space, and other control characters and invisible ones (Unicode's default ignorable) are left out. Each run of spaces then counts as one, and those at the ends as none. A name with nothing left is blank.
+- A name that an earlier version saved stays usable even if it's blank or matches another. Saving it unchanged succeeds, and any other name has to follow rule 20.
+- Any department can be renamed, open or closed, any number of times. It keeps its status, its place in the order and its replies, and its old name is free for another. A change of case or spacing alone is allowed, and saving the same name changes nothing.
 - Leavers see a new name at once, even in a reply that's waiting. A batch has the names that its departments had at its release.
 - A rename is refused if the department has been renamed since its dialog was opened, even back to the same name. The admin is then shown the present name, keeps what they typed, and can save again. Closing or reopening it meanwhile doesn't matter.
 - While any is open, a new reply has to pick an open one or "Rather not say", and nothing is preselected. A reply that was sent without the question counts as "Rather not say", and has that picked when its author changes it.

@@ -33,7 +33,7 @@ Proved for every change that the server can make, including any that's added lat
 - Every part, including "Everyone else", has at least the minimum at its release, and at least as many replies as anyone in it was promised.
 - A reply that's in a batch never moves to another, and a batch and its parts never change.
 - A reply's answers, including its department, are kept while it waits. They're deleted from the app's table when it's withdrawn or released.
-- A department is never removed, and is never given a name that another has, ignoring case. Two names can still look the same (see "Where the proofs stop").
+- A department is never removed, and is never given a name that's blank, or that matches another's, "Everyone else" or "Rather not say". Which names match or are blank is only tested (see "Where the proofs stop").
 
 Proved of the calls that the server has today. A new one needs its own claims.
 - A leaver's reply or change is accepted if their screen is up to date, the date hasn't passed, and their department is allowed.
@@ -44,7 +44,7 @@ Proved of the calls that the server has today. A new one needs its own claims.
 - An officer's release succeeds just when the counts that they saw are still right, and some group of ready replies meets the minimum and its own promises. The batch has the size that was shown, and that day's date at the company.
 - Only an officer is given the batches, each with its saved totals, date and parts. A part has the name that its department had at the release.
 - The departments that an officer can follow have each been a part, and have their present names. That none is missing is only tested.
-- A rename succeeds just when the department exists, nobody has renamed it meanwhile, and the trimmed name has 1 to 40 characters and isn't another department's, "Everyone else" or "Rather not say". That "meanwhile" starts when the dialog opens is only tested.
+- A rename succeeds just when the department exists, nobody has renamed it meanwhile, and the trimmed name is either its present one, or has 1 to 40 characters, isn't blank and matches neither another department's nor one of the app's own. That "meanwhile" starts when the dialog opens is only tested.
 - A rename changes only that department's name, and saving the same name changes nothing. The released batches read just the same afterward.
 - No admin can disable a leaver. Nothing else in the app disables anyone, removes an account that's in use, or lets an admin replace its password or address (src/main.stet).
 
@@ -59,7 +59,7 @@ Where the proofs stop:
 - The compiler keeps other code from reading answers, and from trying a release on a copy of the state (src/main.stet). It wouldn't stop a new mutation in src/batches.stet from doing the second, or a new query from listing who has replied.
 - They trust Stet's store and sign-in, and the server's clock.
 - They take the start of a day, and today's date, from Stet's time zones, which is only tested. The moment when a reply's date begins is fixed as it's saved, so it doesn't follow a country that later changes its clocks.
-- They take trimming, and what counts as the same name, from Stet's Unicode tables. Names count as different if one has a doubled space or an invisible character, though they look the same on the page. So do "Satış" and "SATIŞ", since Turkish capitals aren't matched.
+- They take trimming from Stet's Unicode tables, and which names match from src/department_names.stet, which is only tested. It ignores case, spacing, and control and invisible characters. **Other lookalikes still count as different,** such as "Sales" with a Cyrillic "а". So do "Satış" and "SATIŞ", since Turkish capitals aren't matched. Matching names that an earlier version saved stay until an admin renames them.
 - An earlier version of the app could disable a leaver. While they stay disabled, their reply isn't ready and no batch takes it, so the counts could show whose it is.
 - Data that another version saved is only checked when the server starts: for answers that are missing or left over, and for batches' numbers and sizes.
 
@@ -69,8 +69,8 @@ Only tested:
 - Which departments become parts, and their order. The proofs would allow a release that showed fewer, so the split is compared with a plain version on generated batches.
 - That a batch's parts don't depend on a reply that stays behind.
 - That the minimum and the time zone are saved as an admin chose them. The proofs go by the saved ones.
-- Adding, closing and reopening a department, including the other rules for a new name. Also the order of the list, and the departments and names that a leaver is offered.
-- That data from before there were departments, or from before they could be renamed, still opens. Each was also checked by hand, with the earlier version.
+- Adding, closing and reopening a department, including that a good new name is accepted, and saved as typed. Also the order of the list, and the departments and names that a leaver is offered.
+- That data from before there were departments, from before they could be renamed, or with names that now match, still opens. Each was also checked by hand, with the earlier version.
 - That the other routes give no reply away, and that nothing tells who is in a released batch, apart from what its parts suggest (below).
 - That a sign-in ends after an hour, however it's used, and that a page that's left open is then cleared, even offline, in a hidden tab, after a sleep or with its clock put back. A page whose scripts never arrive shows nothing, since the server draws no screen. That the hour covers an earlier version's sign-ins was checked by hand.
 - That a browser's files keep nothing that a leaver picks, whether or not they seal it or sign out. test/handed_back.py searches a real profile. **Only Chromium 156 on Linux was checked,** and not Firefox, Safari or a phone's browser.

@@ -5,6 +5,7 @@ import unicode
 import server/backend { Staff }
 import ../share/messages { renamed_elsewhere }
 import ../share/questions { everyone_else, rather_not_say }
+import ./department_names
 import ./state { DepartmentName, State }
 
 pub data Department { key number: Int, name: Text, is_open: Bool, times_renamed: Int }
@@ -27,7 +28,8 @@ export mutation rename(_: Staff, edit db: State, seen: Seen<Naming>, name: Text)
   spec was = (old db).departments.row(seen.value.number)
   claim succeeds
     == (was?.times_renamed == seen.value.times_renamed
-      and may_be_named(old db, seen.value.number, unicode.trim(name)))
+      and (was?.name == unicode.trim(name)
+        or may_be_named(old db, seen.value.number, unicode.trim(name))))
   claim db.departments.differs_only_at((old db).departments, seen.value.number)
     and identical(db, State { ..old db, departments: db.departments })
   claim if succeeds {
@@ -49,8 +51,9 @@ export mutation rename(_: Staff, edit db: State, seen: Seen<Naming>, name: Text)
     message: renamed_elsewhere(saved.name),
   )
 
+  // This comes first, since an earlier version may have saved a name that's now refused.
+  if unicode.trim(name) == saved.name { return }
   checked = free_name(db, name, own_number: number)
-  if checked == saved.name { return }
   db.departments.put(number, state.Department {
     ..saved,
     name: checked,
@@ -83,16 +86,18 @@ pub fn is_any_open(db: State) -> Bool {
 
 // Returns the name trimmed, and fails unless it's one that no other department has.
 fn free_name(db: State, name: Str, own_number: Int? = none) -> DepartmentName {
-  trimmed = DepartmentName.of(unicode.trim(name))
-    else fail calls.invalid("Enter a name of 1 to 40 characters.", field: "name")
-  wanted = unicode.name_key(trimmed)
-  if wanted == unicode.name_key(everyone_else) or wanted == unicode.name_key(rather_not_say) {
+  wrong_size = calls.invalid("Enter a name of 1 to 40 characters.", field: "name")
+  trimmed = DepartmentName.of(unicode.trim(name)) else fail wrong_size
+  wanted = department_names.key(trimmed)
+  if wanted.is_empty() { fail wrong_size }
+  if wanted == department_names.key(everyone_else)
+      or wanted == department_names.key(rather_not_say) {
     fail calls.invalid("The app uses that name itself. Choose another.", field: "name")
   }
 
   is_taken = db.departments.all()
     .to_map()
-    .any((number, other) => number != own_number and unicode.name_key(other.name) == wanted)
+    .any((number, other) => number != own_number and department_names.key(other.name) == wanted)
   if is_taken {
     fail calls.invalid("There's already a department with that name.", field: "name")
   }
@@ -104,11 +109,12 @@ fn free_name(db: State, name: Str, own_number: Int? = none) -> DepartmentName {
 
 spec fn may_be_named(db: State, number: Int, name: Str) -> Bool {
   1 <= name.char_count() <= 40
-    and unicode.name_key(name) != unicode.name_key(everyone_else)
-    and unicode.name_key(name) != unicode.name_key(rather_not_say)
+    and not department_names.key(name).is_empty()
+    and department_names.key(name) != department_names.key(everyone_else)
+    and department_names.key(name) != department_names.key(rather_not_say)
     and every other: Int {
       if other != number and db.departments.row(other) is some(saved) {
-        unicode.name_key(saved.name) != unicode.name_key(name)
+        department_names.key(saved.name) != department_names.key(name)
       }
     }
 }

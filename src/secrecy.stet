@@ -150,6 +150,7 @@ pub fn list_tells_no_more(
   spec look_alike = identical(here.departments, there.departments)
   told_here = outcome(() => list_after(edit here, admin, call))
   told_there = outcome(() => list_after(edit there, admin, call))
+  prove if look_alike { identical(told_here, told_there) } by { cases call }
   proof_only(if look_alike { identical(told_here, told_there) })
 }
 
