@@ -4,6 +4,7 @@ import server/scenarios { TestClient, wait }
 import ./batches { release_next, replied }
 import ./departments { add_departments, engineering, legal, sales }
 import ./main { play }
+import ./parts { parts_seen, several }
 import ./people { leaver, officer }
 import ./replies { Reply, change_reply, fill_in, progress, reply_of, send_reply }
 
@@ -171,5 +172,26 @@ test "a closed department can be kept or given up, even if none is open" with te
     expect tab.texts(css(".answer")) == ["Pay and benefits", "Workload", "Yes", "Sales"]
     for choice in ["Change my reply", "Rather not say", "Save changes"] { tab.click(choice) }
     expect progress(ann) == :held(reply_of([:pay, :workload]), true)
+  })
+}
+
+test "whichever a leaver picks, they're told of the smaller group that they may be counted in"
+    with test_tabs {
+  set_time_limit(2m)
+  warning = "Whichever you pick, even “Rather not say”, you may be counted in a smaller group than your whole batch, though never one that's smaller than you were promised. Personnel knows who has left each department."
+  play(() => {
+    (_, olga) = (add_departments(), officer("olga"))
+    for i, choice in ["Sales", "Engineering", "Rather not say"] {
+      tab = leaver("ann{i}").open_tab("/")
+      for step in ["Workload", "Yes", "Today", choice] { tab.click(step) }
+      expect tab.is_visible(warning)
+      for step in ["Seal my reply", "Change my reply"] { tab.click(step) }
+      expect tab.is_visible(warning)
+    }
+
+    _ = several(5, "a", reply_of(department: sales))
+    _ = several(4, "b", reply_of(department: engineering))
+    _ = (several(4, "c", reply_of()), release_next(olga))
+    expect parts_seen(olga) == ["Sales 6, Engineering 5, Everyone else 5"]
   })
 }
