@@ -95,7 +95,7 @@ view DepartmentQuestion(edit pick: Draft<Pick?>, offered: [Department]) {
   <fieldset name="department">
     <legend><h2>"Which department are you leaving?"</h2></legend>
     <p class="muted">
-      "If you name one, you may be counted in a smaller group than your whole batch, though never one that's smaller than you were promised. Personnel knows who has left each department."
+      "Whichever you pick, even “{rather_not_say}”, you may be counted in a smaller group than your whole batch, though never one that's smaller than you were promised. Personnel knows who has left each department."
     </p>
     <div class="choices">
       for department in offered {
