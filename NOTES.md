@@ -40,6 +40,7 @@ The owner has settled these:
 21. Nothing that I pick, including my date, is in my browser's saved files, whether or not I send it or sign out.
 
 ## Other rules
+- The app can't know what happened after a backup, so the rules above don't hold across a restore. README.md has the steps to take.
 - Nobody can join without an invitation. Admins see who has accepted theirs, and so know that the rest haven't replied.
 - Everyone's sign-in ends an hour after it began, an officer's and an admin's too. Changing a password takes the old one, and begins a new hour.
 - Whatever hasn't been sent when a sign-in ends is lost, on any screen.

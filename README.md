@@ -75,11 +75,13 @@ Only tested:
 - That a sign-in ends after an hour, however it's used, and that a page that's left open is then cleared, even offline, in a hidden tab, after a sleep or with its clock put back. A page whose scripts never arrive shows nothing, since the server draws no screen. That the hour covers an earlier version's sign-ins was checked by hand.
 - That a browser's files keep nothing that a leaver picks, whether or not they seal it or sign out. test/handed_back.py searches a real profile. **Only Chromium 156 on Linux was checked,** and not Firefox, Safari or a phone's browser.
 - Invitations, roles and passwords, and that only admins can see people and settings.
+- The steps for restoring a backup, on a copy of a stopped server's data. `out/backup` wasn't tried.
 - Races between a release and each call that could change it, races for a department's name, dropped connections and crashes.
 - Everything on the page, including the charts' percentages and the spreadsheets.
 
 ## What it doesn't protect against
 - **Whoever runs the server** can read replies in its files, which aren't encrypted, and its log says which accounts replied. Deleted answers stay in those files for a day or two, and in backups. So the officer shouldn't run it.
+- **Restoring a backup** can bring back a withdrawn reply, and let the officer work it out. The proofs don't cover that, so follow the steps under "Restoring a backup". They only protect a leaver who acts on them.
 - **Whoever can read a leaver's mail** can reset their password. Invite leavers at a private address.
 - **Whoever has a device that a leaver left signed in** can read and change their reply until an hour after they signed in. Leavers are told of that, and advised to sign out. The hour is no help if the browser has saved their password. A page that has been open since a version without the hour only hides its screen, and only once it reaches the server.
 - **An offline page can't always tell that the hour is over.** It goes by the device's clock and by how long it has been running, which may leave out a sleep. If the clock is put back and the device also sleeps, the page stays until one of the two reaches the hour, or it reaches the server.
@@ -101,6 +103,13 @@ A version from before departments won't start on the data once one has been adde
 For a hosting service, run `stet release --verify --target x86_64-linux-gnu` and then `stet deploy docker`, which adds a Dockerfile and out/backup. Ship everything in out/, and give it these settings. `stet doc DEPLOY BACKUPS` has the rest.
 - HOST=0.0.0.0 serves other machines, and PORT is 8080 by default. HOSTS lists the names that people call it by, separated by commas, such as notes.example.com or a router's nas.lan or nas.fritz.box. The server refuses any other, apart from an address or a local name such as localhost.
 - STET_BEHIND_PROXY=https says that a proxy in front of it handles TLS. With no proxy, as on a local network, set it to `none`. Passwords and cookies then travel unencrypted.
-- DATA is the folder that it saves in, which has to be on a disk that lasts. After the first start, set DATA_THERE=1, so that it won't start empty if that disk is missing. Back it up with `out/backup --from FOLDER --to NEW_FOLDER`, and never with cp.
+- DATA is the folder that it saves in, which has to be on a disk that lasts. After the first start, set DATA_THERE=1, so that it won't start empty if that disk is missing. Back it up with `out/backup --from FOLDER --to NEW_FOLDER`, and never with cp. **Read "Restoring a backup", below, before you restore one.**
 - ADMIN_EMAIL and ADMIN_PASSWORD add an admin. Use an address that's yours, since its mail can reset the password. If no admin can sign in, a new address adds another.
 - SMTP is the mail relay's HOST:PORT, and SMTP_LOGIN is user:password@HOST if it needs a login. MAIL_FROM is the sender's address, and SITE_URL is where a mail's links lead.
+
+### Restoring a backup
+**A restore undoes every later change, withdrawal and release, and the app can't tell that it has.** A reply that was withdrawn or counted since is waiting again, and one that was changed has its old answers and date. If those are released, the officer can subtract a batch that they saw before the restore from the new one, and **the difference may be one person's reply,** even one that was withdrawn. So:
+
+1. **Disable the officers before they can reach the restored site.** Start it where only an admin can reach it, such as with HOST=127.0.0.1 and no proxy, and disable each on the People screen. Cancel the invitation of any who hasn't accepted. Then open the site to everyone.
+2. **Ask all leavers to check their reply, and to withdraw it if it has been withdrawn or counted since** the backup. Ask them all, since nobody else knows whose it is.
+3. **Only then enable the officers.**
