@@ -1,7 +1,7 @@
 # Notes
 
 ## Open questions
-- **Should a rename reach batches that are already released?** The ticket has the officer see the new name from then on, but a batch never changes (rules 8 and 16), and swapping two names would put one department's released totals under the other's. For now a batch's report and its rows in the spreadsheet keep the names that it was released with, even a misspelled one. "By department" has the present name, and says which batches used another.
+None.
 
 The owner has settled these:
 - **Totals are exact,** even when everyone in a batch agrees. Leavers are warned that the totals then show their answer.
@@ -9,6 +9,7 @@ The owner has settled these:
 - **An admin invites people and sets the minimum, with no second approver,** since one admin could invite that approver too. An admin is trusted, as whoever runs the server is. Leavers are warned that an admin could work out their answers.
 - **A leaver can't be disabled.** An invitation can be canceled until it's accepted. If a stranger accepts it, their one reply counts.
 - **With no department open, someone whose reply names a closed one is still asked,** and can keep it or pick "Rather not say".
+- **A released batch keeps its names,** in the spreadsheet too, even if one is later reused. "By department" has the present name, and says which batches used another.
 
 ## Rules that always hold
 | Who | May | May not |
