@@ -31,6 +31,7 @@ class Chromium:
     def __enter__(self):
         flags = ["--headless", "--no-first-run", "--no-proxy-server", "--remote-debugging-pipe"]
         flags += ["--disable-background-networking", "--disable-component-update"]
+        flags.append("--window-size=1280,2000")  # so that nothing scrolls out from under a click
         if os.environ.get("STET_NO_BROWSER_SANDBOX"):
             flags.append("--no-sandbox")
 
@@ -117,7 +118,6 @@ class Chromium:
             const found = [...document.querySelectorAll("a, button, label, input")].find(
                 it => it.checkVisibility() && (it.ariaLabel ?? it.innerText.trim()) === label);
             if (!found || found.disabled) return;
-            found.scrollIntoView({{ block: "center" }});
             const box = found.getBoundingClientRect();
             return {{ x: box.x + box.width / 2, y: box.y + box.height / 2 }};
         }})()"""
