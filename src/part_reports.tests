@@ -51,6 +51,26 @@ test "there's no preview, and a report says so if no department could be shown" 
   })
 }
 
+test "the address has the department that's picked, and tells nothing of one that's no part" {
+  play(() => {
+    olga = mixed_batch()
+    tab = olga.open_tab("/by-department")
+    with_no_number = tab.screen()
+    expect tab.texts(css("option:checked")) == ["Sales"] and not with_no_number.contains("Legal")
+    tab.type("Department", "Engineering")
+    expect tab.address() == "/by-department?department=2"
+
+    afresh = olga.open_tab(tab.address())
+    expect afresh.texts(css("option:checked")) == ["Engineering"]
+    expect lines(afresh, "manager") == ["Batch 1 100% 5 of 5"]
+    for number in [legal, 99] {
+      other = olga.open_tab("/by-department?department={number}")
+      expect other.screen().lines()[1..] == with_no_number.lines()[1..]  // apart from the address
+      expect other.texts(css("option:checked")) == ["Sales"]
+    }
+  })
+}
+
 // After `mixed_batch`, this releases five in Engineering, and then five in Sales.
 fn three_split_batches() -> scenarios.TestClient {
   olga = mixed_batch()

@@ -1,6 +1,7 @@
 import test_tabs { css }
 import server/scenarios { TestClient, anonymous, checkpoint, wait }
 import ./account { mailed_code, signed_in }
+import ./batches { shown }
 import ./main { play }
 import ./people
 import ./reset
@@ -63,6 +64,65 @@ test "an admin sends a leaver a new link, and then cancels the invitation"
     for step in ["Manage bo@example.com", "Cancel the invitation"] { office.click(step) }
     expect office.count(css("tbody tr")) == 1
     expect anonymous().send(Server.reset.set_password(code, "a-password")) fails _
+  })
+}
+
+test "an officer who is enabled again needs a new sign-in, which then follows her role"
+    with scenarios, test_tabs {
+  play(() => {
+    (earlier, office) = (officer("olga"), signed_in("admin").open_tab("/people"))
+    for step in ["Manage olga@example.com", "Disable…", "Disable"] { office.click(step) }
+    expect office.has_text(css("main"), "Invite a personnel officer")
+
+    for step in ["Manage olga@example.com", "Enable"] { office.click(step) }
+    expect office.texts(css("tbody tr"))[1] == "olga olga@example.com Personnel officer Active"
+    expect not office.has_text(css("main"), "Invite a personnel officer")
+    expect shown(earlier) fails e and e.kind is :signed_out
+    olga = signed_in("olga")
+    expect shown(olga).ready == 0
+
+    for step in ["Manage olga@example.com", "Make an admin"] { office.click(step) }
+    expect shown(olga) fails e and e.kind is :forbidden
+    expect olga.send(Server.people.list()).size == 2
+  })
+}
+
+test "an invitation's link lasts a week, and a new one replaces it" with scenarios, test_tabs {
+  play(() => {
+    (admin, at_first) = (signed_in("admin"), checkpoint())
+    for name in ["ann", "bo"] {
+      admin.send(Server.people.invite(name, "{name}@example.com", :leaver))
+    }
+
+    (anns_code, bos_code) = (mailed_code("ann", at_first), mailed_code("bo", at_first))
+    wait(167h)
+    anonymous().send(Server.reset.set_password(anns_code, "a-password"))
+    wait(2h)
+    expect anonymous().send(Server.reset.set_password(bos_code, "a-password")) fails e
+      and e.message == "This link has been used or has expired."
+
+    (office, since) = (signed_in("admin").open_tab("/people"), checkpoint())
+    expect office.texts(css("tbody tr"))[1..]
+      == ["ann ann@example.com Leaver Active", "bo bo@example.com Leaver Invited"]
+    for step in ["Manage bo@example.com", "Send a new link"] { office.click(step) }
+    anonymous().send(Server.reset.set_password(mailed_code("bo", since), "a-password"))
+    expect signed_in("bo").send(Server.account.profile()).role is :leaver
+  })
+}
+
+test "an address whose invitation was canceled can be invited in another role"
+    with scenarios, test_tabs {
+  play(() => {
+    (admin, since) = (signed_in("admin"), checkpoint())
+    admin.send(Server.people.invite("bo", "bo@example.com", :officer))
+    first_code = mailed_code("bo", since)
+    admin.send(Server.people.withdraw(id_of(admin, "bo")))
+
+    bo = leaver("bo")
+    expect anonymous().send(Server.reset.set_password(first_code, "another-password")) fails e
+      and e.message == "This link has been used or has expired."
+    expect bo.open_tab("/").is_visible("Why are you leaving?")
+    expect shown(bo) fails e and e.kind is :forbidden
   })
 }
 

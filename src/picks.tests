@@ -175,6 +175,26 @@ test "a closed department can be kept or given up, even if none is open" with te
   })
 }
 
+test "a change that's canceled leaves nothing in the reply, or in its form" with test_tabs {
+  play(() => {
+    (admin, reply) = (add_departments(), reply_of([:pay], :yes, department: legal))
+    ann = copy replied(["ann"], reply)[0]
+    admin.send(Server.departments.set_open(legal, false))
+    tab = ann.open_tab("/")
+    tab.click("Change my reply")
+    expect tab.texts(css(choices))[2] == "Legal It has closed, but you can keep it"
+    for step in ["Workload", "No", "Sales", "In a month", "Cancel"] { tab.click(step) }
+    expect progress(ann) == :held(reply, true)
+    expect tab.texts(css(".answer")) == ["Pay and benefits", "Yes", "Legal"]
+
+    tab.click("Change my reply")
+    for saved in ["Pay and benefits", "Yes", "Legal"] { expect tab.is_checked(saved) }
+    expect tab.count(css("form :checked")) == 3
+    expect tab.value("Earliest date") == "2027-03-01"
+    expect tab.texts(css("[aria-pressed=true]")) == ["Today"]
+  })
+}
+
 test "whichever a leaver picks, they're told of the smaller group that they may be counted in"
     with test_tabs {
   set_time_limit(2m)

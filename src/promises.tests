@@ -104,6 +104,23 @@ test "the officer is told how many go, how many stay, and what would take them a
   })
 }
 
+test "an officer who is told that one would stay can cancel, and wait for it" with test_tabs {
+  play(() => {
+    _ = (replied(["ann"]), replied_at(3, ["b", "c", "d"]))
+    olga = officer("olga")
+    tab = olga.open_tab("/")
+    expect tab.has_text(css(".next-batch"), "3 would go and 1 would stay")
+    tab.click("Release batch 1")
+    expect tab.is_visible("Release 3 replies as batch 1, while 1 stays behind?")
+    tab.click("Cancel")
+    expect sizes(olga).is_empty()
+
+    _ = replied(["e"])
+    wait(5s)
+    expect tab.has_text(css(".next-batch"), "That's enough, since this batch needs 5.")
+  })
+}
+
 test "a release is out of date if as many are ready, but fewer would go" with test_tabs {
   play(() => {
     _ = replied_at(50, ["tomorrow"], day: 2)

@@ -173,6 +173,22 @@ test "each shortcut fills in its date" with test_tabs {
   })
 }
 
+test "a shortcut from the 31st stops at the end of a shorter month" with test_tabs {
+  play(() => {
+    wait(24h * 183)  // until August 31
+    tab = leaver("ann").open_tab("/")
+    for (shortcut, date) in [
+      ("Today", "2027-08-31"),
+      ("In a month", "2027-09-30"),
+      ("In 3 months", "2027-11-30"),
+      ("In 6 months", "2028-02-29"),
+    ] {
+      tab.click(shortcut)
+      expect tab.value("Earliest date") == date
+    }
+  })
+}
+
 test "each mistake is explained, and what was chosen stays" with test_tabs {
   play(() => {
     tab = leaver("ann").open_tab("/")
