@@ -177,28 +177,6 @@ fn too_few(batch: NextBatch) -> Text {
   }
 }
 
-fn ready_authors(db: State, now: Moment) -> List<Text> {
-  claim every author: Text { result.has(author) == db.is_ready(author, now) }
-  claim result.all_distinct(it => it)
-
-  // If the company's zone has changed, an envelope may open while it's still the day before there.
-  today = company_time.today(db, now)
-  opened_authors(db, now)
-    .filter(author => is_dated_by(db, author, today) and not db.disabled_since.has(author))
-}
-
-fn is_dated_by(db: State, author: Str, day: Date) -> Bool {
-  db.envelopes.get(author) is some(envelope) and envelope.earliest_date <= day
-}
-
-fn opened_authors(db: State, now: Moment) -> List<Text> {
-  claim every author: Text { result.has(author) == db.has_opened(author, now) }
-  claim result.all_distinct(it => it)
-
-  // An index may find a row more than once, and a Map's keys are known to differ.
-  db.envelopes.all_by(it => it.waiting).through(now).to_map().keys()
-}
-
 // Also returns whose replies would be in it.
 fn next_batch(db: State, now: Moment) -> (NextBatch, List<Text>) {
   claim readiness.is_next(result.0, db, now)
@@ -206,28 +184,19 @@ fn next_batch(db: State, now: Moment) -> (NextBatch, List<Text>) {
   claim if result.0.missing == 0 { readiness.can_go(result.1, 0, db, now) }
   claim readiness.has_all_who_can_go(result.1, db, now)
 
-  ready = ready_authors(db, now)
+  ready = selection.ready_authors(db, now)
   going = selection.largest_group(db, ready) else []
   batch = NextBatch {
     number: db.batches.size() + 1,
     ready: ready.size,
     going: going.size,
     missing: selection.fewest_missing(db, ready),
-    needed: needed_for(db, ready),
+    needed: selection.needed_for(db, ready),
     minimum: db.minimum,
   }
 
   proof readiness.no_group_is_larger(going)
   (batch, going)
-}
-
-fn needed_for(db: State, authors: [Text]) -> Int {
-  claim result >= db.minimum
-    and every author in authors { result >= readiness.promised(db, author) }
-  claim result == db.minimum or any author in authors { result == readiness.promised(db, author) }
-
-  promised = authors.filter_map(author => db.envelopes.get(author)?.promised_minimum)
-  max(db.minimum, promised.max() else db.minimum)
 }
 
 // Saves the totals and the parts of these replies, and deletes their answers. It returns nothing,

@@ -91,17 +91,6 @@ test "a reply that's in a batch is deleted, and can't be withdrawn, changed or s
   })
 }
 
-test "if an earlier release disabled a leaver, their reply is left out until they're enabled" {
-  now = march(1).start_of_day()
-  due = Envelope { earliest_date: march(1), time_zone: "UTC", opens_at: now, promised_minimum: 5 }
-  var db = State {}
-  for author in ["ann", "bo"] { db.envelopes.put(author, due) }
-  db.disabled_since.put("ann", now)
-  expect ready_authors(db, now) == ["bo"]
-  db.disabled_since.remove("ann")
-  expect ready_authors(db, now) == ["ann", "bo"]
-}
-
 test "only an officer can see counts and totals, or release a batch" {
   play(() => {
     ann = copy replied(["ann", "b", "c", "d", "e"])[0]

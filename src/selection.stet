@@ -1,7 +1,32 @@
-// Which of the ready replies go into a batch. Each needs one that's as large as its promise, and as
-// today's minimum.
+// Which replies are ready, and which of those go into a batch. Each needs one that's as large as
+// its promise, and as today's minimum. This goes by their envelopes, and never by their answers.
+import time { Date }
+import ./company_time
 import ./readiness { are_enough, is_among, promised }
 import ./state { State }
+
+// Gives everyone whose reply could go into a batch now, if there were enough of them.
+pub fn ready_authors(db: State, now: Moment) -> List<Text> {
+  claim every author: Text { result.has(author) == db.is_ready(author, now) }
+  claim result.all_distinct(it => it)
+
+  // If the company's zone has changed, an envelope may open while it's still the day before there.
+  today = company_time.today(db, now)
+  opened_authors(db, now)
+    .filter(author => is_dated_by(db, author, today) and not db.disabled_since.has(author))
+}
+
+fn opened_authors(db: State, now: Moment) -> List<Text> {
+  claim every author: Text { result.has(author) == db.has_opened(author, now) }
+  claim result.all_distinct(it => it)
+
+  // An index may find a row more than once, and a Map's keys are known to differ.
+  db.envelopes.all_by(it => it.waiting).through(now).to_map().keys()
+}
+
+fn is_dated_by(db: State, author: Str, day: Date) -> Bool {
+  db.envelopes.get(author) is some(envelope) and envelope.earliest_date <= day
+}
 
 // Returns the most of these authors who could be in a batch with `others` further replies, or none
 // if there could be no batch.
@@ -43,6 +68,15 @@ pub fn fewest_missing(db: State, ready: [Text]) -> Size {
   }
 
   db.minimum
+}
+
+// Returns the smallest size of batch that all of these authors could be in.
+pub fn needed_for(db: State, authors: [Text]) -> Int {
+  claim result >= db.minimum and every author in authors { result >= promised(db, author) }
+  claim result == db.minimum or any author in authors { result == promised(db, author) }
+
+  promises = authors.filter_map(author => db.envelopes.get(author)?.promised_minimum)
+  max(db.minimum, promises.max() else db.minimum)
 }
 
 fn promised_at_most(db: State, authors: [Text], size: Int) -> List<Text> {

@@ -6,6 +6,17 @@ type Promises = List<Small> where it.size <= 8
 
 const day = Date { year: 2027, month: 3, day: 1 }
 
+test "if an earlier version disabled a leaver, their reply is left out until they're enabled" {
+  now = day.start_of_day()
+  due = Envelope { earliest_date: day, time_zone: "UTC", opens_at: now, promised_minimum: 5 }
+  var db = State {}
+  for author in ["ann", "bo"] { db.envelopes.put(author, due) }
+  db.disabled_since.put("ann", now)
+  expect ready_authors(db, now) == ["bo"]
+  db.disabled_since.remove("ann")
+  expect ready_authors(db, now) == ["ann", "bo"]
+}
+
 // Tries every group, and returns the positions in the largest that's enough for all of its members.
 fn best_of_all_groups(promises: [Small], minimum: Int) -> List<Int> {
   var groups: List<List<Int>> = [[]]
