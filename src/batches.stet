@@ -12,7 +12,7 @@ import ./recount
 import ./roles { Role }
 import ./selection
 import ./split { Member }
-import ./state { Answers, Envelope, State }
+import ./state { Answers, Envelope, PartId, State }
 import ./tally
 
 // The department is none for "Everyone else". The name is the one that it had at the release.
@@ -36,11 +36,11 @@ pub data NextBatch {
 export query released(user: User, db: State) -> List<Batch> {
   claim succeeds == (user.role == Role.officer.rank())
   claim if succeeds {
-    result.size == db.batches.size() and every shown in result {
-      db.batches.row(shown.number) is some(saved)
-        and identical(shown.totals, saved.totals)
-        and shown.released_on == saved.released_on
-        and are_parts_of(shown.parts, saved, db)
+    result.size == db.batches.size() and every batch in result {
+      db.batches.row(batch.number) is some(saved)
+        and identical(batch.totals, saved.totals)
+        and batch.released_on == saved.released_on
+        and are_parts_of(batch.parts, saved, db)
     }
   }
 
@@ -61,16 +61,16 @@ export query released(user: User, db: State) -> List<Batch> {
 export query followed(user: User, db: State) -> List<Followed> {
   claim succeeds == (user.role == Role.officer.rank())
   claim if succeeds {
-    every shown in result {
-      has_been_a_part(db, shown.number) and db.departments.row(shown.number)?.name == shown.name
+    every department in result {
+      has_been_a_part(db, :department(department.number)) and db.departments.row(department.number)?.name == department.name
     }
   }
 
   access.permit(user, :see_totals)
-  numbers = Set.of(places_shown(db))
+  ids = Set.of(released_parts(db))
   db.departments.all()
     .to_list()
-    .filter(((number, _)) => numbers.has(number))
+    .filter(((number, _)) => ids.has(:department(number)))
     .map(((number, saved)) => Followed { number, name: saved.name })
 }
 
@@ -134,19 +134,19 @@ export mutation release(user: User, edit db: State, edit tx: Tx, seen: Seen<Next
   batch.number
 }
 
-// Gives the department of every part of every batch.
-fn places_shown(db: State) -> List<Int?> {
-  claim every place in result { has_been_a_part(db, place) }
+// Gives every part of every batch.
+fn released_parts(db: State) -> List<PartId> {
+  claim every id in result { has_been_a_part(db, id) }
 
-  var places = List<Int?>()
+  var ids = List<PartId>()
   for (number, batch) in db.batches.all().to_list() {
-    invariant every place in places { has_been_a_part(db, place) }
+    invariant every id in ids { has_been_a_part(db, id) }
 
     prove db.batches.row(number) is some(saved) and identical(saved, batch)
-    places.append(batch.parts.map(it => it.department))
+    ids.append(batch.parts.map(it => it.id()))
   }
 
-  places
+  ids
 }
 
 fn named_parts(db: State, saved: state.Batch) -> List<Part> {
@@ -164,7 +164,7 @@ fn named_parts(db: State, saved: state.Batch) -> List<Part> {
 }
 
 fn name_at_release(db: State, part: state.Part) -> Text {
-  number = part.department else return everyone_else
+  :department(number) = part.id() else return everyone_else
   if part.name is some(name) { return name }
   db.departments.get(number)?.first_name() else panic("a department is never removed")
 }
@@ -258,62 +258,65 @@ fn parts_of(db: State, authors: [Text]) -> List<state.Part> {
   claim have_present_names(result, db)
   claim if readiness.are_enough(authors, 0, db) { recount.are_large_enough(result, db, authors) }
 
-  shown = choose_parts(db, authors)
-  parts = shown.map(department => count_part(db, authors, shown, department))
-  prove identical(parts.map(it => it.department), shown)
+  ids = choose_parts(db, authors)
+  parts = ids.map(id => count_part(db, authors, ids, id))
+  prove identical(parts.map(it => it.id()), ids)
   parts
 }
 
-fn choose_parts(db: State, authors: [Text]) -> List<Int?> {
+fn choose_parts(db: State, authors: [Text]) -> List<PartId> {
   claim result.all_distinct(it => it)
-  claim every author in authors { result.has(recount.place_of(db, author, result)) }
-  claim every place in result {
+  claim every author in authors { result.has(recount.part_of(db, author, result)) }
+  claim every id in result {
     if readiness.are_enough(authors, 0, db) {
-      readiness.are_enough(recount.placed_in(db, authors, result, place), 0, db)
+      readiness.are_enough(recount.in_part(db, authors, result, id), 0, db)
     }
   }
 
   members = authors.map(author => member(db, author))
-  shown = split.into_parts(members, db.minimum)
+  ids = split.into_parts(members, db.minimum)
 
   // What split.stet claims of the members is also true of their authors.
   prove every i, author in authors {
-    split.part_for(members[i].department, shown) == recount.place_of(db, author, shown)
+    split.part_for(members[i].department, ids) == recount.part_of(db, author, ids)
       and members[i].promised == readiness.promised(db, author)
   }
 
   prove if readiness.are_enough(authors, 0, db) { split.is_large_enough(members, db.minimum) }
-  prove every place in shown {
+  prove every id in ids {
     if readiness.are_enough(authors, 0, db) {
-      readiness.are_enough(recount.placed_in(db, authors, shown, place), 0, db)
+      readiness.are_enough(recount.in_part(db, authors, ids, id), 0, db)
     }
   } by {
-    spec group = split.in_part(members, shown, place)
-    spec size = recount.placed_in(db, authors, shown, place).size
+    spec group = split.in_part(members, ids, id)
+    spec size = recount.in_part(db, authors, ids, id).size
     prove split.is_large_enough(group, db.minimum)
-    prove members.count(it => split.part_for(it.department, shown) == place)
-      == authors.count(it => recount.place_of(db, it, shown) == place)
+    prove members.count(it => split.part_for(it.department, ids) == id)
+      == authors.count(it => recount.part_of(db, it, ids) == id)
     prove group.size == size
     prove every i, author in authors {
-      if recount.place_of(db, author, shown) == place {
+      if recount.part_of(db, author, ids) == id {
         group.has(members[i]) and size >= readiness.promised(db, author)
       }
     }
   }
 
-  shown
+  ids
 }
 
-fn count_part(db: State, authors: [Text], shown: [Int?], department: Int?) -> state.Part {
-  claim result.department == department
-  claim if department is some(number) { result.name == db.departments.row(number)?.name }
-  claim recount.counts_each(result.totals, db, recount.placed_in(db, authors, shown, department))
+fn count_part(db: State, authors: [Text], ids: [PartId], id: PartId) -> state.Part {
+  claim result.id() == id
+  claim if id is :department(number) { result.name == db.departments.row(number)?.name }
+  claim recount.counts_each(result.totals, db, recount.in_part(db, authors, ids, id))
 
   counted =
-    authors.filter(author => split.part_for(unseal(db, author).department, shown) == department)
-  prove identical(counted, recount.placed_in(db, authors, shown, department))
-  name = if department is some(number) { db.departments.get(number)?.name } else { none }
-  state.Part { department, totals: totals_of(db, counted), name }
+    authors.filter(author => split.part_for(unseal(db, author).department, ids) == id)
+  prove identical(counted, recount.in_part(db, authors, ids, id))
+  totals = totals_of(db, counted)
+  match id {
+    :department(number) => state.Part { department: number, totals, name: db.departments.get(number)?.name }
+    :everyone_else => state.Part { department: none, totals }
+  }
 }
 
 fn member(db: State, author: Str) -> Member {
@@ -346,21 +349,21 @@ fn unseal(db: State, author: Str) -> Answers {
 
 spec fn have_present_names(parts: [state.Part], db: State) -> Bool {
   every part in parts {
-    if part.department is some(number) { part.name == db.departments.row(number)?.name }
+    if part.id() is :department(number) { part.name == db.departments.row(number)?.name }
   }
 }
 
-spec fn has_been_a_part(db: State, department: Int?) -> Bool {
+spec fn has_been_a_part(db: State, id: PartId) -> Bool {
   any number: Int {
-    db.batches.row(number) is some(batch) and batch.parts.any(it => it.department == department)
+    db.batches.row(number) is some(batch) and batch.parts.any(it => it.id() == id)
   }
 }
 
-spec fn are_parts_of(shown: [Part], saved: state.Batch, db: State) -> Bool {
+spec fn are_parts_of(parts: [Part], saved: state.Batch, db: State) -> Bool {
   if saved.parts.is_empty() {
-    shown.size == 1 and shows(shown[0], state.Part { department: none, totals: saved.totals }, db)
+    parts.size == 1 and shows(parts[0], state.Part { department: none, totals: saved.totals }, db)
   } else {
-    shown.size == saved.parts.size and every i, part in saved.parts { shows(shown[i], part, db) }
+    parts.size == saved.parts.size and every i, part in saved.parts { shows(parts[i], part, db) }
   }
 }
 

@@ -4,7 +4,7 @@ import server/private_rows
 import ../share/questions { Reason, WouldReturn }
 import ../share/totals { Totals }
 import ./readiness
-import ./state { Answers, Part, State }
+import ./state { Answers, Part, PartId, State }
 
 // Whether a new batch's totals count each of its replies once, as they were before the release.
 pub fn agrees(before: State, after: State, number: Int) -> Bool {
@@ -29,22 +29,25 @@ pub fn parts_agree(before: State, after: State, number: Int) -> Bool {
 // Whether each reply belongs in just one of the parts, and each part counts those that belong in
 // it.
 pub fn parts_count_each(parts: [Part], saved: State, authors: [Text]) -> Bool {
-  shown = parts.map(it => it.department)
-  shown.all(place => shown.count(it => it == place) == 1)
-    and authors.all(author => shown.has(place_of(saved, author, shown)))
+  ids = parts.map(it => it.id())
+  ids.all(id => ids.count(it => it == id) == 1)
+    and authors.all(author => ids.has(part_of(saved, author, ids)))
     and parts.all(
-      it => counts_each(it.totals, saved, placed_in(saved, authors, shown, it.department))
+      it => counts_each(it.totals, saved, in_part(saved, authors, ids, it.id()))
     )
 }
 
-pub fn placed_in(saved: State, authors: [Text], shown: [Int?], place: Int?) -> List<Text> {
-  authors.filter(author => place_of(saved, author, shown) == place)
+pub fn in_part(saved: State, authors: [Text], ids: [PartId], id: PartId) -> List<Text> {
+  authors.filter(author => part_of(saved, author, ids) == id)
 }
 
 // A reply belongs in its own department's part if that's shown, and otherwise in "Everyone else".
-pub fn place_of(saved: State, author: Str, shown: [Int?]) -> Int? {
-  own = answers_of(saved, author)?.department
-  if shown.has(own) { own } else { none }
+pub fn part_of(saved: State, author: Str, ids: [PartId]) -> PartId {
+  if answers_of(saved, author)?.department is some(own) and ids.has(:department(own)) {
+    :department(own)
+  } else {
+    :everyone_else
+  }
 }
 
 pub fn add_up_to(whole: Totals, parts: [Part]) -> Bool {
@@ -94,7 +97,7 @@ pub spec fn are_in_batch(saved: State, number: Int, authors: [Text]) -> Bool {
 pub spec fn are_large_enough(parts: [Part], saved: State, authors: [Text]) -> Bool {
   every part in parts {
     part.totals.replies >= saved.minimum and every author in authors {
-      if place_of(saved, author, parts.map(it => it.department)) == part.department {
+      if part_of(saved, author, parts.map(it => it.id())) == part.id() {
         part.totals.replies >= readiness.promised(saved, author)
       }
     }
@@ -123,15 +126,15 @@ pub proof fn parts_ignore_order(parts: [Part], saved: State, these: [Text], thos
   require are_same_people(these, those), parts_count_each(parts, saved, these)
   claim parts_count_each(parts, saved, those)
 
-  shown = parts.map(it => it.department)
+  ids = parts.map(it => it.id())
   prove every part in parts {
-    counts_each(part.totals, saved, placed_in(saved, those, shown, part.department))
+    counts_each(part.totals, saved, in_part(saved, those, ids, part.id()))
   } by {
     order_is_ignored(
       part.totals,
       saved,
-      placed_in(saved, these, shown, part.department),
-      placed_in(saved, those, shown, part.department),
+      in_part(saved, these, ids, part.id()),
+      in_part(saved, those, ids, part.id()),
     )
   }
 }
@@ -142,15 +145,15 @@ pub proof fn parts_add_up(whole: Totals, parts: [Part], saved: State, authors: [
     parts_count_each(parts, saved, authors)
   claim add_up_to(whole, parts)
 
-  shown = parts.map(it => it.department)
-  prove parts.all_distinct(it => it.department)
-  some_parts_add_up(parts, saved, authors, shown)
-  prove are_same_people(placed_among(saved, authors, shown, parts), authors)
-  only_order_differs(placed_among(saved, authors, shown, parts), authors)
+  ids = parts.map(it => it.id())
+  prove parts.all_distinct(it => it.id())
+  some_parts_add_up(parts, saved, authors, ids)
+  prove are_same_people(in_parts(saved, authors, ids, parts), authors)
+  only_order_differs(in_parts(saved, authors, ids, parts), authors)
 }
 
-spec fn placed_among(saved: State, authors: [Text], shown: [Int?], parts: [Part]) -> List<Text> {
-  authors.filter(author => parts.any(it => it.department == place_of(saved, author, shown)))
+spec fn in_parts(saved: State, authors: [Text], ids: [PartId], parts: [Part]) -> List<Text> {
+  authors.filter(author => parts.any(it => it.id() == part_of(saved, author, ids)))
 }
 
 spec fn sums_count_each(parts: [Part], saved: State, authors: [Text]) -> Bool {
@@ -164,22 +167,22 @@ spec fn sums_count_each(parts: [Part], saved: State, authors: [Text]) -> Bool {
 }
 
 // Any choice of parts adds up to the totals of the replies in them. This goes a part at a time.
-proof fn some_parts_add_up(parts: [Part], saved: State, authors: [Text], shown: [Int?]) {
-  require parts.all_distinct(it => it.department),
+proof fn some_parts_add_up(parts: [Part], saved: State, authors: [Text], ids: [PartId]) {
+  require parts.all_distinct(it => it.id()),
     authors.all_distinct(it => it),
     every part in parts {
-      counts_each(part.totals, saved, placed_in(saved, authors, shown, part.department))
+      counts_each(part.totals, saved, in_part(saved, authors, ids, part.id()))
     }
 
-  claim sums_count_each(parts, saved, placed_among(saved, authors, shown, parts))
+  claim sums_count_each(parts, saved, in_parts(saved, authors, ids, parts))
 
   if parts.is_empty() { return }
-  some_parts_add_up(parts[1..], saved, authors, shown)
+  some_parts_add_up(parts[1..], saved, authors, ids)
   counts_join(
     saved,
-    placed_in(saved, authors, shown, parts[0].department),
-    placed_among(saved, authors, shown, parts[1..]),
-    placed_among(saved, authors, shown, parts),
+    in_part(saved, authors, ids, parts[0].id()),
+    in_parts(saved, authors, ids, parts[1..]),
+    in_parts(saved, authors, ids, parts),
   )
 }
 

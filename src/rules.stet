@@ -429,8 +429,8 @@ fn parts_are_large_enough(before: State, after: State) -> Bool {
   meet_promises = after.envelopes.all_changes(before.envelopes, (author, old_row, new_row) => {
     number = new_row?.batch else return true
     (some(waiting), some(batch)) = (old_row, after.batches.get(number)) else return false
-    place = recount.place_of(before, author, batch.parts.map(it => it.department))
-    batch.parts.all(it => it.department != place or it.totals.replies >= waiting.promised_minimum)
+    own = recount.part_of(before, author, batch.parts.map(it => it.id()))
+    batch.parts.all(it => it.id() != own or it.totals.replies >= waiting.promised_minimum)
   })
 
   meet_minimum and meet_promises

@@ -65,6 +65,16 @@ pub EnvelopeIndexes is store.Indexes<Text, Envelope> {
 // is none in a batch from before they could be renamed, when each still had its first name.
 pub data Part { department: Int?, totals: Totals, name: DepartmentName? = none }
 
+// Which of a batch's parts is meant. Code goes by this, and not by a part's `department`, whose
+// none could be taken for a reply's "Rather not say".
+pub type PartId = department(Int) | everyone_else
+
+pub fn Part.id(self) -> PartId {
+  claim every number: Int { (result == :department(number)) == (@department == number) }
+
+  if @department is some(number) { :department(number) } else { :everyone_else }
+}
+
 // A batch from before there were departments has no saved parts, and is all "Everyone else".
 pub data Batch { released_on: Date, totals: Totals, parts: List<Part> = [] }
 
