@@ -1,19 +1,18 @@
-// What the personnel officer sees and does.
+// The personnel officer's four calls. selection.stet picks a batch's replies, and unsealing.stet
+// turns their answers into totals.
 import calls { Seen }
 import time { Date }
 import server/backend { Now, Tx, User }
-import server/private_rows
-import ../share/questions { Reason, WouldReturn, everyone_else }
+import ../share/questions { everyone_else }
 import ../share/totals { Totals }
 import ./access
 import ./company_time
+import ./parts { have_present_names }
 import ./readiness
-import ./recount
 import ./roles { Role }
 import ./selection
-import ./split { Member }
-import ./state { Answers, Envelope, PartId, State }
-import ./tally
+import ./state { PartId, State }
+import ./unsealing
 
 // The department is none for "Everyone else". The name is the one that it had at the release.
 pub data Part { department: Int?, name: Text, totals: Totals }
@@ -62,7 +61,8 @@ export query followed(user: User, db: State) -> List<Followed> {
   claim succeeds == (user.role == Role.officer.rank())
   claim if succeeds {
     every department in result {
-      has_been_a_part(db, :department(department.number)) and db.departments.row(department.number)?.name == department.name
+      has_been_a_part(db, :department(department.number))
+        and db.departments.row(department.number)?.name == department.name
     }
   }
 
@@ -129,7 +129,7 @@ export mutation release(user: User, edit db: State, edit tx: Tx, seen: Seen<Next
     batch,
     message: "The batch has changed since you saw it. Check it, and try again.",
   )
-  include(edit db, authors, batch.number, company_time.today(db, tx.now))
+  unsealing.include(edit db, authors, batch.number, company_time.today(db, tx.now))
   proof readiness.none_is_left_to_join(authors, old db, db, tx.now)
   batch.number
 }
@@ -199,159 +199,7 @@ fn next_batch(db: State, now: Moment) -> (NextBatch, List<Text>) {
   (batch, going)
 }
 
-// Saves the totals and the parts of these replies, and deletes their answers. It returns nothing,
-// so no answer can reach its caller.
-pub fn include(edit db: State, authors: [Text], number: Int, today: Date) {
-  proved require authors.all_distinct(it => it)
-  claim every author: Text {
-    if authors.has(author) {
-      (old db).envelopes.row(author) is some(sealed)
-        and db.envelopes.row(author) == Envelope { ..sealed, batch: number }
-        and db.answers.row(author) is none
-    } else {
-      identical(db.envelopes.row(author), (old db).envelopes.row(author))
-        and identical(db.answers.row(author), (old db).answers.row(author))
-    }
-  }
-
-  claim db.batches.row(number) is some(saved)
-    and saved.released_on == today
-    and saved.totals.replies == authors.size
-    and recount.add_up_to(saved.totals, saved.parts)
-    and if readiness.are_enough(authors, 0, old db) {
-      recount.are_large_enough(saved.parts, old db, authors)
-    }
-
-  claim db.batches.row(number) is some(saved) and have_present_names(saved.parts, old db)
-  claim if (old db).is_valid() { recount.agrees_in_any_order(old db, db, number) }
-
-  totals = totals_of(db, authors)
-  spec counted = totals
-  parts = parts_of(db, authors)
-  spec split_into = parts
-  proof recount.parts_add_up(totals, parts, db, authors)
-  db.batches.insert(number, state.Batch { released_on: today, totals, parts })
-  for done, author in authors {
-    invariant db.envelopes.sum_change(old db.envelopes, state.times_included) == some(done)
-
-    envelope = db.envelopes.get(author) else panic("a reply that's ready has an envelope")
-    if envelope.batch is not none { panic("a reply that's ready is in no batch") }
-    db.envelopes.put(author, Envelope { ..envelope, batch: number })
-    db.answers.remove(author)
-  }
-
-  // No older envelope has this number, so the rule finds these same authors, in another order.
-  prove if (old db).is_valid() { recount.are_in_batch(db, number, authors) }
-  prove every found: List<Text> {
-    if (old db).is_valid() and recount.are_in_batch(db, number, found) {
-      recount.counts_each(counted, old db, found)
-        and recount.parts_count_each(split_into, old db, found)
-    }
-  } by {
-    recount.order_is_ignored(counted, old db, authors, found)
-    recount.parts_ignore_order(split_into, old db, authors, found)
-  }
-}
-
-fn parts_of(db: State, authors: [Text]) -> List<state.Part> {
-  claim recount.parts_count_each(result, db, authors)
-  claim have_present_names(result, db)
-  claim if readiness.are_enough(authors, 0, db) { recount.are_large_enough(result, db, authors) }
-
-  ids = choose_parts(db, authors)
-  parts = ids.map(id => count_part(db, authors, ids, id))
-  prove identical(parts.map(it => it.id()), ids)
-  parts
-}
-
-fn choose_parts(db: State, authors: [Text]) -> List<PartId> {
-  claim result.all_distinct(it => it)
-  claim every author in authors { result.has(recount.part_of(db, author, result)) }
-  claim every id in result {
-    if readiness.are_enough(authors, 0, db) {
-      readiness.are_enough(recount.in_part(db, authors, result, id), 0, db)
-    }
-  }
-
-  members = authors.map(author => member(db, author))
-  ids = split.into_parts(members, db.minimum)
-
-  // What split.stet claims of the members is also true of their authors.
-  prove every i, author in authors {
-    split.part_for(members[i].department, ids) == recount.part_of(db, author, ids)
-      and members[i].promised == readiness.promised(db, author)
-  }
-
-  prove if readiness.are_enough(authors, 0, db) { split.is_large_enough(members, db.minimum) }
-  prove every id in ids {
-    if readiness.are_enough(authors, 0, db) {
-      readiness.are_enough(recount.in_part(db, authors, ids, id), 0, db)
-    }
-  } by {
-    spec group = split.in_part(members, ids, id)
-    spec size = recount.in_part(db, authors, ids, id).size
-    prove split.is_large_enough(group, db.minimum)
-    prove members.count(it => split.part_for(it.department, ids) == id)
-      == authors.count(it => recount.part_of(db, it, ids) == id)
-    prove group.size == size
-    prove every i, author in authors {
-      if recount.part_of(db, author, ids) == id {
-        group.has(members[i]) and size >= readiness.promised(db, author)
-      }
-    }
-  }
-
-  ids
-}
-
-fn count_part(db: State, authors: [Text], ids: [PartId], id: PartId) -> state.Part {
-  claim result.id() == id
-  claim if id is :department(number) { result.name == db.departments.row(number)?.name }
-  claim recount.counts_each(result.totals, db, recount.in_part(db, authors, ids, id))
-
-  counted =
-    authors.filter(author => split.part_for(unseal(db, author).department, ids) == id)
-  prove identical(counted, recount.in_part(db, authors, ids, id))
-  totals = totals_of(db, counted)
-  match id {
-    :department(number) => state.Part { department: number, totals, name: db.departments.get(number)?.name }
-    :everyone_else => state.Part { department: none, totals }
-  }
-}
-
-fn member(db: State, author: Str) -> Member {
-  envelope = db.envelopes.get(author) else panic("a reply that's ready has an envelope")
-  Member { department: unseal(db, author).department, promised: envelope.promised_minimum }
-}
-
-fn totals_of(db: State, authors: [Text]) -> Totals {
-  claim recount.counts_each(result, db, authors)
-
-  replies = authors.map(author => unseal(db, author))
-  prove every i, author in authors { recount.answers_of(db, author) == replies[i] }
-  prove every reason: Reason {
-    replies.count(it => it.reasons.has(reason)) == recount.choosing(db, authors, reason)
-  }
-
-  prove every answer: WouldReturn {
-    replies.count(it => it.would_return == answer) == recount.saying(db, authors, answer)
-  }
-
-  tally.add_up(replies)
-}
-
-fn unseal(db: State, author: Str) -> Answers {
-  stored = db.answers.get(author) else panic("a waiting reply has answers")
-  stored.read(private_rows.read_as(author)) else panic("answers belong to their author")
-}
-
 // ## What the claims mean
-
-spec fn have_present_names(parts: [state.Part], db: State) -> Bool {
-  every part in parts {
-    if part.id() is :department(number) { part.name == db.departments.row(number)?.name }
-  }
-}
 
 spec fn has_been_a_part(db: State, id: PartId) -> Bool {
   any number: Int {

@@ -16,15 +16,16 @@ import server/saved_state
 import ./access
 import ./batches
 import ./people
+import ./replies
 import ./routes
 import ./secrecy  // so that a release proves it
 import ./state { database }
-import ./replies
+import ./unsealing
 
 // Only these can look at a leaver's saved answers.
 claim never uses private_rows.read_as except [
   access.own_answers,
-  batches.include,
+  unsealing.include,
   state.State.rules,
 ]
 
@@ -34,7 +35,7 @@ claim never uses private_rows.Private.new except [replies.send, replies.change]
 
 // Two trial batches in a copy of the state, made a reply apart, would give that reply away. The
 // second claim lets off every mutation in batches.stet, so don't add a preview there.
-claim never uses batches.include except [batches.release]
+claim never uses unsealing.include except [batches.release]
 claim never uses batches.release except [batches.add_routes]
 
 // Nothing takes an account away from a leaver, who needs it to withdraw.

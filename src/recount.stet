@@ -1,10 +1,10 @@
 // The rules for a batch's totals and its parts. They count the saved answers for themselves, so as
-// not to share a mistake with tally.stet, split.stet or batches.stet.
+// not to share a mistake with tally.stet, split.stet or parts.stet.
 import server/private_rows
 import ../share/questions { Reason, WouldReturn }
 import ../share/totals { Totals }
 import ./readiness
-import ./state { Answers, Part, PartId, State }
+import ./state { Answers, Batch, Part, PartId, State }
 
 // Whether a new batch's totals count each of its replies once, as they were before the release.
 pub fn agrees(before: State, after: State, number: Int) -> Bool {
@@ -32,9 +32,7 @@ pub fn parts_count_each(parts: [Part], saved: State, authors: [Text]) -> Bool {
   ids = parts.map(it => it.id())
   ids.all(id => ids.count(it => it == id) == 1)
     and authors.all(author => ids.has(part_of(saved, author, ids)))
-    and parts.all(
-      it => counts_each(it.totals, saved, in_part(saved, authors, ids, it.id()))
-    )
+    and parts.all(it => counts_each(it.totals, saved, in_part(saved, authors, ids, it.id())))
 }
 
 pub fn in_part(saved: State, authors: [Text], ids: [PartId], id: PartId) -> List<Text> {
@@ -110,19 +108,48 @@ pub spec fn are_same_people(these: [Text], those: [Text]) -> Bool {
     and every author: Text { these.has(author) == those.has(author) }
 }
 
-pub proof fn order_is_ignored(totals: Totals, saved: State, these: [Text], those: [Text]) {
+// Whether `replies` has these authors' saved answers, in the same order.
+pub spec fn are_answers_of(replies: [Answers], saved: State, authors: [Text]) -> Bool {
+  replies.size == authors.size
+    and every i, author in authors { answers_of(saved, author) == replies[i] }
+}
+
+pub proof fn same_counts(replies: [Answers], saved: State, authors: [Text]) {
+  require are_answers_of(replies, saved, authors)
+  claim every reason: Reason {
+    replies.count(it => it.reasons.has(reason)) == choosing(saved, authors, reason)
+  }
+
+  claim every answer: WouldReturn {
+    replies.count(it => it.would_return == answer) == saying(saved, authors, answer)
+  }
+}
+
+pub proof fn any_order_will_do(batch: Batch, saved: State, authors: [Text]) {
+  require counts_each(batch.totals, saved, authors), parts_count_each(batch.parts, saved, authors)
+  claim every found: List<Text> {
+    if are_same_people(authors, found) {
+      counts_each(batch.totals, saved, found) and parts_count_each(batch.parts, saved, found)
+    }
+  } by {
+    order_is_ignored(batch.totals, saved, authors, found)
+    parts_ignore_order(batch.parts, saved, authors, found)
+  }
+}
+
+proof fn order_is_ignored(totals: Totals, saved: State, these: [Text], those: [Text]) {
   require are_same_people(these, those), counts_each(totals, saved, these)
   claim counts_each(totals, saved, those)
 
   only_order_differs(these, those)
 }
 
-pub proof fn only_order_differs(these: [Text], those: [Text]) {
+proof fn only_order_differs(these: [Text], those: [Text]) {
   require are_same_people(these, those)
   claim is_permutation(these, those)
 }
 
-pub proof fn parts_ignore_order(parts: [Part], saved: State, these: [Text], those: [Text]) {
+proof fn parts_ignore_order(parts: [Part], saved: State, these: [Text], those: [Text]) {
   require are_same_people(these, those), parts_count_each(parts, saved, these)
   claim parts_count_each(parts, saved, those)
 
