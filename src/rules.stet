@@ -112,7 +112,7 @@ pub State is saved_state.Stored {
     )
     proved require kept_size
 
-    are_totals_right = totals_add_up(before, after)
+    are_totals_right = totals_are_right(before, after)
     tx.guard_rule("a batch's totals are those of its replies", are_totals_right)
     if not tx.skips_proof {
       proved require if before.is_valid() { are_totals_right }
@@ -417,8 +417,11 @@ fn size_is_true(before: State, after: State) -> Bool {
     and after.batches.total_change(before.batches, batch => batch.totals.replies) == added
 }
 
-fn totals_add_up(before: State, after: State) -> Bool {
-  after.batches.all_changes(before.batches, (number, _, _) => recount.agrees(before, after, number))
+fn totals_are_right(before: State, after: State) -> Bool {
+  after.batches.all_changes(before.batches, (number, _, new_row) => {
+    new_row is some(batch)
+      and recount.counts_each(batch.totals, before, recount.authors_in(after, number))
+  })
 }
 
 fn parts_are_large_enough(before: State, after: State) -> Bool {
@@ -444,8 +447,8 @@ fn parts_add_up(before: State, after: State) -> Bool {
 }
 
 fn parts_are_right(before: State, after: State) -> Bool {
-  after.batches.all_changes(
-    before.batches,
-    (number, _, _) => recount.parts_agree(before, after, number),
-  )
+  after.batches.all_changes(before.batches, (number, _, new_row) => {
+    new_row is some(batch)
+      and recount.parts_count_each(batch.parts, before, recount.authors_in(after, number))
+  })
 }

@@ -48,7 +48,7 @@ pub fn include(edit db: State, authors: [Text], number: Int, today: Date) {
 
   spec counted = batch
   proof recount.same_counts(replies, db, authors)
-  proof recount.parts_add_up(batch.totals, batch.parts, db, authors)
+  proof recount.counting_each_adds_up(batch.totals, batch.parts, db, authors)
   db.batches.insert(number, batch)
   for done, author in authors {
     invariant db.envelopes.sum_change(old db.envelopes, state.times_included) == some(done)
