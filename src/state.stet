@@ -3,6 +3,11 @@
 // A reply is kept in two parts, like a postal vote. Its envelope says when it may be used, and is
 // all that counting needs. Its answers are private, and are deleted when they go into a batch.
 part rules
+part rules/people
+part rules/departments
+part rules/replies
+part rules/batches
+part rules/totals
 
 import time { Date }
 import tzdata
