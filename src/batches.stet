@@ -7,6 +7,7 @@ import ../share/questions { everyone_else }
 import ../share/totals { Totals }
 import ./access
 import ./company_time
+import ./old_data
 import ./parts { have_present_names }
 import ./readiness
 import ./roles { Role }
@@ -152,21 +153,17 @@ fn released_parts(db: State) -> List<PartId> {
 fn named_parts(db: State, saved: state.Batch) -> List<Part> {
   claim are_parts_of(result, saved, db)
 
-  if saved.parts.is_empty() {
-    return [Part { department: none, name: everyone_else, totals: saved.totals }]
-  }
-
-  saved.parts.map(it => Part {
-    department: it.department,
-    name: name_at_release(db, it),
-    totals: it.totals,
-  })
+  if saved.parts.is_empty() { return [named(db, old_data.only_part(saved))] }
+  saved.parts.map(part => named(db, part))
 }
 
-fn name_at_release(db: State, part: state.Part) -> Text {
-  :department(number) = part.id() else return everyone_else
-  if part.name is some(name) { return name }
-  db.departments.get(number)?.first_name() else panic("a department is never removed")
+fn named(db: State, part: state.Part) -> Part {
+  name: Text = match part.id() {
+    :department(number) => part.name else old_data.name_before_renames(db, number)
+    :everyone_else => everyone_else
+  }
+
+  Part { department: part.department, name, totals: part.totals }
 }
 
 fn too_few(batch: NextBatch) -> Text {

@@ -51,7 +51,7 @@ export mutation rename(_: Staff, edit db: State, seen: Seen<Naming>, name: Text)
     message: renamed_elsewhere(saved.name),
   )
 
-  // This comes first, since an earlier version may have saved a name that's now refused.
+  // This comes first, since `free_name` may refuse the present name (see old_data.stet).
   if unicode.trim(name) == saved.name { return }
   checked = free_name(db, name, own_number: number)
   db.departments.put(number, state.Department {
@@ -84,7 +84,8 @@ pub fn is_any_open(db: State) -> Bool {
   db.departments.all().to_map().any((_, saved) => saved.is_open)
 }
 
-// Returns the name trimmed, and fails unless it's one that no other department has.
+// Returns the name trimmed. It fails if that's blank or too long, or matches one of the app's own
+// names or another department's.
 fn free_name(db: State, name: Str, own_number: Int? = none) -> DepartmentName {
   wrong_size = calls.invalid("Enter a name of 1 to 40 characters.", field: "name")
   trimmed = DepartmentName.of(unicode.trim(name)) else fail wrong_size

@@ -53,7 +53,7 @@ pub fn early_reply_is_hidden(
 }
 
 // Nobody else can tell which of two leavers replied, or what they said, even once the reply is
-// ready. That's false if an earlier release disabled just one of them.
+// ready. That's false if just one of them is disabled (see old_data.stet).
 pub fn author_is_hidden(
   db: State,
   edit tx: Tx,

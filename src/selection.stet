@@ -2,6 +2,7 @@
 // its promise, and as today's minimum. This goes by their envelopes, and never by their answers.
 import time { Date }
 import ./company_time
+import ./old_data
 import ./readiness { are_enough, is_among, promised }
 import ./state { State }
 
@@ -13,7 +14,7 @@ pub fn ready_authors(db: State, now: Moment) -> List<Text> {
   // If the company's zone has changed, an envelope may open while it's still the day before there.
   today = company_time.today(db, now)
   opened_authors(db, now)
-    .filter(author => is_dated_by(db, author, today) and not db.disabled_since.has(author))
+    .filter(author => is_dated_by(db, author, today) and not old_data.is_held_back(db, author))
 }
 
 fn opened_authors(db: State, now: Moment) -> List<Text> {

@@ -1,4 +1,5 @@
-// What the server saves. rules.stet says how it may change.
+// What the server saves. rules.stet says how it may change, and old_data.stet explains what only an
+// earlier version of the app could have saved.
 //
 // A reply is kept in two parts, like a postal vote. Its envelope says when it may be used, and is
 // all that counting needs. Its answers are private, and are deleted when they go into a batch.
@@ -66,8 +67,7 @@ pub EnvelopeIndexes is store.Indexes<Text, Envelope> {
   }
 }
 
-// The department is none for "Everyone else". The name is the department's at the release, and
-// is none in a batch from before they could be renamed, when each still had its first name.
+// "Everyone else" has no department or name. Any other has its department's name at the release.
 pub data Part { department: Int?, totals: Totals, name: DepartmentName? = none }
 
 // Which of a batch's parts is meant. Code goes by this, and not by a part's `department`, whose
@@ -80,7 +80,6 @@ pub fn Part.id(self) -> PartId {
   if @department is some(number) { :department(number) } else { :everyone_else }
 }
 
-// A batch from before there were departments has no saved parts, and is all "Everyone else".
 pub data Batch { released_on: Date, totals: Totals, parts: List<Part> = [] }
 
 pub type State {
@@ -91,9 +90,6 @@ pub type State {
   pub names: store.Table<Text, UserName> = store.Table(),
   pub envelopes: store.Table<Text, Envelope, store.InMemory, EnvelopeIndexes> = store.Table(),
   pub answers: store.Table<Text, Private<Answers>> = store.Table(),
-
-  // A leaver is only here if an earlier release disabled them. They can't sign in to withdraw, so
-  // their reply is held back until they're enabled.
   pub disabled_since: store.Table<Text, Moment> = store.Table(),
 
   // These are by number, from 1.

@@ -29,15 +29,15 @@ fn departments_are_unchanged(before: State, after: State) -> Bool {
   after.departments.all_changes(before.departments, (_, _, _) => false)
 }
 
-// Replies and batches refer to them by number, and an older batch shows their first names.
+// Replies and batches refer to them by number, and old_data.stet needs their first names.
 fn departments_stay(before: State, after: State) -> Bool {
   after.departments.all_changes(before.departments, (_, old_row, new_row) => {
     old_row is none or new_row?.first_name() == old_row?.first_name()
   })
 }
 
-// This doesn't call departments.stet, so as not to share its mistakes. An earlier version may have
-// saved names that match, so it only looks at those that change.
+// This doesn't call src/departments.stet, so as not to share its mistakes. It only looks at names
+// that change (see old_data.stet).
 fn names_differ(before: State, after: State) -> Bool {
   after.departments.all_changes(before.departments, (number, old_row, new_row) => {
     named = new_row else return true
