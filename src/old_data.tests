@@ -1,5 +1,4 @@
-// Starts the server on stores that were saved with earlier types, first those from before there
-// were departments.
+// Starts the server on the rows that each earlier version saved.
 import test_tabs { css }
 import time { Date }
 import server/private_rows { Private }
@@ -19,24 +18,28 @@ import ./replies { march, progress, reply_of, send_reply }
 import ./state { Envelope }
 import ./tally
 
-data OldAnswers { reasons: Reasons, would_return: WouldReturn }
-data OldBatch { released_on: Date, totals: Totals }
+with scenarios
 
-type OldState {
-  envelopes: store.Table<Text, Envelope> = store.Table(),
-  answers: store.Table<Text, Private<OldAnswers>> = store.Table(),
-  batches: store.Table<Int, OldBatch> = store.Table(),
+// Saves the rows with an earlier version's types, and runs the scene on today's server.
+fn play_on<Earlier: saved_state.Stored>(add_rows: pure fn(edit Earlier), scene: fn()) {
+  scenarios.run(
+    () => {
+      save(add_rows) catch _ { panic("the earlier version's rows couldn't be saved") }
+      main.main()
+    },
+    settings: main.scene_settings(),
+    scene,
+  )
 }
 
-OldState is store.Tables
-
-OldState is saved_state.Stored {
-  fn rules(_before: OldState, _after: OldState, edit _tx: saved_state.Tx) {}
+fn save<Earlier: saved_state.Stored>(add_rows: pure fn(edit Earlier)) {
+  database = saved_state.Database<Earlier>.new()
+  with saved_state.Store = database.open(saved_state.Options {}) {
+    database.change(rules.no_caller(), (db, _) => add_rows(edit db))
+  }
 }
 
-const old_database = saved_state.Database<OldState>.new()
-
-fn old_totals() -> Totals {
+fn five_for_growth() -> Totals {
   Totals {
     replies: 5,
     reasons: Map.of([Reason.growth], it => (it, 5)),
@@ -44,7 +47,7 @@ fn old_totals() -> Totals {
   }
 }
 
-fn old_envelope() -> Envelope {
+fn ready_envelope() -> Envelope {
   Envelope {
     earliest_date: march(1),
     time_zone: "UTC",
@@ -53,35 +56,48 @@ fn old_envelope() -> Envelope {
   }
 }
 
+// Puts this many replies in batch 1.
+fn add_released(edit envelopes: store.Table<Text, Envelope>, count: Int) {
+  for i in 0..count {
+    envelopes.put("gone{i}", Envelope { ..ready_envelope(), batch: 1 })
+  }
+}
+
+// ## From before there were departments
+
+data AnswersBeforeDepartments { reasons: Reasons, would_return: WouldReturn }
+data BatchBeforeDepartments { released_on: Date, totals: Totals }
+
+type BeforeDepartments {
+  envelopes: store.Table<Text, Envelope> = store.Table(),
+  answers: store.Table<Text, Private<AnswersBeforeDepartments>> = store.Table(),
+  batches: store.Table<Int, BatchBeforeDepartments> = store.Table(),
+}
+
+BeforeDepartments is store.Tables
+
+BeforeDepartments is saved_state.Stored {
+  fn rules(_before: BeforeDepartments, _after: BeforeDepartments, edit _tx: saved_state.Tx) {}
+}
+
 // Five replies are in batch 1, and five are waiting.
-fn add_old_rows(edit db: OldState) {
-  sealed = old_envelope()
-  db.batches.put(1, OldBatch { released_on: march(1), totals: old_totals() })
+fn rows_before_departments(edit db: BeforeDepartments) {
+  db.batches.put(1, BatchBeforeDepartments { released_on: march(1), totals: five_for_growth() })
+  add_released(edit db.envelopes, 5)
   for i in 0..5 {
-    db.envelopes.put("gone{i}", Envelope { ..sealed, batch: 1 })
-    db.envelopes.put("held{i}", sealed)
-    db.answers.put("held{i}", Private("held{i}", OldAnswers {
+    db.envelopes.put("held{i}", ready_envelope())
+    db.answers.put("held{i}", Private("held{i}", AnswersBeforeDepartments {
       reasons: [:work],
       would_return: :no,
     }))
   }
 }
 
-fn save_old_store() {
-  with saved_state.Store = old_database.open(saved_state.Options {}) {
-    old_database.change(rules.no_caller(), (db, _) => add_old_rows(edit db))
-  }
-}
-
-fn main_on_old_rows() -> u8 {
-  save_old_store() catch _ { panic("the old rows couldn't be saved") }
-  main.main()
-}
-
-test "an old batch is all everyone else, and so are old replies" with scenarios, test_tabs {
-  scenarios.run(main_on_old_rows, settings: main.scene_settings(), () => {
+test "a batch with no parts is all everyone else, and so are the replies that were waiting"
+    with test_tabs {
+  play_on(rows_before_departments, () => {
     olga = officer("olga")
-    expect olga.send(Server.batches.released())[0].totals == old_totals()
+    expect olga.send(Server.batches.released())[0].totals == five_for_growth()
     expect leaver("ann").open_tab("/").count(css("fieldset")) == 3
     _ = add_departments(["Sales"])
     _ = (several(5, "a", reply_of(department: sales)), release_next(olga))
@@ -99,47 +115,34 @@ test "an old batch is all everyone else, and so are old replies" with scenarios,
 
 // ## From before a department could be renamed
 
-data FixedDepartment { name: Text, is_open: Bool }
-data NamelessPart { department: Int?, totals: Totals }
-data SplitBatch { released_on: Date, totals: Totals, parts: List<NamelessPart> }
+data DepartmentBeforeRenames { name: Text, is_open: Bool }
+data PartBeforeRenames { department: Int?, totals: Totals }
+data BatchBeforeRenames { released_on: Date, totals: Totals, parts: List<PartBeforeRenames> }
 
-type SplitState {
+type BeforeRenames {
   envelopes: store.Table<Text, Envelope> = store.Table(),
-  batches: store.Table<Int, SplitBatch> = store.Table(),
-  departments: store.Table<Int, FixedDepartment> = store.Table(),
+  batches: store.Table<Int, BatchBeforeRenames> = store.Table(),
+  departments: store.Table<Int, DepartmentBeforeRenames> = store.Table(),
 }
 
-SplitState is store.Tables
+BeforeRenames is store.Tables
 
-SplitState is saved_state.Stored {
-  fn rules(_before: SplitState, _after: SplitState, edit _tx: saved_state.Tx) {}
+BeforeRenames is saved_state.Stored {
+  fn rules(_before: BeforeRenames, _after: BeforeRenames, edit _tx: saved_state.Tx) {}
 }
-
-const split_database = saved_state.Database<SplitState>.new()
 
 // Five replies in Slaes are in batch 1.
-fn add_split_rows(edit db: SplitState) {
-  db.departments.put(sales, FixedDepartment { name: "Slaes", is_open: true })
-  parts: List<NamelessPart> = [NamelessPart { department: sales, totals: old_totals() }]
-  db.batches.put(1, SplitBatch { released_on: march(1), totals: old_totals(), parts })
-  for i in 0..5 {
-    db.envelopes.put("gone{i}", Envelope { ..old_envelope(), batch: 1 })
-  }
+fn rows_before_renames(edit db: BeforeRenames) {
+  db.departments.put(sales, DepartmentBeforeRenames { name: "Slaes", is_open: true })
+  parts: List<PartBeforeRenames> = [
+    PartBeforeRenames { department: sales, totals: five_for_growth() },
+  ]
+  db.batches.put(1, BatchBeforeRenames { released_on: march(1), totals: five_for_growth(), parts })
+  add_released(edit db.envelopes, 5)
 }
 
-fn save_split_store() {
-  with saved_state.Store = split_database.open(saved_state.Options {}) {
-    split_database.change(rules.no_caller(), (db, _) => add_split_rows(edit db))
-  }
-}
-
-fn main_on_split_rows() -> u8 {
-  save_split_store() catch _ { panic("the old rows couldn't be saved") }
-  main.main()
-}
-
-test "a part that was saved without a name keeps the one that it was shown with" with scenarios {
-  scenarios.run(main_on_split_rows, settings: main.scene_settings(), () => {
+test "a part that was saved without a name keeps the one that it was shown with" {
+  play_on(rows_before_renames, () => {
     (admin, olga) = (signed_in("admin"), officer("olga"))
     expect parts_seen(olga) == ["Slaes 5"]
     for name in ["Retail", "Sales"] { rename_to(admin, sales, name) }
@@ -150,49 +153,35 @@ test "a part that was saved without a name keeps the one that it was shown with"
 
 // ## From before names that look alike were refused
 
-type LookalikeState {
+type BeforeStrictNames {
   envelopes: store.Table<Text, Envelope> = store.Table(),
   batches: store.Table<Int, state.Batch> = store.Table(),
   departments: store.Table<Int, state.Department> = store.Table(),
 }
 
-LookalikeState is store.Tables
+BeforeStrictNames is store.Tables
 
-LookalikeState is saved_state.Stored {
-  fn rules(_before: LookalikeState, _after: LookalikeState, edit _tx: saved_state.Tx) {}
+BeforeStrictNames is saved_state.Stored {
+  fn rules(_before: BeforeStrictNames, _after: BeforeStrictNames, edit _tx: saved_state.Tx) {}
 }
 
-const lookalike_database = saved_state.Database<LookalikeState>.new()
 const lookalikes: List<Text> = ["Customer Care", "Customer  Care", "Everyone  else"]
 
 // Five replies in each are in batch 1.
-fn add_lookalike_rows(edit db: LookalikeState) {
+fn rows_before_strict_names(edit db: BeforeStrictNames) {
   var parts = List<state.Part>()
   for i, name in lookalikes {
     db.departments.put(i + 1, state.Department { name, is_open: true })
-    parts.push(state.Part { department: i + 1, totals: old_totals(), name })
+    parts.push(state.Part { department: i + 1, totals: five_for_growth(), name })
   }
 
   totals = tally.add_up(List.filled(15, state.Answers { reasons: [:growth], would_return: :no }))
   db.batches.put(1, state.Batch { released_on: march(1), totals, parts })
-  for i in 0..15 {
-    db.envelopes.put("gone{i}", Envelope { ..old_envelope(), batch: 1 })
-  }
+  add_released(edit db.envelopes, 15)
 }
 
-fn save_lookalike_store() {
-  with saved_state.Store = lookalike_database.open(saved_state.Options {}) {
-    lookalike_database.change(rules.no_caller(), (db, _) => add_lookalike_rows(edit db))
-  }
-}
-
-fn main_on_lookalike_rows() -> u8 {
-  save_lookalike_store() catch _ { panic("the old rows couldn't be saved") }
-  main.main()
-}
-
-test "saved names that now clash stay usable, and their batch reads as it did" with scenarios {
-  scenarios.run(main_on_lookalike_rows, settings: main.scene_settings(), () => {
+test "saved names that now clash stay usable, and their batch reads as it did" {
+  play_on(rows_before_strict_names, () => {
     (admin, olga) = (signed_in("admin"), officer("olga"))
     batch = olga.send(Server.batches.released())
     expect parts_seen(olga) == ["Customer Care 5, Customer  Care 5, Everyone  else 5"]
