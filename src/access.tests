@@ -1,10 +1,9 @@
 import server/access_test { Customer }
 import server/scenarios { anonymous }
 import server/two_worlds
-import ./account { signed_in }
+import ./helpers { change_reply, invited, leaver, officer, reply_of, send_reply, signed_in }
 import ./main { play }
-import ./people { invited, leaver, officer }
-import ./replies { change_reply, reply_of, send_reply }
+import ./people
 
 // This fails if a user can see or change what's another's, or use what's only for another role. It
 // finds each export by itself.

@@ -1,43 +1,27 @@
 // Releasing batches by calling the server and on the page. The minimum is five.
 import test_tabs { becomes_true, css }
 import server/scenarios { TestClient, anonymous, kill, start, stored_rows, wait }
-import ./account { signed_in }
-import ./company { configure }
+import ./helpers {
+  batch_sizes, change_reply, configure, delays, leaver, march, next_batch_shown, officer, progress,
+  race, release_next, replied, reply_of, send_reply, signed_in,
+}
 import ./main { play }
-import ./people { leaver, officer }
-import ./races { delays, race }
-import ./replies { Reply, change_reply, march, progress, reply_of, send_reply }
+import ./replies { Reply }
 
 with scenarios
-
-// Invites each of these people, and has them send the same reply.
-pub fn replied(names: [Str], reply: Reply = reply_of()) -> List<TestClient> {
-  authors = names.map(name => leaver(name))
-  for author in authors { send_reply(author, reply) }
-  authors
-}
-
-pub fn shown(client: TestClient) -> NextBatch { client.send(Server.batches.next()) }
-
-pub fn release_next(client: TestClient) -> Int {
-  client.send(Server.batches.release(Seen.of(shown(client))))
-}
-
-pub fn sizes(client: TestClient) -> List<Size> {
-  client.send(Server.batches.released()).map(batch => batch.totals.replies)
-}
 
 test "four replies can't be released, and five can" {
   play(() => {
     olga = officer("olga")
     expect release_next(olga) fails e and e.message.contains("has only 0")
     _ = replied(["a", "b", "c", "d"])
-    forged = Seen.of(NextBatch { ..shown(olga), going: 4, missing: 0, needed: 4, minimum: 4 })
+    forged =
+      Seen.of(NextBatch { ..next_batch_shown(olga), going: 4, missing: 0, needed: 4, minimum: 4 })
     expect olga.send(Server.batches.release(forged)) fails e
       and e.message == "This batch needs 5 replies, and has only 4."
     _ = replied(["e"])
-    expect release_next(olga) == 1 and sizes(olga) == [5]
-    expect shown(olga)
+    expect release_next(olga) == 1 and batch_sizes(olga) == [5]
+    expect next_batch_shown(olga)
       == NextBatch { number: 2, ready: 0, going: 0, missing: 5, needed: 5, minimum: 5 }
   })
 }
@@ -54,7 +38,7 @@ test "a reply waits for its date, and goes in one batch, which stays as it was" 
     _ = replied(["g", "h", "i", "j"], reply_of([:work, :manager], :maybe))
     wait(14h + 50m)
     olga = signed_in("olga")
-    expect shown(olga).ready == 4
+    expect next_batch_shown(olga).ready == 4
     wait(10m)
     expect release_next(olga) == 2 and progress(signed_in("f")) == :included(2, march(2))
 
@@ -94,12 +78,12 @@ test "a reply that's in a batch is deleted, and can't be withdrawn, changed or s
 test "only an officer can see counts and totals, or release a batch" {
   play(() => {
     ann = copy replied(["ann", "b", "c", "d", "e"])[0]
-    releasing = Server.batches.release(Seen.of(shown(officer("olga"))))
+    releasing = Server.batches.release(Seen.of(next_batch_shown(officer("olga"))))
     expect anonymous().send(releasing) fails e and e.kind is :signed_out
     for other in [ann, signed_in("admin")] {
       expect other.send(releasing) fails e and e.message.contains("Only a personnel officer")
-      expect shown(other) fails e and e.message.contains("Only a personnel officer")
-      expect sizes(other) fails e and e.message.contains("Only a personnel officer")
+      expect next_batch_shown(other) fails e and e.message.contains("Only a personnel officer")
+      expect batch_sizes(other) fails e and e.message.contains("Only a personnel officer")
     }
   })
 }
@@ -107,7 +91,7 @@ test "only an officer can see counts and totals, or release a batch" {
 test "a batch isn't released if it has changed since the officer saw it" {
   play(() => {
     (olga, authors) = (officer("olga"), replied(["a", "b", "c", "d", "e", "f"]))
-    releasing = Server.batches.release(Seen.of(shown(olga)))
+    releasing = Server.batches.release(Seen.of(next_batch_shown(olga)))
     authors[0].send(Server.replies.withdraw())
     expect olga.send(releasing) fails e and e.message.contains("changed since you saw it")
     authors[1].send(Server.replies.withdraw())
@@ -121,11 +105,11 @@ test "two officers who release at once make one batch" {
   play(() => {
     _ = replied(["a", "b", "c", "d", "e"])
     officers = [officer("olga"), officer("omar")]
-    releasing = Server.batches.release(Seen.of(shown(officers[0])))
+    releasing = Server.batches.release(Seen.of(next_batch_shown(officers[0])))
     outcomes = race(officers.map(it => it.new_call(releasing)), delay)
     expect outcomes.count(it => it.status() == 200) == 1
     expect outcomes.count(it => it.contains("Batch 1 has already been released.")) == 1
-    expect sizes(officers[0]) == [5]
+    expect batch_sizes(officers[0]) == [5]
   })
 }
 
@@ -135,13 +119,13 @@ test "if the fifth leaver withdraws as the officer releases, exactly one of them
   play(() => {
     (olga, authors) = (officer("olga"), replied(["a", "b", "c", "d", "e"]))
     racing = [
-      olga.new_call(Server.batches.release(Seen.of(shown(olga)))),
+      olga.new_call(Server.batches.release(Seen.of(next_batch_shown(olga)))),
       authors[0].new_call(Server.replies.withdraw()),
     ]
 
     worked = race(racing, delay).map(it => it.status() < 300)
     expect worked[0] != worked[1]
-    expect if worked[0] { sizes(olga) == [5] } else { sizes(olga).is_empty() }
+    expect if worked[0] { batch_sizes(olga) == [5] } else { batch_sizes(olga).is_empty() }
     expect worked[1] == (progress(authors[0]) is :unsent)
   })
 }
@@ -150,11 +134,11 @@ test "a batch is released whole and once, even if the server crashes or its disk
   set_time_limit(5m)
   play(() => {
     (olga, authors) = (officer("olga"), replied(["a", "b", "c", "d", "e"]))
-    releasing = Server.batches.release(Seen.of(shown(olga)))
+    releasing = Server.batches.release(Seen.of(next_batch_shown(olga)))
     same_call = olga.with_header("idempotency-key", "first-release")
     _ = simulate(() => same_call.post_call(releasing))
     expect same_call.send(releasing) == 1
-    expect sizes(olga) == [5] and shown(olga).ready == 0
+    expect batch_sizes(olga) == [5] and next_batch_shown(olga).ready == 0
     expect authors.all(author => progress(author) is :included(1, _))
   })
 }
@@ -192,7 +176,7 @@ test "nothing is released if someone withdraws while the officer is being asked"
     authors[0].send(Server.replies.withdraw())
     wait(5s)
     tab.click("Release")
-    expect tab.has_text(css("body"), "has changed since") and sizes(olga).is_empty()
+    expect tab.has_text(css("body"), "has changed since") and batch_sizes(olga).is_empty()
   })
 }
 

@@ -1,19 +1,14 @@
 import test_tabs { css }
 import server/scenarios { wait }
-import ./account { signed_in }
-import ./batches { NextBatch, release_next, replied, shown, sizes }
+import ./batches { NextBatch }
+import ./helpers {
+  batch_sizes, change_reply, configure, leaver, march, next_batch_shown, officer, progress,
+  release_next, replied, reply_of, send_reply, signed_in, terms_shown,
+}
 import ./main { play }
-import ./people { leaver, officer }
-import ./replies { change_reply, march, progress, reply_of, send_reply, terms_shown }
+import ./replies
 
 with scenarios
-
-pub fn configure(minimum: Minimum = 5, time_zone: Str = "UTC") {
-  admin = signed_in("admin")
-  edited =
-    Edit.of(admin.send(Server.company.settings()), Settings { minimum, time_zone: Text(time_zone) })
-  _ = admin.send(Server.company.change_settings(edited))
-}
 
 test "lowering the minimum doesn't lower it for a reply that was sent, even if that's changed" {
   play(() => {
@@ -21,9 +16,9 @@ test "lowering the minimum doesn't lower it for a reply that was sent, even if t
     configure(minimum: 3)
     change_reply(ann, reply_of(), reply_of([:work]))
     _ = replied(["b", "c", "d"])
-    expect shown(olga)
+    expect next_batch_shown(olga)
       == NextBatch { number: 1, ready: 4, going: 3, missing: 0, needed: 5, minimum: 3 }
-    expect release_next(olga) == 1 and sizes(olga) == [3]
+    expect release_next(olga) == 1 and batch_sizes(olga) == [3]
     expect progress(ann) == :held(reply_of([:work]), true)
   })
 }
@@ -43,7 +38,7 @@ test "a leaver isn't promised a raised minimum, which an admin could lower again
     promised = authors[0].open_tab("/").texts(css("aside")).join("")
     configure(minimum: 5)
     _ = release_next(olga)
-    expect promised.contains("counted with at least {sizes(olga)[0] - 1} others")
+    expect promised.contains("counted with at least {batch_sizes(olga)[0] - 1} others")
   })
 }
 
@@ -67,9 +62,9 @@ test "a date begins at the company's midnight, and a later change of zone can't 
     expect send_reply(leaver("bo"), reply_of(day: 1)) fails e and e.message.contains("has passed")
     wait(12h + 50m)
     olga = officer("olga")
-    expect shown(olga).ready == 0
+    expect next_batch_shown(olga).ready == 0
     wait(10m)
-    expect shown(olga).ready == 1
+    expect next_batch_shown(olga).ready == 1
   })
 }
 
@@ -81,7 +76,7 @@ test "if the zone is corrected after people reply, their date still has to begin
     expect release_next(officer("olga")) fails e and e.message.contains("has only 0")
     wait(7h + 50m)
     (olga, author) = (signed_in("olga"), signed_in("a"))
-    expect shown(olga).ready == 0 and progress(author) == :held(reply_of(day: 2), false)
+    expect next_batch_shown(olga).ready == 0 and progress(author) == :held(reply_of(day: 2), false)
     wait(10m)
     expect release_next(olga) == 1 and progress(author) == :included(1, march(2))
   })

@@ -1,32 +1,11 @@
 import test_tabs { css }
 import server/scenarios
-import ./account { signed_in }
+import ./helpers {
+  add_departments, delays, leaver, legal, naming_shown, officer, race, sales, signed_in,
+}
 import ./main { play }
-import ./people { leaver, officer }
-import ./races { delays, race }
 
 with scenarios
-
-// The numbers that `add_departments` gives them.
-pub const sales = 1
-pub const engineering = 2
-pub const legal = 3
-
-// Returns the admin.
-pub fn add_departments(names: [Str] = ["Sales", "Engineering", "Legal"]) -> scenarios.TestClient {
-  admin = signed_in("admin")
-  for name in names { admin.send(Server.departments.add(name)) }
-  admin
-}
-
-pub fn naming_shown(admin: scenarios.TestClient, number: Int) -> Seen<Naming> {
-  listed = admin.send(Server.departments.list())
-  Seen.of(Naming { number, times_renamed: listed[number - 1].times_renamed })
-}
-
-pub fn rename_to(admin: scenarios.TestClient, number: Int, name: Str) {
-  admin.send(Server.departments.rename(naming_shown(admin, number), name))
-}
 
 test "a name is trimmed, and has 1 to 40 characters" {
   play(() => {

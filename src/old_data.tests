@@ -8,15 +8,15 @@ import server/scenarios
 import server/store
 import ../share/questions { Reason, Reasons, WouldReturn }
 import ../share/totals { Totals }
-import ./account { signed_in }
-import ./batches { release_next }
-import ./departments { add_departments, rename_to, sales }
+import ./helpers {
+  add_departments, leaver, march, officer, parts_seen, progress, release_next, rename_to, reply_of,
+  sales, send_reply, several, signed_in,
+}
 import ./main
-import ./parts { parts_seen, several }
-import ./people { leaver, officer }
-import ./replies { march, progress, reply_of, send_reply }
 import ./state { Envelope }
 import ./tally
+import ./batches
+import ./departments
 
 with scenarios
 

@@ -2,14 +2,12 @@
 // hand.
 import test_tabs { BrowserTab, css }
 import server/scenarios
-import ./account { signed_in }
-import ./batches { release_next }
-import ./departments { add_departments, engineering, legal, rename_to, sales }
+import ./helpers {
+  add_departments, engineering, has_size, legal, mixed_batch, officer, release_next, rename_to,
+  reply_of, sales, several, signed_in,
+}
 import ./main { play }
-import ./parts { mixed_batch, several }
-import ./people { officer }
-import ./replies { reply_of }
-import ./reports { has_size }
+import ./batches
 
 with scenarios, test_tabs
 

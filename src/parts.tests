@@ -1,44 +1,16 @@
 // How a release splits its batch. The minimum is five.
 import test_tabs { css }
 import server/scenarios { TestClient, kill, start, wait }
-import ./batches { release_next, replied }
-import ./company { configure }
-import ./departments { add_departments, engineering, legal, sales }
+import ./helpers {
+  add_departments, change_reply, configure, engineering, legal, march, mixed_batch, officer,
+  parts_seen, progress, release_next, replied, reply_of, sales, several,
+}
 import ./main { play }
-import ./people { officer }
-import ./replies { Reply, change_reply, march, progress, reply_of }
+import ./replies { Reply }
+import ./batches
+import ./departments
 
 with scenarios
-
-// Has this many leavers send the same reply. Their names begin with `prefix`.
-pub fn several(count: Size, prefix: Str, reply: Reply) -> List<TestClient> {
-  List.filled_by(count, i => copy replied(["{prefix}{i}"], reply)[0])
-}
-
-// Gives the name and size of each part of each batch.
-pub fn parts_seen(olga: TestClient) -> List<Text> {
-  olga.send(Server.batches.released()).map(batch => {
-    batch.parts.map(it => "{it.name} {it.totals.replies}").join(", ")
-  })
-}
-
-// Releases this, and returns the officer.
-//
-//   department      replies  pay  manager  workload  yes  maybe  no
-//   Sales           6        6    2        0         6    0      0
-//   Engineering     5        0    5        0         0    0      5
-//   Legal           2        0    0        2         0    2      0
-//   Rather not say  3        0    0        3         0    3      0
-pub fn mixed_batch() -> TestClient {
-  (_, olga) = (add_departments(), officer("olga"))
-  _ = several(2, "a", reply_of([:workload], :maybe, department: legal))
-  _ = several(5, "b", reply_of([:manager], :no, department: engineering))
-  _ = several(4, "c", reply_of([:pay], :yes, department: sales))
-  _ = several(3, "d", reply_of([:workload], :maybe))
-  _ = several(2, "e", reply_of([:pay, :manager], :yes, department: sales))
-  _ = release_next(olga)
-  olga
-}
 
 test "each part has its own totals, and nothing names a department that isn't one" {
   play(() => {

@@ -1,27 +1,10 @@
 import test_tabs { css }
 import server/scenarios { TestClient, anonymous, checkpoint, wait }
-import ./account { mailed_code, signed_in }
-import ./batches { shown }
+import ./helpers { id_of, invited, leaver, mailed_code, next_batch_shown, officer, signed_in }
 import ./main { play }
 import ./people
 import ./reset
 import ./roles { Role }
-
-// Returns someone whom the admin has invited, and their account's id.
-pub fn invited(name: Str, role: Role = :leaver) -> (TestClient, Text) {
-  (admin, since) = (signed_in("admin"), checkpoint())
-  admin.send(Server.people.invite(name, "{name}@example.com", role))
-  anonymous().send(Server.reset.set_password(mailed_code(name, since), "a-password"))
-  (signed_in(name), id_of(admin, name))
-}
-
-pub fn leaver(name: Str) -> TestClient { invited(name).0 }
-pub fn officer(name: Str) -> TestClient { invited(name, :officer).0 }
-
-fn id_of(staff: TestClient, name: Str) -> Text {
-  everyone = staff.send(Server.people.list())
-  copy (everyone.first_where(it => it.email == "{name}@example.com") else panic("not listed")).id
-}
 
 test "an admin invites another, makes them an officer, and disables them"
     with scenarios, test_tabs {
@@ -77,12 +60,12 @@ test "an officer who is enabled again needs a new sign-in, which then follows he
     for step in ["Manage olga@example.com", "Enable"] { office.click(step) }
     expect office.texts(css("tbody tr"))[1] == "olga olga@example.com Personnel officer Active"
     expect not office.has_text(css("main"), "Invite a personnel officer")
-    expect shown(earlier) fails e and e.kind is :signed_out
+    expect next_batch_shown(earlier) fails e and e.kind is :signed_out
     olga = signed_in("olga")
-    expect shown(olga).ready == 0
+    expect next_batch_shown(olga).ready == 0
 
     for step in ["Manage olga@example.com", "Make an admin"] { office.click(step) }
-    expect shown(olga) fails e and e.kind is :forbidden
+    expect next_batch_shown(olga) fails e and e.kind is :forbidden
     expect olga.send(Server.people.list()).size == 2
   })
 }
@@ -122,7 +105,7 @@ test "an address whose invitation was canceled can be invited in another role"
     expect anonymous().send(Server.reset.set_password(first_code, "another-password")) fails e
       and e.message == "This link has been used or has expired."
     expect bo.open_tab("/").is_visible("Why are you leaving?")
-    expect shown(bo) fails e and e.kind is :forbidden
+    expect next_batch_shown(bo) fails e and e.kind is :forbidden
   })
 }
 

@@ -1,20 +1,17 @@
 // The department that a leaver picks.
 import test_tabs { css }
 import server/scenarios { TestClient, wait }
-import ./batches { release_next, replied }
-import ./departments { add_departments, engineering, legal, sales }
+import ./helpers {
+  add_departments, change_reply, engineering, fill_in, leaver, legal, offered_to, officer,
+  parts_seen, progress, release_next, replied, reply_of, sales, send_reply, several,
+}
 import ./main { play }
-import ./parts { parts_seen, several }
-import ./people { leaver, officer }
-import ./replies { Reply, change_reply, fill_in, progress, reply_of, send_reply }
+import ./replies { Reply }
+import ./departments
 
 with scenarios
 
 fn without_a_pick() -> Reply { Reply { ..reply_of(), department: none } }
-
-pub fn offered_to(author: TestClient) -> List<Text> {
-  author.send(Server.replies.mine()).departments.map(it => it.name)
-}
 
 test "while a department is open, a leaver has to pick an open one or not to say" {
   play(() => {

@@ -1,13 +1,14 @@
 // Batches after the minimum has been lowered, when some replies were promised more than it.
 import test_tabs { css }
 import server/scenarios { TestClient, wait }
-import ./account { signed_in }
-import ./batches { NextBatch, release_next, replied, shown, sizes }
-import ./company { configure }
+import ./batches { NextBatch }
+import ./helpers {
+  batch_sizes, change_reply, configure, next_batch_shown, officer, progress, release_next, replied,
+  reply_of, signed_in, terms_shown,
+}
 import ./main { play }
-import ./people { officer }
-import ./replies { change_reply, progress, reply_of, terms_shown }
 import ./state { Minimum }
+import ./replies
 
 with scenarios
 
@@ -22,12 +23,12 @@ test "a reply that was promised 50 waits, and the 21 others go" with test_tabs {
     (olga, ann) = (officer("olga"), copy replied(["ann"], reply_of([:manager]))[0])
     configure(minimum: 5)
     for n in 0..21 { _ = replied(["other{n}"], reply_of([:pay])) }
-    expect shown(olga) is NextBatch { ready: 22, going: 21, missing: 0, needed: 50, .. }
-    expect release_next(olga) == 1 and sizes(olga) == [21]
+    expect next_batch_shown(olga) is NextBatch { ready: 22, going: 21, missing: 0, needed: 50, .. }
+    expect release_next(olga) == 1 and batch_sizes(olga) == [21]
     totals = copy olga.send(Server.batches.released())[0].totals
     expect totals.chose(:pay) == 21 and totals.chose(:manager) == 0
 
-    expect shown(olga) is NextBatch { ready: 1, going: 0, missing: 5, .. }
+    expect next_batch_shown(olga) is NextBatch { ready: 1, going: 0, missing: 5, .. }
     expect progress(ann) == :held(reply_of([:manager]), true)
     expect terms_shown(ann).value.minimum == 50
     expect ann.open_tab("/").is_visible("Waits for a batch of 50 or more")
@@ -39,7 +40,7 @@ test "a reply that was promised 50 waits, and the 21 others go" with test_tabs {
 test "a reply that can't go doesn't count toward the minimum" {
   play(() => {
     (olga, _, _) = (officer("olga"), replied_at(50, ["ann"]), replied_at(5, ["b", "c", "d", "e"]))
-    expect shown(olga) is NextBatch { ready: 5, going: 0, missing: 1, .. }
+    expect next_batch_shown(olga) is NextBatch { ready: 5, going: 0, missing: 1, .. }
     expect release_next(olga) fails e and e.message == "A batch needs 1 more reply."
   })
 }
@@ -48,10 +49,10 @@ test "a larger batch may be closer than one of the minimum size" {
   play(() => {
     (olga, _, _) =
       (officer("olga"), replied_at(8, ["a", "b", "c", "d"]), replied_at(5, ["e", "f", "g"]))
-    expect shown(olga) is NextBatch { ready: 7, going: 0, missing: 1, .. }
+    expect next_batch_shown(olga) is NextBatch { ready: 7, going: 0, missing: 1, .. }
     expect release_next(olga) fails e and e.message == "A batch needs 1 more reply."
     _ = replied(["h"])
-    expect release_next(olga) == 1 and sizes(olga) == [8]
+    expect release_next(olga) == 1 and batch_sizes(olga) == [8]
   })
 }
 
@@ -62,7 +63,7 @@ test "a reply that stays behind can be changed, and goes into the first batch th
     change_reply(ann, reply_of(), reply_of([:work]))
     _ = (replied(["e", "f", "g"]), release_next(olga))
     _ = (replied(["h", "i", "j", "k"]), release_next(olga))
-    expect sizes(olga) == [3, 3, 5] and progress(ann) is :included(3, _)
+    expect batch_sizes(olga) == [3, 3, 5] and progress(ann) is :included(3, _)
     expect olga.send(Server.batches.released()).map(it => it.totals.chose(:work)) == [0, 0, 1]
   })
 }
@@ -76,10 +77,10 @@ test "an officer who waits for one more reply can release them all" {
   play(() => {
     five_reply()
     olga = officer("olga")
-    expect shown(olga) is NextBatch { ready: 5, going: 3, missing: 0, needed: 6, .. }
+    expect next_batch_shown(olga) is NextBatch { ready: 5, going: 3, missing: 0, needed: 6, .. }
     _ = replied(["f"])
-    expect shown(olga) is NextBatch { ready: 6, going: 6, missing: 0, .. }
-    expect release_next(olga) == 1 and sizes(olga) == [6]
+    expect next_batch_shown(olga) is NextBatch { ready: 6, going: 6, missing: 0, .. }
+    expect release_next(olga) == 1 and batch_sizes(olga) == [6]
   })
 }
 
@@ -98,7 +99,7 @@ test "the officer is told how many go, how many stay, and what would take them a
     tab.click("Release batch 1")
     expect tab.is_visible("Release 3 replies as batch 1, while 2 stay behind?")
     tab.click("Release")
-    expect sizes(olga) == [3] and tab.is_visible("2 replies are ready")
+    expect batch_sizes(olga) == [3] and tab.is_visible("2 replies are ready")
     expect tab.has_text(css(".next-batch"), "A batch needs 3 more replies.")
     expect tab.is_disabled("Release batch 2") and tab.count(css(".envelopes .staying")) == 0
   })
@@ -113,7 +114,7 @@ test "an officer who is told that one would stay can cancel, and wait for it" wi
     tab.click("Release batch 1")
     expect tab.is_visible("Release 3 replies as batch 1, while 1 stays behind?")
     tab.click("Cancel")
-    expect sizes(olga).is_empty()
+    expect batch_sizes(olga).is_empty()
 
     _ = replied(["e"])
     wait(5s)
@@ -134,8 +135,8 @@ test "a release is out of date if as many are ready, but fewer would go" with te
 
     signed_in("c").send(Server.replies.withdraw())
     wait(1m)
-    expect shown(olga) is NextBatch { ready: 6, going: 3, .. }
+    expect next_batch_shown(olga) is NextBatch { ready: 6, going: 3, .. }
     tab.click("Release")
-    expect tab.has_text(css("body"), "has changed since") and sizes(olga).is_empty()
+    expect tab.has_text(css("body"), "has changed since") and batch_sizes(olga).is_empty()
   })
 }

@@ -1,19 +1,15 @@
 // A release, racing each call that could change what's in it.
-//
-// A simulation of the whole server tries only a few orders. So these also choose who starts first,
-// and by how much, on a disk that's slow enough for the second call to arrive before the first is
-// saved.
 import calls { Edit, Seen }
 import tasks
 import server/scenarios { Call, set_disk_fault, stored_rows, wait }
-import ./account { signed_in }
-import ./batches { replied, shown }
-import ./company { Settings, configure }
-import ./departments { add_departments, legal, sales }
+import ./company { Settings }
+import ./helpers {
+  add_departments, configure, delays, leaver, legal, next_batch_shown, officer, parts_seen, race,
+  replied, reply_of, sales, signed_in, terms_shown,
+}
 import ./main { play }
-import ./parts { parts_seen }
-import ./people { leaver, officer }
-import ./replies { reply_of, terms_shown }
+import ./replies
+import ./batches
 
 with scenarios
 
@@ -40,7 +36,7 @@ fn prepared(rival: Rival) -> Call {
   match rival {
     :release => {
       omar = officer("omar")
-      omar.new_call(Server.batches.release(Seen.of(shown(omar))))
+      omar.new_call(Server.batches.release(Seen.of(next_batch_shown(omar))))
     }
     :withdrawal => ann.new_call(Server.replies.withdraw())
     :new_answers => ann.new_call(Server.replies.change(terms, Edit.of(reply, reply_of([:work]))))
@@ -54,26 +50,12 @@ fn prepared(rival: Rival) -> Call {
   }
 }
 
-// How long after the first call the second is sent. At each end, they don't overlap.
-pub const delays: List<Duration> = [-1s, -10ms, 0s, 10ms, 1s]
-
-pub fn race(racing: [Call], delay: Duration) -> List<scenarios.Reply> {
-  set_disk_fault(:slow(20ms))
-  outcomes = simulate(only: [], () => tasks.map_index(2, i => {
-    wait(if i == 0 { 1s } else { 1s + delay })
-    racing[i].send()
-  }))
-
-  expect outcomes.all(it => it.status() < 500)
-  outcomes
-}
-
 test "a release and a rival call end as if one had come before the other" {
   set_time_limit(5m)
   (rival, delay) = (each(Rival.all), each(delays))
   play(() => {
     (rivals_call, olga) = (prepared(rival), officer("olga"))
-    releasing = olga.new_call(Server.batches.release(Seen.of(shown(olga))))
+    releasing = olga.new_call(Server.batches.release(Seen.of(next_batch_shown(olga))))
     worked = race([releasing, rivals_call], delay).map(it => it.status() < 300)
 
     // Each batch's size, and how many in it chose the reason that they all began with.
@@ -103,7 +85,7 @@ test "a change of department that races a release is counted just if it's accept
     ann = copy replied(["ann", "b", "c"], reply_of(department: sales))[0]
     moved = Edit.of(reply_of(department: sales), reply_of(department: legal))
     racing = [
-      olga.new_call(Server.batches.release(Seen.of(shown(olga)))),
+      olga.new_call(Server.batches.release(Seen.of(next_batch_shown(olga)))),
       ann.new_call(Server.replies.change(terms_shown(ann), moved)),
     ]
 

@@ -2,15 +2,13 @@
 import calls { Seen }
 import test_tabs { BrowserTab, css }
 import server/scenarios { TestClient, anonymous, kill, start, wait }
-import ./batches { release_next, replied }
-import ./departments { Naming, add_departments, engineering, legal, naming_shown, rename_to, sales }
+import ./departments { Naming }
+import ./helpers {
+  add_departments, delays, engineering, invited, leaver, legal, mixed_batch, naming_shown,
+  offered_to, officer, parts_seen, progress, race, release_next, rename_to, reply_of, sales,
+  several, signed_in,
+}
 import ./main { play }
-import ./parts { mixed_batch, parts_seen, several }
-import ./people { invited, leaver, officer }
-import ./picks { offered_to }
-import ./races { delays, race }
-import ./replies { progress, reply_of }
-import ./account { signed_in }
 
 with scenarios
 

@@ -1,39 +1,14 @@
 // What leavers can do, by calling the server and on the page. A scene starts on March 1, 2027.
 import test_tabs { BrowserTab, css }
 import server/scenarios { TestClient, anonymous, kill, start, stored_rows, wait }
-import ./account { signed_in }
-import ./batches { release_next, replied }
-import ./company { configure }
+import ./helpers {
+  change_reply, configure, fill_in, invited, leaver, officer, progress, release_next, replied,
+  reply_of, send_reply, signed_in, terms_shown,
+}
 import ./main { play }
-import ./people { invited, leaver, officer }
+import ./people
 
 with scenarios
-
-pub fn march(day: Int) -> Date { Date.of(2027, 3, day) else panic("March has no such day") }
-
-pub fn reply_of(
-  reasons: Reasons = [:pay],
-  would_return: WouldReturn = :yes,
-  day: Int = 1,
-  department: Int? = none,
-) -> Reply {
-  pick: Pick = if department is some(number) { :named(number) } else { :rather_not_say }
-  Reply { reasons, would_return, earliest_date: march(day), department: pick }
-}
-
-pub fn send_reply(author: TestClient, reply: Reply) {
-  author.send(Server.replies.send(terms_shown(author), reply))
-}
-
-pub fn change_reply(author: TestClient, from: Reply, to: Reply) {
-  _ = author.send(Server.replies.change(terms_shown(author), Edit.of(from, to)))
-}
-
-pub fn terms_shown(author: TestClient) -> Seen<Terms> {
-  Seen.of(author.send(Server.replies.mine()).terms)
-}
-
-pub fn progress(author: TestClient) -> Progress { author.send(Server.replies.mine()).progress }
 
 test "a leaver sends a reply, changes it, withdraws it and sends another" {
   play(() => {
@@ -128,10 +103,6 @@ test "a leaver whom an admin tries to disable can still withdraw, and isn't coun
 }
 
 // ## Through the page
-
-pub fn fill_in(tab: BrowserTab) {
-  for choice in ["Workload", "My manager", "Maybe", "In a month"] { tab.click(choice) }
-}
 
 test "a leaver seals a reply, changes it and withdraws it" with test_tabs {
   play(() => {

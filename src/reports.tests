@@ -1,12 +1,8 @@
 // Reads the officer's figures and charts back from the page. The answers were worked out by hand.
 import test_tabs { BrowserTab, css }
 import server/scenarios { TestClient, wait }
-import ./account { signed_in }
-import ./batches { release_next, replied }
-import ./company { configure }
+import ./helpers { configure, has_size, officer, release_next, replied, reply_of, signed_in }
 import ./main { play }
-import ./people { officer }
-import ./replies { reply_of }
 
 with scenarios, test_tabs
 
@@ -16,7 +12,7 @@ with scenarios, test_tabs
 //   1      3        3    1        0         2    0      1
 //   2      5        1    4        0         1    4      0
 //   3      4        1    1        3         3    0      1
-pub fn three_batches() -> TestClient {
+fn three_batches() -> TestClient {
   configure(minimum: 3)
   var olga = officer("olga")
   _ = (replied(["a", "b"], reply_of([:pay], :yes)), replied(["c"], reply_of([:pay, :manager], :no)))
@@ -31,11 +27,6 @@ pub fn three_batches() -> TestClient {
   }
 
   olga
-}
-
-pub fn has_size(tab: BrowserTab, selector: Str, percent: Int) -> Bool {
-  style = tab.attribute(css(selector), "style") else ""
-  style.replace(" ", "").contains(":{percent}%")
 }
 
 test "the overview has the latest batch's figures, and how they've changed" {

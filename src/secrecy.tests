@@ -3,13 +3,12 @@
 import test_tabs { css }
 import server/scenarios { anonymous }
 import server/two_worlds
-import ./account { signed_in }
-import ./batches { release_next, replied, shown }
-import ./company { configure }
-import ./departments { add_departments, legal, rename_to, sales }
+import ./helpers {
+  add_departments, change_reply, configure, invited, leaver, legal, next_batch_shown, officer,
+  release_next, rename_to, replied, reply_of, sales, send_reply, signed_in, terms_shown,
+}
 import ./main { play }
-import ./people { invited, leaver, officer }
-import ./replies { change_reply, reply_of, send_reply, terms_shown }
+import ./people
 
 with scenarios
 
@@ -105,7 +104,7 @@ test "a batch's parts don't tell which department a reply that stayed behind nam
       ),
     )
 
-    expect release_next(olga) == 1 and shown(olga).ready == 1
+    expect release_next(olga) == 1 and next_batch_shown(olga).ready == 1
     change_reply(others[0], reply_of(day: 9), reply_of(department: legal))
     send_a_new_link(admin)
   })
@@ -175,7 +174,7 @@ test "an admin can't make the officer's count show whose reply is ready" {
     send_reply(bo, reply_of(day: 20))
     for id in [cy_id, bo_id, ann_id] {
       expect admin.send(Server.people.set_disabled(id, true)) fails e and e.kind is :invalid
-      expect shown(olga).ready == 1
+      expect next_batch_shown(olga).ready == 1
     }
   })
 }

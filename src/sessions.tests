@@ -3,11 +3,12 @@ import calls { Edit }
 import test_server { NetworkMode }
 import test_tabs { BrowserTab, css }
 import server/scenarios { TestClient, anonymous, checkpoint, kill, move_clock, wait }
-import ./account { mailed_code, sign_in_by_form, signed_in }
-import ./batches { release_next, replied, shown }
+import ./helpers {
+  change_reply, fill_in, leaver, mailed_code, next_batch_shown, officer, progress, release_next,
+  replied, reply_of, send_reply, sign_in_by_form, signed_in, terms_shown,
+}
 import ./main { play }
-import ./people { leaver, officer }
-import ./replies { change_reply, fill_in, progress, reply_of, send_reply, terms_shown }
+import ./replies
 
 with scenarios
 
@@ -35,7 +36,7 @@ test "a sign-in ends after an hour though it's in use, and the reply is unaffect
     expect progress(ann) fails e and e.kind is :signed_out
     expect ann.send(changing) fails e and e.kind is :signed_out
     expect ann.send(Server.replies.withdraw()) fails e and e.kind is :signed_out
-    expect shown(officer("olga")).ready == 1
+    expect next_batch_shown(officer("olga")).ready == 1
 
     again = signed_in("ann")
     expect progress(again) == :held(reply, true)

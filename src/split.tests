@@ -1,4 +1,4 @@
-import ./departments { engineering, legal, sales }
+import ./helpers { engineering, legal, sales }
 
 fn members(count: Size, department: Int?, promised: Int = 5) -> List<Member> {
   List.filled(count, Member { department, promised })
