@@ -2,8 +2,8 @@
 import test_tabs { becomes_true, css }
 import server/scenarios { TestClient, anonymous, kill, start, stored_rows, wait }
 import ./helpers {
-  batch_sizes, change_reply, configure, delays, leaver, march, next_batch_shown, officer, progress,
-  race, release_next, replied, reply_of, send_reply, signed_in,
+  batch_sizes, change_reply, configure, leaver, march, next_batch_shown, officer, progress,
+  release_next, replied, reply_of, send_reply, signed_in,
 }
 import ./main { play }
 import ./replies { Reply }
@@ -96,37 +96,6 @@ test "a batch isn't released if it has changed since the officer saw it" {
     expect olga.send(releasing) fails e and e.message.contains("changed since you saw it")
     authors[1].send(Server.replies.withdraw())
     expect olga.send(releasing) fails e and e.message.contains("has only 4")
-  })
-}
-
-test "two officers who release at once make one batch" {
-  set_time_limit(5m)
-  delay = each(delays)
-  play(() => {
-    _ = replied(["a", "b", "c", "d", "e"])
-    officers = [officer("olga"), officer("omar")]
-    releasing = Server.batches.release(Seen.of(next_batch_shown(officers[0])))
-    outcomes = race(officers.map(it => it.new_call(releasing)), delay)
-    expect outcomes.count(it => it.status() == 200) == 1
-    expect outcomes.count(it => it.contains("Batch 1 has already been released.")) == 1
-    expect batch_sizes(officers[0]) == [5]
-  })
-}
-
-test "if the fifth leaver withdraws as the officer releases, exactly one of them succeeds" {
-  set_time_limit(5m)
-  delay = each(delays)
-  play(() => {
-    (olga, authors) = (officer("olga"), replied(["a", "b", "c", "d", "e"]))
-    racing = [
-      olga.new_call(Server.batches.release(Seen.of(next_batch_shown(olga)))),
-      authors[0].new_call(Server.replies.withdraw()),
-    ]
-
-    worked = race(racing, delay).map(it => it.status() < 300)
-    expect worked[0] != worked[1]
-    expect if worked[0] { batch_sizes(olga) == [5] } else { batch_sizes(olga).is_empty() }
-    expect worked[1] == (progress(authors[0]) is :unsent)
   })
 }
 

@@ -1,10 +1,7 @@
 import test_tabs { css }
 import server/scenarios { wait }
 import ./batches { NextBatch }
-import ./helpers {
-  batch_sizes, change_reply, configure, leaver, march, next_batch_shown, officer, progress,
-  release_next, replied, reply_of, send_reply, signed_in, terms_shown,
-}
+import ./helpers { batch_sizes, change_reply, configure, leaver, march, next_batch_shown, officer, progress, release_next, replied, reply_of, send_reply, signed_in, terms_shown }
 import ./main { play }
 import ./replies
 

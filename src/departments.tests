@@ -1,4 +1,4 @@
-import test_tabs { css }
+import test_tabs { BrowserTab, css }
 import server/scenarios
 import ./helpers {
   add_departments, delays, leaver, legal, naming_shown, officer, race, sales, signed_in,
@@ -6,33 +6,6 @@ import ./helpers {
 import ./main { play }
 
 with scenarios
-
-test "a name is trimmed, and has 1 to 40 characters" {
-  play(() => {
-    admin = add_departments([" X\u{a0}", "  {"é".repeat(40)}  "])
-    for name in ["", " \t\u{3000}", "x".repeat(41)] {
-      expect admin.send(Server.departments.add(name)) fails e and e.message.contains("1 to 40")
-    }
-
-    expect admin.send(Server.departments.list()).map(it => it.name) == ["X", "é".repeat(40)]
-  })
-}
-
-test "ignoring case, a name differs from every other, open or closed, and from the app's own" {
-  play(() => {
-    admin = add_departments(["Sales", "Études", "Legal"])
-    admin.send(Server.departments.set_open(legal, false))
-    for name in [" legal ", "SALES", "études", "E\u{301}tudes"] {
-      expect admin.send(Server.departments.add(name)) fails e and e.message.contains("already")
-    }
-
-    for name in ["everyone else", " RATHER NOT SAY"] {
-      expect admin.send(Server.departments.add(name)) fails e and e.message.contains("app uses")
-    }
-
-    expect admin.send(Server.departments.list()).map(it => it.is_open) == [true, true, false]
-  })
-}
 
 test "only an admin can list, add or close departments" {
   play(() => {
@@ -76,39 +49,92 @@ test "an admin adds departments, closes one and reopens it" with test_tabs {
   })
 }
 
-// ## Names that look alike
+// ## Which names are allowed
 
-test "a name that looks like another is refused beside its field, new or as a rename"
+test "a name is saved as typed, apart from trimming, and may have 1 to 40 characters" {
+  play(() => {
+    admin = add_departments([
+      " X\u{a0}",
+      "  {"é".repeat(40)}  ",
+      "Customer Care",
+      "CustomerCare",
+      "Re\u{200c}search",
+    ])
+    expect admin.send(Server.departments.list()).map(it => it.name)
+      == ["X", "é".repeat(40), "Customer Care", "CustomerCare", "Re\u{200c}search"]
+  })
+}
+
+const in_use: List<Str> = [
+  "Sales",
+  "Engineering",
+  "Legal",
+  "Customer Care",
+  "Études",
+  "Re\u{200c}search",
+]
+
+// Each refusal, and names that get it while those are in use.
+const refused_names: List<(Str, List<Text>)> = [
+  ("1 to 40", ["", "  ", " \t\u{3000}", "\u{200b}", "x".repeat(41)]),
+  (
+    "app uses",
+    [
+      "everyone else",
+      "Everyone  else",
+      "RATHER NOT SAY",
+      " RATHER NOT SAY",
+      "Rather\u{a0}not\u{a0}say",
+    ],
+  ),
+  (
+    "already a department",
+    [
+      " legal ",
+      "SALES",
+      "études",
+      "E\u{301}tudes",
+      "Research",
+      "Customer  Care",
+      "customer\u{a0}care",
+      "customer\tcare",
+      "Customer \u{200b} Care",
+      "Sales\u{200b}",
+      "S\u{ad}ales",
+      "S\u{0}ales",
+    ],
+  ),
+]
+
+fn is_refused(tab: BrowserTab, field: Str, button: Str, name: Str, why: Str) -> Bool {
+  tab.type(field, "")
+  if not name.is_empty() { tab.paste(field, name) }
+  tab.click(button)
+  tab.texts(css("label + .field-error")) is [shown]
+    and shown.contains(why)
+    and tab.value(field) == name
+}
+
+test "a name that's refused, new or as a rename, stays in its field with the reason beside it"
     with test_tabs {
   set_time_limit(2m)
   play(() => {
-    admin = add_departments(["Sales", "Engineering", "Legal", "Customer Care"])
+    admin = add_departments(in_use)
+    admin.send(Server.departments.set_open(legal, false))
     (adding, renaming) = (admin.open_tab("/departments"), admin.open_tab("/departments"))
-    renaming.click("Rename Legal")
-    for (name, why) in [
-      ("Customer  Care", "already a department"),
-      ("customer\u{a0}care", "already a department"),
-      ("customer\tcare", "already a department"),
-      ("Customer \u{200b} Care", "already a department"),
-      ("Sales\u{200b}", "already a department"),
-      ("S\u{ad}ales", "already a department"),
-      ("S\u{0}ales", "already a department"),
-      ("Everyone  else", "app uses"),
-      ("Rather\u{a0}not\u{a0}say", "app uses"),
-      ("\u{200b}", "1 to 40"),
-    ] {
-      for (tab, field, button) in [(adding, "New department", "Add"), (renaming, "Name", "Save")] {
-        tab.type(field, "")
-        tab.paste(field, name)
-        tab.click(button)
-        expect tab.texts(css("label + .field-error")) is [shown] and shown.contains(why)
+    renaming.click("Rename Engineering")
+    for (why, names) in refused_names {
+      for name in names {
+        expect admin.send(Server.departments.add(name)) fails e and e.message.contains(why)
+        expect is_refused(renaming, "Name", "Save", name, why)
+        why_not_added = if name.is_empty() { "This is required." } else { why }
+        expect is_refused(adding, "New department", "Add", name, why_not_added)
       }
     }
 
-    for name in ["CustomerCare", "Re\u{200c}search"] { admin.send(Server.departments.add(name)) }
-    expect admin.send(Server.departments.add("Research")) fails e and e.message.contains("already")
-    expect admin.send(Server.departments.list()).map(it => it.name)
-      == ["Sales", "Engineering", "Legal", "Customer Care", "CustomerCare", "Re\u{200c}search"]
+    listed = admin.send(Server.departments.list())
+    expect listed.map(it => it.name) == in_use.map(it => Text(it))
+    expect listed.filter(it => not it.is_open).map(it => it.number) == [legal]
   })
 }
 

@@ -8,10 +8,7 @@ import server/scenarios
 import server/store
 import ../share/questions { Reason, Reasons, WouldReturn }
 import ../share/totals { Totals }
-import ./helpers {
-  add_departments, leaver, march, officer, parts_seen, progress, release_next, rename_to, reply_of,
-  sales, send_reply, several, signed_in,
-}
+import ./helpers { add_departments, leaver, march, officer, parts_seen, progress, release_next, rename_to, reply_of, sales, send_reply, several, signed_in }
 import ./main
 import ./state { Envelope }
 import ./tally

@@ -2,10 +2,7 @@
 // hand.
 import test_tabs { BrowserTab, css }
 import server/scenarios
-import ./helpers {
-  add_departments, engineering, has_size, legal, mixed_batch, officer, release_next, rename_to,
-  reply_of, sales, several, signed_in,
-}
+import ./helpers { add_departments, engineering, has_size, legal, mixed_batch, officer, release_next, rename_to, reply_of, sales, several, signed_in }
 import ./main { play }
 import ./batches
 

@@ -1,10 +1,7 @@
 // How a release splits its batch. The minimum is five.
 import test_tabs { css }
 import server/scenarios { TestClient, kill, start, wait }
-import ./helpers {
-  add_departments, change_reply, configure, engineering, legal, march, mixed_batch, officer,
-  parts_seen, progress, release_next, replied, reply_of, sales, several,
-}
+import ./helpers { add_departments, change_reply, configure, engineering, legal, march, mixed_batch, officer, parts_seen, progress, release_next, replied, reply_of, sales, several }
 import ./main { play }
 import ./replies { Reply }
 import ./batches

@@ -1,10 +1,7 @@
 // The department that a leaver picks.
 import test_tabs { css }
 import server/scenarios { TestClient, wait }
-import ./helpers {
-  add_departments, change_reply, engineering, fill_in, leaver, legal, offered_to, officer,
-  parts_seen, progress, release_next, replied, reply_of, sales, send_reply, several,
-}
+import ./helpers { add_departments, change_reply, engineering, fill_in, leaver, legal, offered_to, officer, parts_seen, progress, release_next, replied, reply_of, sales, send_reply, several }
 import ./main { play }
 import ./replies { Reply }
 import ./departments

@@ -2,10 +2,7 @@
 import test_tabs { css }
 import server/scenarios { TestClient, wait }
 import ./batches { NextBatch }
-import ./helpers {
-  batch_sizes, change_reply, configure, next_batch_shown, officer, progress, release_next, replied,
-  reply_of, signed_in, terms_shown,
-}
+import ./helpers { batch_sizes, change_reply, configure, next_batch_shown, officer, progress, release_next, replied, reply_of, signed_in, terms_shown }
 import ./main { play }
 import ./state { Minimum }
 import ./replies

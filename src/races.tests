@@ -4,8 +4,8 @@ import tasks
 import server/scenarios { Call, set_disk_fault, stored_rows, wait }
 import ./company { Settings }
 import ./helpers {
-  add_departments, configure, delays, leaver, legal, next_batch_shown, officer, parts_seen, race,
-  replied, reply_of, sales, signed_in, terms_shown,
+  add_departments, configure, delays, leaver, legal, next_batch_shown, officer, parts_seen,
+  progress, race, replied, reply_of, sales, signed_in, terms_shown,
 }
 import ./main { play }
 import ./replies
@@ -56,7 +56,13 @@ test "a release and a rival call end as if one had come before the other" {
   play(() => {
     (rivals_call, olga) = (prepared(rival), officer("olga"))
     releasing = olga.new_call(Server.batches.release(Seen.of(next_batch_shown(olga))))
-    worked = race([releasing, rivals_call], delay).map(it => it.status() < 300)
+    outcomes = race([releasing, rivals_call], delay)
+    worked = outcomes.map(it => it.status() < 300)
+    expect (progress(signed_in("ann")) is :unsent) == (rival is :withdrawal and worked[1])
+    if rival is :release {
+      expect outcomes.count(it => it.status() == 200) == 1
+      expect outcomes.count(it => it.contains("Batch 1 has already been released.")) == 1
+    }
 
     // Each batch's size, and how many in it chose the reason that they all began with.
     batches =

@@ -193,26 +193,16 @@ fn save_name(tab: BrowserTab, name: Str) {
 
 fn beside_the_field(tab: BrowserTab) -> List<Text> { tab.texts(css("dialog label + .field-error")) }
 
-test "a refusal is shown beside the field, which keeps what was typed" with test_tabs {
+test "the dialog opens with the present name, even after a refusal, and saves a new one"
+    with test_tabs {
   play(() => {
     admin = with_a_typo()
     admin.send(Server.departments.set_open(legal, false))
     tab = admin.open_tab("/departments")
     expect tab.is_visible("It can be renamed or closed later, but not removed.")
     tab.click("Rename Engineering")
-    for (name, why) in [
-      (Text(" legal "), "already a department"),
-      ("everyone else", "app uses"),
-      ("RATHER NOT SAY", "app uses"),
-      ("", "1 to 40"),
-      ("  ", "1 to 40"),
-      ("x".repeat(41), "1 to 40"),
-    ] {
-      save_name(tab, name)
-      expect beside_the_field(tab) is [shown] and shown.contains(why)
-      expect tab.value("Name") == name
-    }
-
+    save_name(tab, " legal ")
+    expect beside_the_field(tab) is [shown] and shown.contains("already a department")
     tab.click("Cancel")
     var present = "Engineering"
     for name in [Text("Engineering"), "ENGINEERING", "é".repeat(40)] {

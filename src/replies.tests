@@ -1,10 +1,7 @@
 // What leavers can do, by calling the server and on the page. A scene starts on March 1, 2027.
 import test_tabs { BrowserTab, css }
 import server/scenarios { TestClient, anonymous, kill, start, stored_rows, wait }
-import ./helpers {
-  change_reply, configure, fill_in, invited, leaver, officer, progress, release_next, replied,
-  reply_of, send_reply, signed_in, terms_shown,
-}
+import ./helpers { change_reply, configure, fill_in, invited, leaver, officer, progress, release_next, replied, reply_of, send_reply, signed_in, terms_shown }
 import ./main { play }
 import ./people
 

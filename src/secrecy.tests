@@ -3,10 +3,7 @@
 import test_tabs { css }
 import server/scenarios { anonymous }
 import server/two_worlds
-import ./helpers {
-  add_departments, change_reply, configure, invited, leaver, legal, next_batch_shown, officer,
-  release_next, rename_to, replied, reply_of, sales, send_reply, signed_in, terms_shown,
-}
+import ./helpers { add_departments, change_reply, configure, invited, leaver, legal, next_batch_shown, officer, release_next, rename_to, replied, reply_of, sales, send_reply, signed_in, terms_shown }
 import ./main { play }
 import ./people
 

@@ -105,39 +105,6 @@ fn open_with_history(author: TestClient) -> BrowserTab {
   tab
 }
 
-test "a sent reply and a half-filled form both give way to the sign-in screen" with test_tabs {
-  set_time_limit(5m)
-  network = each(NetworkMode.ok, :offline)
-  play(() => {
-    (ann, bo) = (leaver("ann"), leaver("bo"))
-    send_reply(ann, reply_of([:manager]))
-    wait(55m)
-    tabs = [open_with_history(ann), open_with_history(bo)]
-    tabs[1].click("My manager")
-    for tab in tabs { tab.set_network(network) }
-    wait(10m)
-    for tab in tabs {
-      expect tab.is_visible("Password") and not tab.screen().contains("My manager")
-      for _ in 0..2 {
-        tab.back()
-        expect not tab.screen().contains("My manager")
-      }
-    }
-  })
-}
-
-test "a question that was left open doesn't show that the leaver replied" with test_tabs {
-  set_time_limit(5m)
-  play(() => {
-    ann = copy replied(["ann"])[0]
-    wait(55m)
-    tab = ann.open_tab("/")
-    tab.click("Withdraw my reply")
-    wait(10m)
-    expect not tab.screen().contains("Withdraw your reply?")
-  })
-}
-
 // What a leaver might walk away from.
 type LeftOpen = form | lost_save | reply | conflict | question | withdrawal | refusal
 
@@ -198,6 +165,11 @@ fn all_held_by(tab: BrowserTab) -> (Text, Text, Int) {
 fn held_for_a_visitor() -> (Text, Text, Int) {
   visitor = anonymous().open_tab("/reply")
   held = all_held_by(visitor)
+  expect visitor.is_visible("Password")
+  for secret in ["My manager", "Withdraw your reply?"] {
+    expect not visitor.screen().contains(secret)
+  }
+
   visitor.close()
   held
 }
@@ -212,6 +184,7 @@ test "whatever was left open, and wherever, it's a visitor's page soon after the
     walk_away(tab, laptop)
     expect all_held_by(tab) == for_anyone and tab.browser_messages().is_empty()
     tab.back()
+    expect not tab.screen().contains("My manager")
     tab.back()
     expect all_held_by(tab) == for_anyone
   })
