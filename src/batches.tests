@@ -1,12 +1,12 @@
 // Releasing batches by calling the server and on the page. The minimum is five.
 import test_tabs { becomes_true, css }
-import server/scenarios { TestClient, anonymous, kill, start, stored_rows, wait }
+import server/scenarios { anonymous, kill, start, stored_rows, wait }
 import ./helpers {
-  batch_sizes, change_reply, configure, leaver, march, next_batch_shown, officer, progress,
-  release_next, replied, reply_of, send_reply, signed_in,
+  add_replies, batch_sizes, change_reply, configure, leaver, march, next_batch_shown, officer,
+  progress, release_next, replied, reply_of, send_reply, signed_in,
 }
 import ./main { play }
-import ./replies { Reply }
+import ./replies
 
 with scenarios
 
@@ -14,12 +14,12 @@ test "four replies can't be released, and five can" {
   play(() => {
     olga = officer("olga")
     expect release_next(olga) fails e and e.message.contains("has only 0")
-    _ = replied(["a", "b", "c", "d"])
+    add_replies(4)
     forged =
       Seen.of(NextBatch { ..next_batch_shown(olga), going: 4, missing: 0, needed: 4, minimum: 4 })
     expect olga.send(Server.batches.release(forged)) fails e
       and e.message == "This batch needs 5 replies, and has only 4."
-    _ = replied(["e"])
+    add_replies(1)
     expect release_next(olga) == 1 and batch_sizes(olga) == [5]
     expect next_batch_shown(olga)
       == NextBatch { number: 2, ready: 0, going: 0, missing: 5, needed: 5, minimum: 5 }
@@ -29,18 +29,18 @@ test "four replies can't be released, and five can" {
 test "a reply waits for its date, and goes in one batch, which stays as it was" {
   play(() => {
     var olga = officer("olga")
-    _ = replied(["a", "b", "c", "d", "e"], reply_of([:pay], :yes))
-    _ = replied(["f"], reply_of([:manager], :no, day: 2))
+    add_replies(5, reply_of([:pay], :yes))
+    _ = replied("flo", reply_of([:manager], :no, day: 2))
     _ = release_next(olga)
     first = copy olga.send(Server.batches.released())[0]
     expect first.totals.chose(:pay) == 5 and first.totals.chose(:manager) == 0
 
-    _ = replied(["g", "h", "i", "j"], reply_of([:work, :manager], :maybe))
+    add_replies(4, reply_of([:work, :manager], :maybe))
     wait(14h + 50m)
     olga = signed_in("olga")
     expect next_batch_shown(olga).ready == 4
     wait(10m)
-    expect release_next(olga) == 2 and progress(signed_in("f")) == :included(2, march(2))
+    expect release_next(olga) == 2 and progress(signed_in("flo")) == :included(2, march(2))
 
     kill()
     start([])
@@ -53,10 +53,11 @@ test "a reply waits for its date, and goes in one batch, which stays as it was" 
 
 test "a batch has a reply as it was last changed, and nothing of one that was withdrawn" {
   play(() => {
-    (olga, authors) = (officer("olga"), replied(["a", "b", "c", "d", "e", "f", "g"]))
-    change_reply(authors[0], reply_of(), reply_of([:work]))
-    change_reply(authors[1], reply_of(), reply_of(day: 20))
-    authors[2].send(Server.replies.withdraw())
+    (olga, ann, bo, cy) = (officer("olga"), replied("ann"), replied("bo"), replied("cy"))
+    add_replies(4)
+    change_reply(ann, reply_of(), reply_of([:work]))
+    change_reply(bo, reply_of(), reply_of(day: 20))
+    cy.send(Server.replies.withdraw())
     _ = release_next(olga)
     totals = copy olga.send(Server.batches.released())[0].totals
     expect totals.replies == 5 and totals.chose(:pay) == 4 and totals.chose(:work) == 1
@@ -65,7 +66,8 @@ test "a batch has a reply as it was last changed, and nothing of one that was wi
 
 test "a reply that's in a batch is deleted, and can't be withdrawn, changed or sent again" {
   play(() => {
-    ann = copy replied(["ann", "b", "c", "d", "e"])[0]
+    ann = replied("ann")
+    add_replies(4)
     _ = release_next(officer("olga"))
     expect stored_rows("answers").is_empty()
     too_late = "Your reply is already in batch 1, so it can't be changed or withdrawn."
@@ -77,7 +79,8 @@ test "a reply that's in a batch is deleted, and can't be withdrawn, changed or s
 
 test "only an officer can see counts and totals, or release a batch" {
   play(() => {
-    ann = copy replied(["ann", "b", "c", "d", "e"])[0]
+    ann = replied("ann")
+    add_replies(4)
     releasing = Server.batches.release(Seen.of(next_batch_shown(officer("olga"))))
     expect anonymous().send(releasing) fails e and e.kind is :signed_out
     for other in [ann, signed_in("admin")] {
@@ -90,11 +93,12 @@ test "only an officer can see counts and totals, or release a batch" {
 
 test "a batch isn't released if it has changed since the officer saw it" {
   play(() => {
-    (olga, authors) = (officer("olga"), replied(["a", "b", "c", "d", "e", "f"]))
+    (olga, ann, bo) = (officer("olga"), replied("ann"), replied("bo"))
+    add_replies(4)
     releasing = Server.batches.release(Seen.of(next_batch_shown(olga)))
-    authors[0].send(Server.replies.withdraw())
+    ann.send(Server.replies.withdraw())
     expect olga.send(releasing) fails e and e.message.contains("changed since you saw it")
-    authors[1].send(Server.replies.withdraw())
+    bo.send(Server.replies.withdraw())
     expect olga.send(releasing) fails e and e.message.contains("has only 4")
   })
 }
@@ -102,7 +106,7 @@ test "a batch isn't released if it has changed since the officer saw it" {
 test "a batch is released whole and once, even if the server crashes or its disk fails" {
   set_time_limit(5m)
   play(() => {
-    (olga, authors) = (officer("olga"), replied(["a", "b", "c", "d", "e"]))
+    (olga, authors) = (officer("olga"), ["a", "b", "c", "d", "e"].map(name => replied(name)))
     releasing = Server.batches.release(Seen.of(next_batch_shown(olga)))
     same_call = olga.with_header("idempotency-key", "first-release")
     _ = simulate(() => same_call.post_call(releasing))
@@ -116,16 +120,17 @@ test "a batch is released whole and once, even if the server crashes or its disk
 
 test "the officer watches a batch fill, and releases it" with test_tabs {
   play(() => {
-    _ = (replied(["a", "b", "c"]), replied(["later"], reply_of(day: 9)))
+    add_replies(3)
+    add_replies(1, reply_of(day: 9))
     tab = officer("olga").open_tab("/")
     expect tab.is_visible("3 replies are ready") and tab.is_disabled("Release batch 1")
     expect tab.has_text(css(".next-batch"), "needs 5, so it's 2 short")
     expect tab.count(css(".envelopes span")) == 5 and tab.count(css(".envelopes .filled")) == 3
 
-    _ = replied(["d"])
+    add_replies(1)
     expect becomes_true(5s, () => tab.is_visible("4 replies are ready"))
     expect tab.is_disabled("Release batch 1")
-    _ = replied(["e"])
+    add_replies(1)
     expect becomes_true(5s, () => tab.is_enabled("Release batch 1"))
     wait(1s)
     tab.click("Release batch 1")
@@ -139,10 +144,11 @@ test "the officer watches a batch fill, and releases it" with test_tabs {
 
 test "nothing is released if someone withdraws while the officer is being asked" with test_tabs {
   play(() => {
-    (olga, authors) = (officer("olga"), replied(["a", "b", "c", "d", "e", "f"]))
+    (olga, ann) = (officer("olga"), replied("ann"))
+    add_replies(5)
     tab = olga.open_tab("/")
     tab.click("Release batch 1")
-    authors[0].send(Server.replies.withdraw())
+    ann.send(Server.replies.withdraw())
     wait(5s)
     tab.click("Release")
     expect tab.has_text(css("body"), "has changed since") and batch_sizes(olga).is_empty()
@@ -151,7 +157,7 @@ test "nothing is released if someone withdraws while the officer is being asked"
 
 test "the officer is told that a reply was promised more than the minimum" with test_tabs {
   play(() => {
-    _ = replied(["a"])
+    add_replies(1)
     configure(minimum: 3)
     tab = officer("olga").open_tab("/")
     expect tab.is_visible("1 reply is ready") and tab.is_disabled("Release batch 1")

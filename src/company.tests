@@ -1,7 +1,10 @@
 import test_tabs { css }
 import server/scenarios { wait }
 import ./batches { NextBatch }
-import ./helpers { batch_sizes, change_reply, configure, leaver, march, next_batch_shown, officer, progress, release_next, replied, reply_of, send_reply, signed_in, terms_shown }
+import ./helpers {
+  add_replies, batch_sizes, change_reply, configure, leaver, march, next_batch_shown, officer,
+  progress, release_next, replied, reply_of, send_reply, signed_in, terms_shown,
+}
 import ./main { play }
 import ./replies
 
@@ -9,10 +12,10 @@ with scenarios
 
 test "lowering the minimum doesn't lower it for a reply that was sent, even if that's changed" {
   play(() => {
-    (olga, ann) = (officer("olga"), copy replied(["ann"])[0])
+    (olga, ann) = (officer("olga"), replied("ann"))
     configure(minimum: 3)
     change_reply(ann, reply_of(), reply_of([:work]))
-    _ = replied(["b", "c", "d"])
+    add_replies(3)
     expect next_batch_shown(olga)
       == NextBatch { number: 1, ready: 4, going: 3, missing: 0, needed: 5, minimum: 3 }
     expect release_next(olga) == 1 and batch_sizes(olga) == [3]
@@ -22,7 +25,7 @@ test "lowering the minimum doesn't lower it for a reply that was sent, even if t
 
 test "raising the minimum raises it for replies that were sent" {
   play(() => {
-    _ = replied(["a", "b", "c", "d", "e"])
+    add_replies(5)
     configure(minimum: 6)
     expect release_next(officer("olga")) fails e and e.message.contains("needs 6 replies")
   })
@@ -30,9 +33,10 @@ test "raising the minimum raises it for replies that were sent" {
 
 test "a leaver isn't promised a raised minimum, which an admin could lower again" with test_tabs {
   play(() => {
-    (olga, authors) = (officer("olga"), replied(["a", "b", "c", "d", "e"]))
+    (olga, ann) = (officer("olga"), replied("ann"))
+    add_replies(4)
     configure(minimum: 20)
-    promised = authors[0].open_tab("/").texts(css("aside")).join("")
+    promised = ann.open_tab("/").texts(css("aside")).join("")
     configure(minimum: 5)
     _ = release_next(olga)
     expect promised.contains("counted with at least {batch_sizes(olga)[0] - 1} others")
@@ -51,7 +55,7 @@ test "a reply isn't saved under terms that its author wasn't shown" {
 test "a date begins at the company's midnight, and a later change of zone can't bring it forward" {
   play(() => {
     configure(time_zone: "America/Los_Angeles")  // It's 01:00 there.
-    ann = copy replied(["ann"], reply_of(day: 2))[0]
+    ann = replied("ann", reply_of(day: 2))
     configure(time_zone: "Asia/Tokyo")
     expect terms_shown(ann).value.time_zone == "America/Los_Angeles"
     change_reply(ann, reply_of(day: 2), reply_of([:work], day: 2))
@@ -67,12 +71,13 @@ test "a date begins at the company's midnight, and a later change of zone can't 
 
 test "if the zone is corrected after people reply, their date still has to begin at the company" {
   play(() => {
-    _ = replied(["a", "b", "c", "d", "e"], reply_of(day: 2))
+    _ = replied("ann", reply_of(day: 2))
+    add_replies(4, reply_of(day: 2))
     configure(time_zone: "America/Los_Angeles")
     wait(15h)  // It's March 2 by UTC, but 16:00 on March 1 there.
     expect release_next(officer("olga")) fails e and e.message.contains("has only 0")
     wait(7h + 50m)
-    (olga, author) = (signed_in("olga"), signed_in("a"))
+    (olga, author) = (signed_in("olga"), signed_in("ann"))
     expect next_batch_shown(olga).ready == 0 and progress(author) == :held(reply_of(day: 2), false)
     wait(10m)
     expect release_next(olga) == 1 and progress(author) == :included(1, march(2))

@@ -8,15 +8,15 @@ import server/scenarios {
   set_disk_fault, wait,
 }
 import ../share/questions { Reasons, WouldReturn }
+import ./account
 import ./batches { NextBatch }
 import ./company { Settings }
 import ./departments { Naming }
+import ./people
 import ./replies { Pick, Progress, Reply, Terms }
+import ./reset
 import ./roles { Role }
 import ./state { Minimum }
-import ./account
-import ./people
-import ./reset
 
 // ## People
 
@@ -109,16 +109,17 @@ pub fn change_reply(author: TestClient, from: Reply, to: Reply) {
   _ = author.send(Server.replies.change(terms_shown(author), Edit.of(from, to)))
 }
 
-// Invites each of these people, and has them send the same reply.
-pub fn replied(names: [Str], reply: Reply = reply_of()) -> List<TestClient> {
-  authors = names.map(name => leaver(name))
-  for author in authors { send_reply(author, reply) }
-  authors
+// Returns a new leaver, who has sent this reply.
+pub fn replied(name: Str, reply: Reply = reply_of()) -> TestClient {
+  author = leaver(name)
+  send_reply(author, reply)
+  author
 }
 
-// Has this many leavers send the same reply. Their names begin with `prefix`.
-pub fn several(count: Size, prefix: Str, reply: Reply) -> List<TestClient> {
-  List.filled_by(count, i => copy replied(["{prefix}{i}"], reply)[0])
+// The same for this many leavers, whom the scene doesn't need again.
+pub fn add_replies(count: Size, reply: Reply = reply_of()) {
+  people_so_far = signed_in("admin").send(Server.people.list()).size
+  for i in 0..count { _ = replied("leaver{people_so_far + i}", reply) }
 }
 
 pub fn terms_shown(author: TestClient) -> Seen<Terms> {
@@ -163,11 +164,11 @@ pub fn parts_seen(olga: TestClient) -> List<Text> {
 //   Rather not say  3        0    0        3         0    3      0
 pub fn mixed_batch() -> TestClient {
   (_, olga) = (add_departments(), officer("olga"))
-  _ = several(2, "a", reply_of([:workload], :maybe, department: legal))
-  _ = several(5, "b", reply_of([:manager], :no, department: engineering))
-  _ = several(4, "c", reply_of([:pay], :yes, department: sales))
-  _ = several(3, "d", reply_of([:workload], :maybe))
-  _ = several(2, "e", reply_of([:pay, :manager], :yes, department: sales))
+  add_replies(2, reply_of([:workload], :maybe, department: legal))
+  add_replies(5, reply_of([:manager], :no, department: engineering))
+  add_replies(4, reply_of([:pay], :yes, department: sales))
+  add_replies(3, reply_of([:workload], :maybe))
+  add_replies(2, reply_of([:pay, :manager], :yes, department: sales))
   _ = release_next(olga)
   olga
 }

@@ -8,12 +8,15 @@ import server/scenarios
 import server/store
 import ../share/questions { Reason, Reasons, WouldReturn }
 import ../share/totals { Totals }
-import ./helpers { add_departments, leaver, march, officer, parts_seen, progress, release_next, rename_to, reply_of, sales, send_reply, several, signed_in }
+import ./batches
+import ./departments
+import ./helpers {
+  add_departments, add_replies, leaver, march, officer, parts_seen, progress, release_next,
+  rename_to, reply_of, sales, send_reply, signed_in,
+}
 import ./main
 import ./state { Envelope }
 import ./tally
-import ./batches
-import ./departments
 
 with scenarios
 
@@ -97,7 +100,8 @@ test "a batch with no parts is all everyone else, and so are the replies that we
     expect olga.send(Server.batches.released())[0].totals == five_for_growth()
     expect leaver("ann").open_tab("/").count(css("fieldset")) == 3
     _ = add_departments(["Sales"])
-    _ = (several(5, "a", reply_of(department: sales)), release_next(olga))
+    add_replies(5, reply_of(department: sales))
+    _ = release_next(olga)
     expect parts_seen(olga) == ["Everyone else 5", "Sales 5, Everyone else 5"]
 
     tab = olga.open_tab("/batches")
@@ -143,7 +147,8 @@ test "a part that was saved without a name keeps the one that it was shown with"
     (admin, olga) = (signed_in("admin"), officer("olga"))
     expect parts_seen(olga) == ["Slaes 5"]
     for name in ["Retail", "Sales"] { rename_to(admin, sales, name) }
-    _ = (several(5, "a", reply_of(department: sales)), release_next(olga))
+    add_replies(5, reply_of(department: sales))
+    _ = release_next(olga)
     expect parts_seen(olga) == ["Slaes 5", "Sales 5"]
   })
 }

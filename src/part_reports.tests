@@ -2,9 +2,12 @@
 // hand.
 import test_tabs { BrowserTab, css }
 import server/scenarios
-import ./helpers { add_departments, engineering, has_size, legal, mixed_batch, officer, release_next, rename_to, reply_of, sales, several, signed_in }
-import ./main { play }
 import ./batches
+import ./helpers {
+  add_departments, add_replies, engineering, has_size, legal, mixed_batch, officer, release_next,
+  rename_to, reply_of, sales, signed_in,
+}
+import ./main { play }
 
 with scenarios, test_tabs
 
@@ -33,7 +36,8 @@ test "a report charts its parts side by side, below the whole batch" {
 test "there's no preview, and a report says so if no department could be shown" {
   play(() => {
     (_, olga) = (add_departments(), officer("olga"))
-    _ = (several(9, "a", reply_of(department: sales)), several(1, "b", reply_of(department: legal)))
+    add_replies(9, reply_of(department: sales))
+    add_replies(1, reply_of(department: legal))
     tab = olga.open_tab("/")
     expect tab.is_visible("A larger batch can show more departments.")
     expect not tab.screen().contains("Sales")
@@ -69,9 +73,11 @@ test "the address has the department that's picked, and tells nothing of one tha
 // After `mixed_batch`, this releases five in Engineering, and then five in Sales.
 fn three_split_batches() -> scenarios.TestClient {
   olga = mixed_batch()
-  _ = (several(5, "f", reply_of([:growth], :yes, department: engineering)), release_next(olga))
-  _ = several(3, "g", reply_of([:manager], :no, department: sales))
-  _ = (several(2, "h", reply_of([:workload], :yes, department: sales)), release_next(olga))
+  add_replies(5, reply_of([:growth], :yes, department: engineering))
+  _ = release_next(olga)
+  add_replies(3, reply_of([:manager], :no, department: sales))
+  add_replies(2, reply_of([:workload], :yes, department: sales))
+  _ = release_next(olga)
   olga
 }
 
@@ -100,7 +106,8 @@ test "a department is charted across the batches, and isn't zero where it wasn't
     expect headline(tab, "yes")
       == ["40% in batch 3", "Down 60 points from 100%", "8 of 11 in all (73%)"]
 
-    _ = (several(5, "i", reply_of([:manager], department: sales)), release_next(olga))
+    add_replies(5, reply_of([:manager], department: sales))
+    _ = release_next(olga)
     tab.reload()
     expect headline(tab, "manager")
       == ["100% in batch 4", "Up 55 points from 45%", "10 of 16 in all (63%)"]
@@ -117,7 +124,8 @@ test "a renamed department is followed as one, under its present name" {
       rename_to(admin, number, name)
     }
 
-    _ = (several(5, "i", reply_of([:manager], department: sales)), release_next(olga))
+    add_replies(5, reply_of([:manager], department: sales))
+    _ = release_next(olga)
     rename_to(admin, sales, "Shops")
     scenarios.wait(5s)
     expect tab.texts(css("option")) == ["Shops", "Sales"]

@@ -1,11 +1,14 @@
 // How a release splits its batch. The minimum is five.
 import test_tabs { css }
-import server/scenarios { TestClient, kill, start, wait }
-import ./helpers { add_departments, change_reply, configure, engineering, legal, march, mixed_batch, officer, parts_seen, progress, release_next, replied, reply_of, sales, several }
-import ./main { play }
-import ./replies { Reply }
+import server/scenarios { kill, start, wait }
 import ./batches
 import ./departments
+import ./helpers {
+  add_departments, add_replies, change_reply, configure, engineering, legal, march, mixed_batch,
+  officer, parts_seen, progress, release_next, replied, reply_of, sales,
+}
+import ./main { play }
+import ./replies
 
 with scenarios
 
@@ -41,18 +44,20 @@ test "a department joins a rest that's too small, and reopening one doesn't chan
   play(() => {
     (admin, olga) = (add_departments(), officer("olga"))
     (in_sales, in_engineering) = (reply_of(department: sales), reply_of(department: engineering))
-    _ = (several(5, "a", in_sales), several(6, "b", in_engineering))
-    _ = (several(1, "c", reply_of(department: legal)), release_next(olga))
+    add_replies(5, in_sales)
+    add_replies(6, in_engineering)
+    add_replies(1, reply_of(department: legal))
+    _ = release_next(olga)
 
     for is_open in [false, true] { admin.send(Server.departments.set_open(sales, is_open)) }
-    _ = (several(5, "d", in_sales), several(5, "e", in_engineering))
-    _ = (several(1, "f", reply_of()), release_next(olga))
+    add_replies(5, in_sales)
+    add_replies(5, in_engineering)
+    add_replies(1)
+    _ = release_next(olga)
 
-    _ = (
-      several(9, "g", in_sales),
-      several(1, "h", reply_of(department: legal)),
-      release_next(olga),
-    )
+    add_replies(9, in_sales)
+    add_replies(1, reply_of(department: legal))
+    _ = release_next(olga)
     expect parts_seen(olga)
       == ["Engineering 6, Everyone else 6", "Sales 5, Everyone else 6", "Everyone else 10"]
   })
@@ -62,12 +67,13 @@ test "a part keeps a promise from before the minimum was lowered, and a later on
   play(() => {
     (_, olga) = (add_departments(), officer("olga"))
     configure(minimum: 8)
-    _ = replied(["ann"], reply_of(department: sales))
+    add_replies(1, reply_of(department: sales))
     configure(minimum: 3)
-    _ = several(3, "a", reply_of(department: sales))
-    _ = several(5, "b", reply_of(department: engineering))
-    (lawyers, withdraws) = (several(4, "c", reply_of(department: legal)), each(false, true))
-    if withdraws { lawyers[0].send(Server.replies.withdraw()) }
+    add_replies(3, reply_of(department: sales))
+    add_replies(5, reply_of(department: engineering))
+    add_replies(3, reply_of(department: legal))
+    (lawyer, withdraws) = (replied("bo", reply_of(department: legal)), each(false, true))
+    if withdraws { lawyer.send(Server.replies.withdraw()) }
     _ = release_next(olga)
     expected = if withdraws { "Everyone else 12" } else { "Engineering 5, Everyone else 8" }
     expect parts_seen(olga) == [expected]
@@ -79,9 +85,10 @@ test "a part keeps a promise from before the minimum was lowered, and a later on
 test "a department that has closed is counted as usual" {
   play(() => {
     (admin, olga) = (add_departments(), officer("olga"))
-    lawyers = several(5, "a", reply_of(department: legal))
+    lawyer = replied("ann", reply_of(department: legal))
+    add_replies(4, reply_of(department: legal))
     admin.send(Server.departments.set_open(legal, false))
-    change_reply(lawyers[0], reply_of(department: legal), reply_of([:work], department: legal))
+    change_reply(lawyer, reply_of(department: legal), reply_of([:work], department: legal))
     _ = release_next(olga)
     expect parts_seen(olga) == ["Legal 5"]
   })
@@ -91,8 +98,9 @@ test "a change of department while the officer is being asked shows nowhere, and
     with test_tabs {
   play(() => {
     (admin, olga) = (add_departments(), officer("olga"))
-    ann = copy several(5, "a", reply_of(department: sales))[0]
-    _ = several(5, "b", reply_of(department: engineering))
+    ann = replied("ann", reply_of(department: sales))
+    add_replies(4, reply_of(department: sales))
+    add_replies(5, reply_of(department: engineering))
     (tab, office) = (olga.open_tab("/"), admin.open_tab("/departments"))
     tab.click("Release batch 1")
     expect tab.is_visible("Release 10 replies as batch 1?")

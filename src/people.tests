@@ -1,5 +1,5 @@
 import test_tabs { css }
-import server/scenarios { TestClient, anonymous, checkpoint, wait }
+import server/scenarios { anonymous, checkpoint, wait }
 import ./helpers { id_of, invited, leaver, mailed_code, next_batch_shown, officer, signed_in }
 import ./main { play }
 import ./people

@@ -1,10 +1,13 @@
 // The department that a leaver picks.
 import test_tabs { css }
-import server/scenarios { TestClient, wait }
-import ./helpers { add_departments, change_reply, engineering, fill_in, leaver, legal, offered_to, officer, parts_seen, progress, release_next, replied, reply_of, sales, send_reply, several }
+import server/scenarios { wait }
+import ./departments
+import ./helpers {
+  add_departments, add_replies, change_reply, engineering, fill_in, leaver, legal, offered_to,
+  officer, parts_seen, progress, release_next, replied, reply_of, sales, send_reply,
+}
 import ./main { play }
 import ./replies { Reply }
-import ./departments
 
 with scenarios
 
@@ -46,7 +49,7 @@ test "a reply keeps a department that closes, until its author picks another or 
     admin = add_departments()
     (first, second) =
       (reply_of(department: legal), reply_of([:work], :no, day: 9, department: legal))
-    [ann, bo] = replied(["ann", "bo"], first) else panic("there are two")
+    (ann, bo) = (replied("ann", first), replied("bo", first))
     admin.send(Server.departments.set_open(legal, false))
     change_reply(ann, first, second)
     expect change_reply(ann, second, without_a_pick()) fails e and e.message.contains("Pick a")
@@ -64,10 +67,11 @@ test "a reply keeps a department that closes, until its author picks another or 
 test "a release deletes a reply's department with its other answers" {
   play(() => {
     admin = add_departments()
-    authors = replied(["a", "b", "c", "d", "e"], reply_of(department: legal))
+    ann = replied("ann", reply_of(department: legal))
+    add_replies(4, reply_of(department: legal))
     admin.send(Server.departments.set_open(legal, false))
     _ = release_next(officer("olga"))
-    expect scenarios.stored_rows("answers").is_empty() and not offered_to(authors[0]).has("Legal")
+    expect scenarios.stored_rows("answers").is_empty() and not offered_to(ann).has("Legal")
   })
 }
 
@@ -159,7 +163,7 @@ test "if the last department closes as a reply is on its way, it can be sent aga
 test "a closed department can be kept or given up, even if none is open" with test_tabs {
   play(() => {
     admin = add_departments(["Sales"])
-    ann = copy replied(["ann"], reply_of(department: sales))[0]
+    ann = replied("ann", reply_of(department: sales))
     admin.send(Server.departments.set_open(sales, false))
     tab = ann.open_tab("/")
     for choice in ["Change my reply", "Workload", "Save changes"] { tab.click(choice) }
@@ -172,7 +176,7 @@ test "a closed department can be kept or given up, even if none is open" with te
 test "a change that's canceled leaves nothing in the reply, or in its form" with test_tabs {
   play(() => {
     (admin, reply) = (add_departments(), reply_of([:pay], :yes, department: legal))
-    ann = copy replied(["ann"], reply)[0]
+    ann = replied("ann", reply)
     admin.send(Server.departments.set_open(legal, false))
     tab = ann.open_tab("/")
     tab.click("Change my reply")
@@ -203,9 +207,10 @@ test "whichever a leaver picks, they're told of the smaller group that they may 
       expect tab.is_visible(warning)
     }
 
-    _ = several(5, "a", reply_of(department: sales))
-    _ = several(4, "b", reply_of(department: engineering))
-    _ = (several(4, "c", reply_of()), release_next(olga))
+    add_replies(5, reply_of(department: sales))
+    add_replies(4, reply_of(department: engineering))
+    add_replies(4)
+    _ = release_next(olga)
     expect parts_seen(olga) == ["Sales 6, Engineering 5, Everyone else 5"]
   })
 }

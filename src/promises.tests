@@ -1,25 +1,22 @@
 // Batches after the minimum has been lowered, when some replies were promised more than it.
 import test_tabs { css }
-import server/scenarios { TestClient, wait }
+import server/scenarios { wait }
 import ./batches { NextBatch }
-import ./helpers { batch_sizes, change_reply, configure, next_batch_shown, officer, progress, release_next, replied, reply_of, signed_in, terms_shown }
+import ./helpers {
+  add_replies, batch_sizes, change_reply, configure, next_batch_shown, officer, progress,
+  release_next, replied, reply_of, signed_in, terms_shown,
+}
 import ./main { play }
-import ./state { Minimum }
 import ./replies
 
 with scenarios
 
-fn replied_at(minimum: Minimum, names: [Str], day: Int = 1) -> List<TestClient> {
-  configure(minimum: minimum)
-  replied(names, reply_of(day: day))
-}
-
 test "a reply that was promised 50 waits, and the 21 others go" with test_tabs {
   play(() => {
     configure(minimum: 50)
-    (olga, ann) = (officer("olga"), copy replied(["ann"], reply_of([:manager]))[0])
+    (olga, ann) = (officer("olga"), replied("ann", reply_of([:manager])))
     configure(minimum: 5)
-    for n in 0..21 { _ = replied(["other{n}"], reply_of([:pay])) }
+    add_replies(21, reply_of([:pay]))
     expect next_batch_shown(olga) is NextBatch { ready: 22, going: 21, missing: 0, needed: 50, .. }
     expect release_next(olga) == 1 and batch_sizes(olga) == [21]
     totals = copy olga.send(Server.batches.released())[0].totals
@@ -36,7 +33,11 @@ test "a reply that was promised 50 waits, and the 21 others go" with test_tabs {
 
 test "a reply that can't go doesn't count toward the minimum" {
   play(() => {
-    (olga, _, _) = (officer("olga"), replied_at(50, ["ann"]), replied_at(5, ["b", "c", "d", "e"]))
+    olga = officer("olga")
+    configure(minimum: 50)
+    add_replies(1)
+    configure(minimum: 5)
+    add_replies(4)
     expect next_batch_shown(olga) is NextBatch { ready: 5, going: 0, missing: 1, .. }
     expect release_next(olga) fails e and e.message == "A batch needs 1 more reply."
   })
@@ -44,22 +45,29 @@ test "a reply that can't go doesn't count toward the minimum" {
 
 test "a larger batch may be closer than one of the minimum size" {
   play(() => {
-    (olga, _, _) =
-      (officer("olga"), replied_at(8, ["a", "b", "c", "d"]), replied_at(5, ["e", "f", "g"]))
+    olga = officer("olga")
+    configure(minimum: 8)
+    add_replies(4)
+    configure(minimum: 5)
+    add_replies(3)
     expect next_batch_shown(olga) is NextBatch { ready: 7, going: 0, missing: 1, .. }
     expect release_next(olga) fails e and e.message == "A batch needs 1 more reply."
-    _ = replied(["h"])
+    add_replies(1)
     expect release_next(olga) == 1 and batch_sizes(olga) == [8]
   })
 }
 
 test "a reply that stays behind can be changed, and goes into the first batch that can take it" {
   play(() => {
-    (olga, ann) = (officer("olga"), copy replied_at(5, ["ann"])[0])
-    _ = (replied_at(3, ["b", "c", "d"]), release_next(olga))
+    (olga, ann) = (officer("olga"), replied("ann"))
+    configure(minimum: 3)
+    add_replies(3)
+    _ = release_next(olga)
     change_reply(ann, reply_of(), reply_of([:work]))
-    _ = (replied(["e", "f", "g"]), release_next(olga))
-    _ = (replied(["h", "i", "j", "k"]), release_next(olga))
+    add_replies(3)
+    _ = release_next(olga)
+    add_replies(4)
+    _ = release_next(olga)
     expect batch_sizes(olga) == [3, 3, 5] and progress(ann) is :included(3, _)
     expect olga.send(Server.batches.released()).map(it => it.totals.chose(:work)) == [0, 0, 1]
   })
@@ -67,7 +75,12 @@ test "a reply that stays behind can be changed, and goes into the first batch th
 
 // They're promised 6, 5, 3, 3 and 3.
 fn five_reply() {
-  _ = (replied_at(6, ["a"]), replied_at(5, ["b"]), replied_at(3, ["c", "d", "e"]))
+  configure(minimum: 6)
+  add_replies(1)
+  configure(minimum: 5)
+  add_replies(1)
+  configure(minimum: 3)
+  add_replies(3)
 }
 
 test "an officer who waits for one more reply can release them all" {
@@ -75,7 +88,7 @@ test "an officer who waits for one more reply can release them all" {
     five_reply()
     olga = officer("olga")
     expect next_batch_shown(olga) is NextBatch { ready: 5, going: 3, missing: 0, needed: 6, .. }
-    _ = replied(["f"])
+    add_replies(1)
     expect next_batch_shown(olga) is NextBatch { ready: 6, going: 6, missing: 0, .. }
     expect release_next(olga) == 1 and batch_sizes(olga) == [6]
   })
@@ -104,7 +117,9 @@ test "the officer is told how many go, how many stay, and what would take them a
 
 test "an officer who is told that one would stay can cancel, and wait for it" with test_tabs {
   play(() => {
-    _ = (replied(["ann"]), replied_at(3, ["b", "c", "d"]))
+    add_replies(1)
+    configure(minimum: 3)
+    add_replies(3)
     olga = officer("olga")
     tab = olga.open_tab("/")
     expect tab.has_text(css(".next-batch"), "3 would go and 1 would stay")
@@ -113,7 +128,7 @@ test "an officer who is told that one would stay can cancel, and wait for it" wi
     tab.click("Cancel")
     expect batch_sizes(olga).is_empty()
 
-    _ = replied(["e"])
+    add_replies(1)
     wait(5s)
     expect tab.has_text(css(".next-batch"), "That's enough, since this batch needs 5.")
   })
@@ -121,16 +136,17 @@ test "an officer who is told that one would stay can cancel, and wait for it" wi
 
 test "a release is out of date if as many are ready, but fewer would go" with test_tabs {
   play(() => {
-    _ = replied_at(50, ["tomorrow"], day: 2)
+    configure(minimum: 50)
+    add_replies(1, reply_of(day: 2))
     five_reply()
-    _ = replied(["f"])
+    _ = replied("ann")
     wait(14h + 59m)
     olga = officer("olga")
     tab = olga.open_tab("/")
     tab.click("Release batch 1")
     expect tab.is_visible("Release 6 replies as batch 1?")
 
-    signed_in("c").send(Server.replies.withdraw())
+    signed_in("ann").send(Server.replies.withdraw())
     wait(1m)
     expect next_batch_shown(olga) is NextBatch { ready: 6, going: 3, .. }
     tab.click("Release")

@@ -1,15 +1,15 @@
 // A release, racing each call that could change what's in it.
 import calls { Edit, Seen }
 import tasks
-import server/scenarios { Call, set_disk_fault, stored_rows, wait }
+import server/scenarios { Call, stored_rows }
+import ./batches
 import ./company { Settings }
 import ./helpers {
-  add_departments, configure, delays, leaver, legal, next_batch_shown, officer, parts_seen,
-  progress, race, replied, reply_of, sales, signed_in, terms_shown,
+  add_departments, add_replies, configure, delays, leaver, legal, next_batch_shown, officer,
+  parts_seen, progress, race, replied, reply_of, sales, signed_in, terms_shown,
 }
 import ./main { play }
 import ./replies
-import ./batches
 
 with scenarios
 
@@ -31,7 +31,7 @@ fn prepared(rival: Rival) -> Call {
   ann = leaver("ann")
   (terms, reply) = (terms_shown(ann), reply_of())
   ann.send(Server.replies.send(terms, reply))
-  _ = replied(["b", "c"])
+  add_replies(2)
   settings = Settings { minimum: 3, time_zone: "UTC" }
   match rival {
     :release => {
@@ -88,7 +88,8 @@ test "a change of department that races a release is counted just if it's accept
   play(() => {
     configure(minimum: 3)
     (_, olga) = (add_departments(), officer("olga"))
-    ann = copy replied(["ann", "b", "c"], reply_of(department: sales))[0]
+    ann = replied("ann", reply_of(department: sales))
+    add_replies(2, reply_of(department: sales))
     moved = Edit.of(reply_of(department: sales), reply_of(department: legal))
     racing = [
       olga.new_call(Server.batches.release(Seen.of(next_batch_shown(olga)))),

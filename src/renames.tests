@@ -4,9 +4,9 @@ import test_tabs { BrowserTab, css }
 import server/scenarios { TestClient, anonymous, kill, start, wait }
 import ./departments { Naming }
 import ./helpers {
-  add_departments, delays, engineering, invited, leaver, legal, mixed_batch, naming_shown,
-  offered_to, officer, parts_seen, progress, race, release_next, rename_to, reply_of, sales,
-  several, signed_in,
+  add_departments, add_replies, delays, engineering, invited, leaver, legal, mixed_batch,
+  naming_shown, offered_to, officer, parts_seen, progress, race, release_next, rename_to, replied,
+  reply_of, sales, signed_in,
 }
 import ./main { play }
 
@@ -30,7 +30,8 @@ test "a new name is trimmed, keeps its place, lasts, and is the next batch's" wi
       start([])
     }
 
-    _ = (several(5, "a", reply_of(department: sales)), release_next(olga))
+    add_replies(5, reply_of(department: sales))
+    _ = release_next(olga)
     tab = olga.open_tab("/batches/1")
     expect tab.texts(css(".sizes .line")) == ["Sales 100% 5 of 5"]
     tab.visit("/by-department")
@@ -68,9 +69,10 @@ test "a tie still goes by the order added" {
   play(() => {
     (admin, olga) = (with_a_typo(), officer("olga"))
     rename_to(admin, sales, "Wholesale")
-    _ = several(5, "a", reply_of(department: sales))
-    _ = several(5, "b", reply_of(department: engineering))
-    _ = (several(1, "c", reply_of()), release_next(olga))
+    add_replies(5, reply_of(department: sales))
+    add_replies(5, reply_of(department: engineering))
+    add_replies(1)
+    _ = release_next(olga)
     expect parts_seen(olga) == ["Wholesale 5, Everyone else 6"]
   })
 }
@@ -81,8 +83,9 @@ test "the old name is free for another department" {
     rename_to(admin, legal, "Compliance")
     admin.send(Server.departments.add("Legal"))
     expect names_listed(admin) == ["Slaes", "Engineering", "Compliance", "Legal"]
-    _ = several(5, "a", reply_of(department: 4))
-    _ = (several(5, "b", reply_of(department: legal)), release_next(olga))
+    add_replies(5, reply_of(department: 4))
+    add_replies(5, reply_of(department: legal))
+    _ = release_next(olga)
     expect parts_seen(olga) == ["Compliance 5, Legal 5"]
   })
 }
@@ -90,12 +93,14 @@ test "the old name is free for another department" {
 test "a waiting reply stays with its department, and not with the name" with test_tabs {
   play(() => {
     (admin, olga) = (with_a_typo(), officer("olga"))
-    ann = copy several(3, "a", reply_of(department: legal))[0]
+    ann = replied("ann", reply_of(department: legal))
+    add_replies(2, reply_of(department: legal))
     rename_to(admin, legal, "Compliance")
     admin.send(Server.departments.add("Legal"))
     expect progress(ann) == :held(reply_of(department: legal), true)
     expect ann.open_tab("/").texts(css(".answer")).last() == "Compliance"
-    _ = (several(2, "b", reply_of(department: legal)), release_next(olga))
+    add_replies(2, reply_of(department: legal))
+    _ = release_next(olga)
     expect parts_seen(olga) == ["Compliance 5"]
   })
 }
@@ -118,7 +123,8 @@ test "a released batch never changes, even if two of its departments swap names"
     }
 
     expect report_and_sheet(olga) == before
-    _ = (several(5, "f", reply_of(department: sales)), release_next(olga))
+    add_replies(5, reply_of(department: sales))
+    _ = release_next(olga)
     rename_to(admin, sales, "Retail")
     kill()
     start([])

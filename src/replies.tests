@@ -1,7 +1,10 @@
 // What leavers can do, by calling the server and on the page. A scene starts on March 1, 2027.
-import test_tabs { BrowserTab, css }
-import server/scenarios { TestClient, anonymous, kill, start, stored_rows, wait }
-import ./helpers { change_reply, configure, fill_in, invited, leaver, officer, progress, release_next, replied, reply_of, send_reply, signed_in, terms_shown }
+import test_tabs { css }
+import server/scenarios { anonymous, kill, start, stored_rows, wait }
+import ./helpers {
+  add_replies, change_reply, configure, fill_in, invited, leaver, officer, progress, release_next,
+  replied, reply_of, send_reply, signed_in, terms_shown,
+}
 import ./main { play }
 import ./people
 
@@ -89,7 +92,7 @@ test "a leaver whom an admin tries to disable can still withdraw, and isn't coun
   play(() => {
     (admin, olga, (ann, ann_id)) = (signed_in("admin"), officer("olga"), invited("ann"))
     send_reply(ann, reply_of())
-    _ = replied(["a", "b", "c", "d", "e"])
+    add_replies(5)
     expect admin.send(Server.people.set_disabled(ann_id, true)) fails e
       and e.message.contains("able to withdraw")
     ann.send(Server.replies.withdraw())
@@ -196,7 +199,8 @@ test "a half-finished reply isn't kept on the device" with test_tabs {
 
 test "a leaver whose withdrawal is overtaken by a release is told so" with test_tabs {
   play(() => {
-    (olga, tab) = (officer("olga"), replied(["ann", "b", "c", "d", "e"])[0].open_tab("/"))
+    add_replies(4)
+    (olga, tab) = (officer("olga"), replied("ann").open_tab("/"))
     tab.click("Withdraw my reply")
     tab.set_network(:late_request(5s))
     tab.click("Withdraw")

@@ -1,7 +1,7 @@
 // Reads the officer's figures and charts back from the page. The answers were worked out by hand.
-import test_tabs { BrowserTab, css }
+import test_tabs { css }
 import server/scenarios { TestClient, wait }
-import ./helpers { configure, has_size, officer, release_next, replied, reply_of, signed_in }
+import ./helpers { add_replies, configure, has_size, officer, release_next, reply_of, signed_in }
 import ./main { play }
 
 with scenarios, test_tabs
@@ -15,11 +15,12 @@ with scenarios, test_tabs
 fn three_batches() -> TestClient {
   configure(minimum: 3)
   var olga = officer("olga")
-  _ = (replied(["a", "b"], reply_of([:pay], :yes)), replied(["c"], reply_of([:pay, :manager], :no)))
-  _ = replied(["d"], reply_of([:pay], :yes, day: 2))
-  _ = replied(["e", "f", "g", "h"], reply_of([:manager], :maybe, day: 2))
-  _ = replied(["i"], reply_of([:pay, :manager], :no, day: 3))
-  _ = replied(["j", "k", "l"], reply_of([:workload], :yes, day: 3))
+  add_replies(2, reply_of([:pay], :yes))
+  add_replies(1, reply_of([:pay, :manager], :no))
+  add_replies(1, reply_of([:pay], :yes, day: 2))
+  add_replies(4, reply_of([:manager], :maybe, day: 2))
+  add_replies(1, reply_of([:pay, :manager], :no, day: 3))
+  add_replies(3, reply_of([:workload], :yes, day: 3))
   for _ in 0..3 {
     _ = release_next(olga)
     wait(24h)
@@ -112,7 +113,7 @@ test "six batches are drawn, but a change is from all the earlier ones" {
     configure(minimum: 3)
     olga = officer("olga")
     for n in 1..=7 {
-      _ = replied(["a{n}", "b{n}", "c{n}"], reply_of(if n == 1 { [:pay] } else { [:work] }))
+      add_replies(3, reply_of(if n == 1 { [:pay] } else { [:work] }))
       _ = release_next(olga)
     }
 

@@ -3,7 +3,10 @@
 import test_tabs { css }
 import server/scenarios { anonymous }
 import server/two_worlds
-import ./helpers { add_departments, change_reply, configure, invited, leaver, legal, next_batch_shown, officer, release_next, rename_to, replied, reply_of, sales, send_reply, signed_in, terms_shown }
+import ./helpers {
+  add_departments, add_replies, change_reply, configure, invited, leaver, legal, next_batch_shown,
+  officer, release_next, rename_to, replied, reply_of, sales, send_reply, signed_in, terms_shown,
+}
 import ./main { play }
 import ./people
 
@@ -41,7 +44,8 @@ test "an officer who has enough replies learns nothing of them without releasing
     play,
     worlds => {
       configure(minimum: 3)
-      (olga, ann, _) = (officer("olga"), leaver("ann"), replied(["b", "c"]))
+      (olga, ann) = (officer("olga"), leaver("ann"))
+      add_replies(2)
       terms = terms_shown(ann)
       _ = worlds.secretly_either(
         owner: ann,
@@ -61,22 +65,20 @@ test "nobody else can tell which department a waiting reply names, even by renam
     worlds => {
       configure(minimum: 3)
       (admin, olga, ann) = (add_departments(), officer("olga"), leaver("ann"))
-      (terms, others) = (terms_shown(ann), replied(["b", "c"], reply_of(department: sales)))
+      (terms, cy) = (terms_shown(ann), replied("cy", reply_of(department: sales)))
+      add_replies(1, reply_of(department: sales))
       _ = worlds.secretly_either(
         owner: ann,
-        outsiders: [olga, admin, others[0]],
+        outsiders: [olga, admin, cy],
         () => ann.post_call(Server.replies.send(terms, reply_of(department: sales))),
         () => ann.post_call(Server.replies.send(terms, reply_of(department: legal))),
       )
 
       rename_to(admin, legal, "Compliance")
       admin.send(Server.departments.set_open(legal, false))
-      expect change_reply(
-        others[0],
-        reply_of(department: sales),
-        reply_of(department: legal),
-      ) fails e and e.message.contains("Pick again")
-      change_reply(others[0], reply_of(department: sales), reply_of())
+      expect change_reply(cy, reply_of(department: sales), reply_of(department: legal)) fails e
+        and e.message.contains("Pick again")
+      change_reply(cy, reply_of(department: sales), reply_of())
       send_a_new_link(admin)
     },
     except: ["POST /_calls/batches/release"],
@@ -86,13 +88,13 @@ test "nobody else can tell which department a waiting reply names, even by renam
 test "a batch's parts don't tell which department a reply that stayed behind names" {
   set_time_limit(5m)
   two_worlds.run(play, worlds => {
-    (admin, olga, ann) = (add_departments(), officer("olga"), copy replied(["ann"])[0])
+    (admin, olga, ann) = (add_departments(), officer("olga"), replied("ann"))
     configure(minimum: 3)
-    _ = replied(["b", "c", "d"], reply_of(department: sales))
-    (terms, others) = (terms_shown(ann), replied(["e"], reply_of(day: 9)))
+    add_replies(3, reply_of(department: sales))
+    (terms, cy) = (terms_shown(ann), replied("cy", reply_of(day: 9)))
     _ = worlds.secretly_either(
       owner: ann,
-      outsiders: [olga, admin, others[0]],
+      outsiders: [olga, admin, cy],
       () => ann.post_call(
         Server.replies.change(terms, calls.Edit.of(reply_of(), reply_of(department: sales)))
       ),
@@ -102,7 +104,7 @@ test "a batch's parts don't tell which department a reply that stayed behind nam
     )
 
     expect release_next(olga) == 1 and next_batch_shown(olga).ready == 1
-    change_reply(others[0], reply_of(day: 9), reply_of(department: legal))
+    change_reply(cy, reply_of(day: 9), reply_of(department: legal))
     send_a_new_link(admin)
   })
 }
@@ -128,19 +130,19 @@ test "nobody else can tell which of two leavers is in a batch" {
   set_time_limit(5m)
   two_worlds.run(play, worlds => {
     configure(minimum: 3)
-    (olga, ann, bo, others) = (officer("olga"), leaver("ann"), leaver("bo"), replied(["c", "d"]))
+    (olga, ann, bo, cy) = (officer("olga"), leaver("ann"), leaver("bo"), replied("cy"))
+    add_replies(1)
     sending = Server.replies.send(terms_shown(ann), reply_of([:manager], :no))
     _ = worlds.secretly_either(
       owner: ann,
-      outsiders: [olga, signed_in("admin"), others[0]],
+      outsiders: [olga, signed_in("admin"), cy],
       () => ann.post_call(sending),
       () => bo.post_call(sending),
     )
 
     expect release_next(olga) == 1
-    expect others[0].send(Server.replies.withdraw()) fails e and e.message.contains("in batch 1")
-    expect change_reply(others[0], reply_of(), reply_of()) fails e
-      and e.message.contains("in batch 1")
+    expect cy.send(Server.replies.withdraw()) fails e and e.message.contains("in batch 1")
+    expect change_reply(cy, reply_of(), reply_of()) fails e and e.message.contains("in batch 1")
   })
 }
 
@@ -181,9 +183,10 @@ test "an admin can't make the officer's count show whose reply is ready" {
 test "an admin alone can learn a reply with made-up accounts, and leavers are warned"
     with test_tabs {
   play(() => {
-    ann = copy replied(["ann"], reply_of([:manager], :no))[0]
+    ann = replied("ann", reply_of([:manager], :no))
     small_print = ann.open_tab("/").texts(css("aside")).join("")
-    (second_account, _) = (officer("admin2"), replied(["admin3", "admin4", "admin5", "admin6"]))
+    second_account = officer("admin2")
+    add_replies(4)
     _ = release_next(second_account)
     totals = copy second_account.send(Server.batches.released())[0].totals
     expect totals.chose(:manager) == 1 and totals.said(:no) == 1

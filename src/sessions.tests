@@ -1,11 +1,11 @@
 // A sign-in lasts an hour, since leavers hand their laptops back. A scene starts just after 9:00.
 import calls { Edit }
-import test_server { NetworkMode }
+import test_server
 import test_tabs { BrowserTab, css }
 import server/scenarios { TestClient, anonymous, checkpoint, kill, move_clock, wait }
 import ./helpers {
-  change_reply, fill_in, leaver, mailed_code, next_batch_shown, officer, progress, release_next,
-  replied, reply_of, send_reply, sign_in_by_form, signed_in, terms_shown,
+  add_replies, change_reply, fill_in, leaver, mailed_code, next_batch_shown, officer, progress,
+  release_next, replied, reply_of, send_reply, sign_in_by_form, signed_in, terms_shown,
 }
 import ./main { play }
 import ./replies
@@ -135,7 +135,7 @@ fn leave_open(left: LeftOpen) -> BrowserTab {
     :withdrawal => for step in ["Withdraw my reply", "Withdraw"] { tab.click(step) }
     :refusal => {
       tab.click("Withdraw my reply")
-      _ = replied(["b", "c", "d", "e"])
+      add_replies(4)
       _ = release_next(officer("olga"))
       tab.click("Withdraw")
     }
@@ -275,7 +275,7 @@ test "an offline page clears as its laptop wakes from a long sleep" with test_ta
 test "going back and forward doesn't give an offline page more time" with test_tabs {
   set_time_limit(5m)
   play(() => {
-    ann = copy replied(["ann"], reply_of([:manager]))[0]
+    ann = replied("ann", reply_of([:manager]))
     wait(50m)
     tab = ann.open_tab("/forgot-password")
     tab.click("Back")
@@ -295,7 +295,7 @@ test "going back and forward doesn't give an offline page more time" with test_t
 test "a page that's open as its password is changed stays for the new hour" with test_tabs {
   set_time_limit(5m)
   play(() => {
-    ann = copy replied(["ann"], reply_of([:manager]))[0]
+    ann = replied("ann", reply_of([:manager]))
     wait(57m)
     (tab, other) = (ann.open_tab("/reply"), ann.open_tab("/account"))
     other.type("Current password", "a-password")
