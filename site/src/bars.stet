@@ -1,19 +1,10 @@
 // Charts with a labeled bar on each line, which stay readable however many there are, and on a
 // phone. Every bar runs from 0 to 100% of its own replies.
 import icons { Icon }
-import ../../share/questions { Reason, WouldReturn }
+import ../../share/questions { WouldReturn }
 import ../../share/totals { Totals }
-import ./figures { percent }
+import ./figures { Answer, Share }
 import ./reply_form { icon_for }
-
-pub type Answer = reason(Reason) | would_return(WouldReturn)
-
-pub fn Answer.count_in(self, totals: Totals) -> Size {
-  match self {
-    :reason(reason) => totals.chose(reason)
-    :would_return(answer) => totals.said(answer)
-  }
-}
 
 // Draws a card for every answer, with the reasons in the order of `ranked_by`.
 pub view AnswerCards(ranked_by: Totals, chart: view(Answer)) {
@@ -33,13 +24,11 @@ pub view AnswerCards(ranked_by: Totals, chart: view(Answer)) {
   </div>
 }
 
-pub view Bar(label: Str, count: Int, whole: Int) {
-  share = percent(count, whole)
-
-  <div class="line" class.unchosen={count == 0}>
+pub view Bar(label: Str, share: Share) {
+  <div class="line" class.unchosen={share.count == 0}>
     <span class="label">{label}</span>
-    <span class="figure"><b>" {share}%"</b> " {count} of {whole}"</span>
-    <div class="track"><div class="fill" style.width="{share}%"></div></div>
+    <span class="figure"><b>" {share.percent()}%"</b> " {share.fraction()}"</span>
+    <div class="track"><div class="fill" style.width="{share.percent()}%"></div></div>
   </div>
 }
 

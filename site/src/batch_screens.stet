@@ -6,7 +6,7 @@ import locale
 import time { Date }
 import extra/data_table
 import ../../src/batches { Batch }
-import ./figures
+import ./figures { Answer }
 import ./layout { Shell }
 import ./report { Report }
 import ./spreadsheet
@@ -28,7 +28,7 @@ fn BatchRow.new(batch: Batch) -> BatchRow {
     released_on,
     replies: totals.replies,
     top_reason: figures.top_reason(totals),
-    would_return: figures.percent(totals.said(:yes), totals.replies),
+    would_return: Answer.would_return(:yes).share_in(totals).percent(),
   }
 }
 

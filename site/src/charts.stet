@@ -4,43 +4,42 @@ import locale
 import ../../share/questions { Reason, WouldReturn }
 import ../../share/totals { Totals }
 import ../../src/batches { Batch }
-import ./figures { percent }
+import ./figures { Answer, Share }
 import ./reply_form { icon_for }
 
 // `charted` has the batches to draw, which end with `batch`. `earlier` has all those before it.
 pub view ReasonChart(reason: Reason, batch: Batch, charted: [Batch], earlier: [Totals]) {
-  live count = batch.totals.chose(reason)
-  live share = percent(@count, batch.totals.replies)
+  live answer = Answer.reason(reason)
+  live share = @answer.share_in(batch.totals)
 
-  <figure class="card reason" data-reason={reason.name} class.unchosen={@count == 0}>
+  <figure class="card reason" data-reason={reason.name} class.unchosen={@share.count == 0}>
     <figcaption>
       <h3><Icon name={icon_for(reason)}/>{reason.label}</h3>
-      <p><strong>"{@share}%"</strong> " {@count} of {batch.totals.replies}"</p>
-      <Change share={@share} before={figures.overall_percent(earlier, it => it.chose(reason))}/>
+      <p><strong>"{@share.percent()}%"</strong> " {@share.fraction()}"</p>
+      <Change share={@share} before={@answer.share_in_all(earlier)}/>
     </figcaption>
     <div class="plot">
       for other in charted {
-        <Column reason={reason} batch={other} is_current={other.number == batch.number}/>
+        <Column answer={@answer} batch={other} is_current={other.number == batch.number}/>
       }
     </div>
   </figure>
 }
 
-view Column(reason: Reason, batch: Batch, is_current: Bool) {
-  count = batch.totals.chose(reason)
-  share = percent(count, batch.totals.replies)
-  words = "Batch {batch.number}: {count} of {batch.totals.replies} ({share}%)"
+view Column(answer: Answer, batch: Batch, is_current: Bool) {
+  share = answer.share_in(batch.totals)
+  words = "Batch {batch.number}: {share.in_full()}"
 
   <div class="column" class.current={is_current} role="img" aria-label={words} data-tip={words}>
-    <div class="track"><div class="bar" style.height="{share}%"></div></div>
+    <div class="track"><div class="bar" style.height="{share.percent()}%"></div></div>
     "{batch.number}"
   </div>
 }
 
-pub view Change(share: Int, before: Int?) {
-  if before is some(earlier_share) {
+pub view Change(share: Share, before: Share?) {
+  if before is some(earlier) {
     <small class="muted">
-      "{figures.change_text(share - earlier_share)} from {earlier_share}%"
+      "{figures.change_text(share.percent() - earlier.percent())} from {earlier.percent()}%"
     </small>
   }
 }
@@ -61,18 +60,18 @@ pub view ReturnChart(batch: Batch, charted: [Batch]) {
 
 view SplitBar(totals: Totals) {
   <div class="split-bar">
-    for answer in WouldReturn.all if totals.said(answer) > 0 {
-      count = totals.said(answer)
-      share = percent(count, totals.replies)
-      words = "{answer.label}: {count} of {totals.replies} ({share}%)"
+    for answer in WouldReturn.all {
+      share = Answer.would_return(answer).share_in(totals)
+      if share.count == 0 { continue }
+      words = "{answer.label}: {share.in_full()}"
       <span
         class={answer.name}
-        style.width="{share}%"
+        style.width="{share.percent()}%"
         role="img"
         aria-label={words}
         data-tip={words}
       >
-        "{count}"
+        "{share.count}"
       </span>
     }
   </div>

@@ -1,18 +1,36 @@
 // The figures that the charts work out from totals. Batches differ in size, so they're compared by
 // percentages.
-import ../../share/questions { Reason }
+import ../../share/questions { Reason, WouldReturn }
 import ../../share/totals { Totals }
 
+// So many replies, out of a whole.
+pub data Share { count: Int, whole: Int }
+
 // Rounds to the nearest whole number.
-pub fn percent(part: Int, whole: Int) -> Int {
-  if whole == 0 { 0 } else { (200 * part + whole) / (2 * whole) }
+pub fn Share.percent(self) -> Int {
+  if @whole == 0 { 0 } else { (200 * @count + @whole) / (2 * @whole) }
 }
 
-// The percentage of all these batches' replies, so that a large batch weighs more than a small one.
-// It's none if there are no batches.
-pub fn overall_percent(batches: [Totals], count: fn(Totals) -> Int) -> Int? {
+pub fn Share.fraction(self) -> Text { "{@count} of {@whole}" }
+pub fn Share.in_full(self) -> Text { "{@fraction()} ({@percent()}%)" }
+
+// Anything that a chart can count.
+pub type Answer = reason(Reason) | would_return(WouldReturn)
+
+pub fn Answer.share_in(self, totals: Totals) -> Share {
+  count = match self {
+    :reason(reason) => totals.chose(reason)
+    :would_return(answer) => totals.said(answer)
+  }
+
+  Share { count, whole: totals.replies }
+}
+
+// Goes by all these batches' replies, so that a large batch weighs more than a small one. It's none
+// if there are no batches.
+pub fn Answer.share_in_all(self, batches: [Totals]) -> Share? {
   if batches.is_empty() { return none }
-  percent(batches.sum(count), batches.sum(totals => totals.replies))
+  Share { count: batches.sum(it => @share_in(it).count), whole: batches.sum(it => it.replies) }
 }
 
 // Gives every reason, with the most chosen first.

@@ -3,14 +3,14 @@ fn totals_of(replies: Size, counts: [(Reason, Size)]) -> Totals {
 }
 
 test "a percentage is rounded to the nearest" {
-  expect [percent(0, 5), percent(1, 3), percent(2, 3), percent(1, 8), percent(7, 7)]
-    == [0, 33, 67, 13, 100]
+  shares = [(0, 5), (1, 3), (2, 3), (1, 8), (7, 7)].map(((count, whole)) => Share { count, whole })
+  expect shares.map(it => it.percent()) == [0, 33, 67, 13, 100]
 }
 
 test "earlier batches are weighed by their size" {
   earlier = [totals_of(5, [(:pay, 5)]), totals_of(15, [])]
-  expect overall_percent(earlier, totals => totals.chose(:pay)) == 25
-  expect overall_percent([], totals => totals.chose(:pay)) is none
+  expect Answer.reason(:pay).share_in_all(earlier)?.percent() == 25
+  expect Answer.reason(:pay).share_in_all([]) is none
 }
 
 test "a tie for the top reason isn't shown as a win" {

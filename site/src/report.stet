@@ -3,24 +3,24 @@
 import ../../src/batches { Batch }
 import ./bars { AnswerCards, Bar }
 import ./charts { Change, ReasonChart, ReturnChart }
-import ./figures { percent }
+import ./figures { Answer, Share }
 
 const most_charted = 6
 
 pub view Report(batch: Batch, released: [Batch]) {
   live earlier = released.filter(it => it.number < batch.number).map(it => it.totals)
   live charted = released.filter(it => batch.number - most_charted < it.number <= batch.number)
-  live would_return = percent(batch.totals.said(:yes), batch.totals.replies)
+  live would_return = Answer.would_return(:yes).share_in(batch.totals)
 
   <dl class="stats">
     <div><dt>"Replies"</dt><dd>"{batch.totals.replies}"</dd></div>
     <div>
       <dt>"Would return"</dt>
-      <dd>"{@would_return}%"</dd>
+      <dd>"{@would_return.percent()}%"</dd>
       <dd>
         <Change
           share={@would_return}
-          before={figures.overall_percent(@earlier, it => it.said(:yes))}
+          before={Answer.would_return(:yes).share_in_all(@earlier)}
         />
       </dd>
     </div>
@@ -64,13 +64,13 @@ view Parts(batch: Batch) {
     <figure class="card sizes">
       <figcaption><h3>"Replies"</h3></figcaption>
       for part in batch.parts key part.name {
-        <Bar label={part.name} count={part.totals.replies} whole={batch.totals.replies}/>
+        <Bar label={part.name} share={Share { count: part.totals.replies, whole: batch.totals.replies }}/>
       }
     </figure>
     <AnswerCards ranked_by={batch.totals}>
       view chart(answer) {
         for part in batch.parts key part.name {
-          <Bar label={part.name} count={answer.count_in(part.totals)} whole={part.totals.replies}/>
+          <Bar label={part.name} share={answer.share_in(part.totals)}/>
         }
       }
     </AnswerCards>

@@ -3,9 +3,9 @@
 import icons { Icon }
 import ../../share/totals { Totals }
 import ../../src/batches { Batch, Followed }
-import ./bars { Answer, AnswerCards, Bar, NoBar }
+import ./bars { AnswerCards, Bar, NoBar }
 import ./charts { Change }
-import ./figures { percent }
+import ./figures { Answer }
 import ./layout { Shell }
 
 view TrendScreen(edit department: Int? = none) at "/by-department" in Shell {
@@ -76,7 +76,7 @@ view Trend(department: Int, released: [Batch]) {
       <Headline answer={answer} parts={@parts} latest_batch={number}/>
       for batch in released.reversed() {
         if totals_in(batch, department) is some(own) {
-          <Bar label="Batch {batch.number}" count={answer.count_in(own)} whole={own.replies}/>
+          <Bar label="Batch {batch.number}" share={answer.share_in(own)}/>
         } else {
           <NoBar label="Batch {batch.number}"/>
         }
@@ -87,13 +87,12 @@ view Trend(department: Int, released: [Batch]) {
 
 view Headline(answer: Answer, parts: [Totals], latest_batch: Int) {
   latest = parts.last() else return
-  share = percent(answer.count_in(latest), latest.replies)
-  before = figures.overall_percent(parts[..parts.size - 1], it => answer.count_in(it))
-  (count, replies) = (parts.sum(it => answer.count_in(it)), parts.sum(it => it.replies))
+  overall = answer.share_in_all(parts) else return
+  share = answer.share_in(latest)
 
   <div class="headline">
-    <p><strong>"{share}%"</strong> " in batch {latest_batch}"</p>
-    <Change share={share} before={before}/>
-    <small>"{count} of {replies} in all ({percent(count, replies)}%)"</small>
+    <p><strong>"{share.percent()}%"</strong> " in batch {latest_batch}"</p>
+    <Change share={share} before={answer.share_in_all(parts[..parts.size - 1])}/>
+    <small>"{overall.fraction()} in all ({overall.percent()}%)"</small>
   </div>
 }
