@@ -1,27 +1,28 @@
 // Charts with a labeled bar on each line, which stay readable however many there are, and on a
 // phone. Every bar runs from 0 to 100% of its own replies.
-import icons { Icon }
+import icons
 import ../../share/questions { WouldReturn }
 import ../../share/totals { Totals }
+import ./cards { Card, CardGrid, CardTitle }
 import ./figures { Answer, Share }
-import ./reply_form { icon_for }
+import ./reason_icons { icon_for }
 
 // Draws a card for every answer, with the reasons in the order of `ranked_by`.
 pub view AnswerCards(ranked_by: Totals, chart: view(Answer)) {
-  <div class="cards">
+  <CardGrid>
     for reason in figures.ranked_reasons(ranked_by) {
-      <figure class="card" data-answer={reason.name}>
-        <figcaption><h3><Icon name={icon_for(reason)}/>{reason.label}</h3></figcaption>
+      <Card data-answer={reason.name}>
+        <figcaption><CardTitle title={reason.label} icon={icon_for(reason)}/></figcaption>
         chart(:reason(reason))
-      </figure>
+      </Card>
     }
     for answer in WouldReturn.all {
-      <figure class="card" data-answer={answer.name}>
-        <figcaption><h3><Icon name={icons.undo_2}/>"Would return: {answer.label}"</h3></figcaption>
+      <Card data-answer={answer.name}>
+        <figcaption><CardTitle title="Would return: {answer.label}" icon={icons.undo_2}/></figcaption>
         chart(:would_return(answer))
-      </figure>
+      </Card>
     }
-  </div>
+  </CardGrid>
 }
 
 pub view Bar(label: Str, share: Share) {

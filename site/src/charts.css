@@ -1,9 +1,8 @@
 p { max-width: none; margin: 0 }
 
-.reason { display: flex; gap: 0.75rem; margin: 0; padding: 1rem; break-inside: avoid }
+.reason { display: flex; gap: 0.75rem }
 figcaption { display: grid; flex: 1; align-content: start; gap: 0.15rem }
-h3 { display: flex; align-items: center; gap: 0.45rem; margin-bottom: 0.35rem; font-size: 1em }
-h3 :global(svg) { flex: none; color: var(--primary-text) }
+figcaption :global(h3) { margin-bottom: 0.35rem }
 figcaption p { color: var(--muted-foreground) }
 strong { margin-inline-end: 0.25rem; color: var(--foreground); font-size: 1.75rem; line-height: 1.2 }
 .unchosen strong { color: var(--muted-foreground); font-weight: 400 }

@@ -1,20 +1,20 @@
 // Charts of a batch beside earlier ones. Every bar runs from 0 to 100% of its own batch.
-import icons { Icon }
 import locale
 import ../../share/questions { Reason, WouldReturn }
 import ../../share/totals { Totals }
 import ../../src/batches { Batch }
+import ./cards { Card, CardTitle }
 import ./figures { Answer, Share }
-import ./reply_form { icon_for }
+import ./reason_icons { icon_for }
 
 // `charted` has the batches to draw, which end with `batch`. `earlier` has all those before it.
 pub view ReasonChart(reason: Reason, batch: Batch, charted: [Batch], earlier: [Totals]) {
   live answer = Answer.reason(reason)
   live share = @answer.share_in(batch.totals)
 
-  <figure class="card reason" data-reason={reason.name} class.unchosen={@share.count == 0}>
+  <Card class="reason" data-reason={reason.name} class.unchosen={@share.count == 0}>
     <figcaption>
-      <h3><Icon name={icon_for(reason)}/>{reason.label}</h3>
+      <CardTitle title={reason.label} icon={icon_for(reason)}/>
       <p><strong>"{@share.percent()}%"</strong> " {@share.fraction()}"</p>
       <Change share={@share} before={@answer.share_in_all(earlier)}/>
     </figcaption>
@@ -23,7 +23,7 @@ pub view ReasonChart(reason: Reason, batch: Batch, charted: [Batch], earlier: [T
         <Column answer={@answer} batch={other} is_current={other.number == batch.number}/>
       }
     </div>
-  </figure>
+  </Card>
 }
 
 view Column(answer: Answer, batch: Batch, is_current: Bool) {

@@ -3,11 +3,12 @@
 // `autocomplete="off"`, which keeps them out of the browser's own saved session.
 import calls
 import editing { Draft }
-import icons { Drawing, Icon }
+import icons { Icon }
 import time { Date }
 import ../../share/questions { Reason, WouldReturn, rather_not_say }
 import ../../src/departments { Department }
 import ../../src/replies { Pick, Reply, Terms }
+import ./reason_icons { icon_for }
 
 pub view NewReplyForm(terms: Terms, today: Date, offered: [Department]) {
   live agreed = calls.deciding_on(terms)
@@ -145,19 +146,4 @@ view DateQuestion(edit date: Draft<Date>, today: Date) {
       }
     </div>
   </fieldset>
-}
-
-pub table icon_for(reason: Reason) -> Drawing {
-  :pay         => icons.wallet
-  :growth      => icons.sprout
-  :manager     => icons.user_round
-  :workload    => icons.gauge
-  :flexibility => icons.clock
-  :recognition => icons.award
-  :culture     => icons.users_round
-  :direction   => icons.compass
-  :work        => icons.briefcase
-  :offer       => icons.door_open
-  :personal    => icons.house
-  :other       => icons.ellipsis
 }

@@ -8,7 +8,8 @@ import ../../share/questions { Reason, rather_not_say }
 import ../../src/departments { Department }
 import ../../src/replies { Reply, Standing, Terms }
 import ./layout { Shell }
-import ./reply_form { ChangeReplyForm, NewReplyForm, icon_for }
+import ./reason_icons { icon_for }
+import ./reply_form { ChangeReplyForm, NewReplyForm }
 
 const sign_out_advice = "You'll be signed out one hour after you signed in. Until then anyone who uses this device can see this page, so sign out if it's shared or the company's."
 

@@ -2,6 +2,7 @@
 // reads the same whenever it's opened.
 import ../../src/batches { Batch }
 import ./bars { AnswerCards, Bar }
+import ./cards { Card, CardGrid, CardTitle }
 import ./charts { Change, ReasonChart, ReturnChart }
 import ./figures { Answer, Share }
 
@@ -34,11 +35,11 @@ pub view Report(batch: Batch, released: [Batch]) {
         if not @earlier.is_empty() { " Changes are from all the earlier batches together." }
       </p>
     </hgroup>
-    <div class="reasons">
+    <CardGrid>
       for reason in figures.ranked_reasons(batch.totals) {
         <ReasonChart reason={reason} batch={batch} charted={@charted} earlier={@earlier}/>
       }
-    </div>
+    </CardGrid>
   </section>
   <section>
     <h2>"Would they work here again?"</h2>
@@ -61,12 +62,12 @@ view Parts(batch: Batch) {
     }
   </hgroup>
   if @is_split {
-    <figure class="card sizes">
-      <figcaption><h3>"Replies"</h3></figcaption>
+    <Card class="sizes">
+      <figcaption><CardTitle title="Replies"/></figcaption>
       for part in batch.parts key part.name {
         <Bar label={part.name} share={Share { count: part.totals.replies, whole: batch.totals.replies }}/>
       }
-    </figure>
+    </Card>
     <AnswerCards ranked_by={batch.totals}>
       view chart(answer) {
         for part in batch.parts key part.name {
