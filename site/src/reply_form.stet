@@ -1,6 +1,4 @@
-// The questionnaire. A leaver may be on a company laptop that they're about to hand back. So its
-// forms say `data-never-store`, which keeps their fields out of the page's storage, and
-// `autocomplete="off"`, which keeps them out of the browser's own saved session.
+// The questionnaire.
 import calls
 import editing { Draft }
 import icons { Icon }
@@ -10,31 +8,33 @@ import ../../src/departments { Department }
 import ../../src/replies { Pick, Reply, Terms }
 import ./reason_icons { icon_for }
 
+// A leaver may be on a company laptop that they're about to hand back. `data-never-store` keeps the
+// fields out of the page's storage, and `autocomplete="off"` out of the browser's saved session.
+view PrivateForm(children: view(), ...form) {
+  <form data-never-store="" autocomplete="off" ...>children()</form>
+}
+
 pub view NewReplyForm(terms: Terms, today: Date, offered: [Department]) {
   live agreed = calls.deciding_on(terms)
   var draft = Draft<Reply>.blank()
 
-  <form
+  <PrivateForm
     edits={edit @draft}
     key={1}
-    data-never-store=""
-    autocomplete="off"
     on.submit={await Server.replies.send(@agreed.seen, form)}
   >
     <Questions draft={edit @draft} today={today} offered={offered} unasked={none}/>
     <footer><button class="primary"><Icon name={icons.lock}/>"Seal my reply"</button></footer>
-  </form>
+  </PrivateForm>
 }
 
 pub view ChangeReplyForm(reply: Reply, terms: Terms, today: Date, offered: [Department], on.close) {
   live agreed = calls.deciding_on(terms)
   var draft = Draft.of(reply)
 
-  <form
+  <PrivateForm
     edits={edit @draft}
     key={1}
-    data-never-store=""
-    autocomplete="off"
     on.submit={
       await Server.replies.change(@agreed.seen, form)
       on.close()
@@ -45,7 +45,7 @@ pub view ChangeReplyForm(reply: Reply, terms: Terms, today: Date, offered: [Depa
       <button type="button" on.click={on.close()}>"Cancel"</button>
       <button class="primary">"Save changes"</button>
     </footer>
-  </form>
+  </PrivateForm>
 }
 
 // `unasked` is the department to send if there are none to pick from.
