@@ -1,6 +1,5 @@
 // A release, racing each call that could change what's in it.
 import calls { Edit, Seen }
-import tasks
 import server/scenarios { Call, stored_rows }
 import ./batches
 import ./company { Settings }
