@@ -67,7 +67,7 @@ pub EnvelopeIndexes is store.Indexes<Text, Envelope> {
   }
 }
 
-// "Everyone else" has no department or name. Any other has its department's name at the release.
+// "Everyone else" has no department or name. Any other is saved with its name at the release.
 pub data Part { department: Int?, totals: Totals, name: DepartmentName? = none }
 
 // Which of a batch's parts is meant. Code goes by this, and not by a part's `department`, whose
