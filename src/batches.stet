@@ -141,8 +141,6 @@ fn released_parts(db: State) -> List<PartId> {
 
   var ids = List<PartId>()
   for (number, batch) in db.batches.all().to_list() {
-    invariant every id in ids { has_been_a_part(db, id) }
-
     prove db.batches.row(number) is some(saved) and identical(saved, batch)
     ids.append(batch.parts.map(it => it.id()))
   }

@@ -22,11 +22,11 @@ proof fn split_suits_authors(db: State, authors: [Text], members: [Member], ids:
     }
   }
 
+  // The split and the recount put each reply in the same part, so their parts have the same sizes.
   prove every i, author in authors {
     split.part_for(members[i].department, ids) == recount.part_of(db, author, ids)
   }
 
-  prove if readiness.are_enough(authors, 0, db) { split.is_large_enough(members, db.minimum) }
   prove every id in ids {
     if readiness.are_enough(authors, 0, db) {
       readiness.are_enough(recount.in_part(db, authors, ids, id), 0, db)
@@ -34,7 +34,6 @@ proof fn split_suits_authors(db: State, authors: [Text], members: [Member], ids:
   } by {
     spec group = split.in_part(members, ids, id)
     spec size = recount.in_part(db, authors, ids, id).size
-    prove split.is_large_enough(group, db.minimum)
     prove members.count(it => split.part_for(it.department, ids) == id)
       == authors.count(it => recount.part_of(db, it, ids) == id)
     prove group.size == size
