@@ -21,13 +21,13 @@ README.md says what they don't protect against, such as a guess from the count, 
 7. A batch is never changed or removed. Its parts keep their names, in the spreadsheet too, even if one is later reused.
 8. Nothing says which departments are in "Everyone else".
 9. No department is removed, or given a name that's blank, or that matches another's, open or closed, or "Everyone else" or "Rather not say".
-10. A sign-in ends an hour after it began, whoever's it is. Within five minutes of that, a page that I left open shows the sign-in screen, and nothing of my answers or of whether I replied. The page goes by my device's clock or its own running time, whichever ends the hour first, and shows nothing of me if its scripts never came.
+10. Everyone's sign-in ends an hour after it began. Within five minutes of that, a page that I left open shows the sign-in screen, and nothing of my answers or of whether I replied. The page goes by my device's clock or its own running time, whichever ends the hour first, and shows nothing of me if its scripts never came.
 11. Nothing that I pick, including my date, is in my browser's saved files, whether or not I send it or sign out.
 
 ## Other rules
 
 ### Accounts
-- Nobody can join without an invitation. One admin can invite someone or set the minimum, with no second approver, since they could invite that approver too.
+- Nobody can join without an invitation. An admin is trusted, and invites people and sets the minimum with no second approver, since they could invite that approver too.
 - Admins see who has accepted, and so know that the rest haven't replied. If a stranger accepts a leaver's invitation, their one reply counts.
 - An invitation's link lasts a week, and the invitation can be canceled until it's accepted. Inviting that address again sends a new link, and is refused if the role differs.
 - An admin can move someone else between officer and admin. A leaver's account can't be given another role, or the other way round, so an officer who leaves is invited at another address.
@@ -36,9 +36,10 @@ README.md says what they don't protect against, such as a guess from the count, 
 ### Replies
 - A reply has at least one reason from a fixed list, and no free text, since people can be recognized by their words.
 - The chosen date is today or later. It begins at midnight in the company's time zone, as that was set when the reply was sent. If the zone has changed since, the reply waits until the date has begun in both. The zone is UTC until an admin changes it.
-- The minimum can be from 3 to 50. A raise applies to waiting replies for as long as it lasts, but their authors are still shown the minimum that they were promised.
+- The minimum starts at 5, and can be from 3 to 50. Changing a reply doesn't change its promise. A raise applies to waiting replies for as long as it lasts, but their authors are still shown the minimum that they were promised.
 - A reply that was promised a larger batch than the others can make stays behind. It's still ready, and goes into the first batch that can take it.
-- Someone who has withdrawn may reply again. Once a reply is released, its author sees only which batch it's in, and can't.
+- Leavers are warned that an admin could work out their answers, that the totals show an answer if everyone agrees, and that they should sign out of a shared device.
+- Someone who has withdrawn may reply again. Once a reply is released, its author sees only which batch it's in, and can't send another.
 
 ### Departments
 - A name is saved as typed, apart from trimming, and then has 1 to 40 characters.
