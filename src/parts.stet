@@ -55,6 +55,9 @@ fn member(db: State, author: Str, answers: Answers) -> Member {
 }
 
 fn count_part(db: State, replies: [Answers], ids: [PartId], id: PartId) -> Part {
+  claim result.id() == id
+  claim if id is :department(number) { result.name == db.departments.row(number)?.name }
+
   totals = tally.add_up(replies_in(replies, ids, id))
   match id {
     :department(number) => Part {
