@@ -18,7 +18,9 @@ pub view AnswerCards(ranked_by: Totals, chart: view(Answer)) {
     }
     for answer in WouldReturn.all {
       <Card data-answer={answer.name}>
-        <figcaption><CardTitle title="Would return: {answer.label}" icon={icons.undo_2}/></figcaption>
+        <figcaption>
+          <CardTitle title="Would return: {answer.label}" icon={icons.undo_2}/>
+        </figcaption>
         chart(:would_return(answer))
       </Card>
     }

@@ -1,7 +1,7 @@
 // The cards that charts are drawn on.
 import icons { Drawing, Icon }
 
-pub view CardGrid(children: view()) {<div class="cards">children()</div>}
+pub view CardGrid(children: view()) { <div class="cards">children()</div> }
 
 pub view Card(children: view(), ...figure) {<figure class="card" ...>children()</figure>}
 

@@ -19,10 +19,7 @@ pub view Report(batch: Batch, released: [Batch]) {
       <dt>"Would return"</dt>
       <dd>"{@would_return.percent()}%"</dd>
       <dd>
-        <Change
-          share={@would_return}
-          before={Answer.would_return(:yes).share_in_all(@earlier)}
-        />
+        <Change share={@would_return} before={Answer.would_return(:yes).share_in_all(@earlier)}/>
       </dd>
     </div>
     <div class="top-reason"><dt>"Top reason"</dt><dd>{figures.top_reason(batch.totals)}</dd></div>
@@ -65,7 +62,10 @@ view Parts(batch: Batch) {
     <Card class="sizes">
       <figcaption><CardTitle title="Replies"/></figcaption>
       for part in batch.parts key part.name {
-        <Bar label={part.name} share={Share { count: part.totals.replies, whole: batch.totals.replies }}/>
+        <Bar
+          label={part.name}
+          share={Share { count: part.totals.replies, whole: batch.totals.replies }}
+        />
       }
     </Card>
     <AnswerCards ranked_by={batch.totals}>
